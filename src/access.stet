@@ -1,0 +1,39 @@
+// Who is calling, and what they may do. A handler's first parameter is one of the callers below.
+import codec
+import error
+import server/auth
+import server/config
+import server/http { SignedIn }
+import server/verbs { NoDatabase }
+import ./state { database, Role }
+
+// The operator's id has a space in it, so that no issuer or station can have the same one.
+pub fn read_operator_token() -> config.Tokens {
+  config.token_from_env("OPERATOR_TOKEN", "the operator")
+}
+
+pub fn sign_in(operator_token: config.Tokens, request: http.SignInRequest) -> auth.SignIn<Text> {
+  if auth.verify_token(request.bearer(), operator_token) is some(proof) {
+    return auth.by_proof(proof, Role.operator.rank)
+  }
+
+  auth.by_hash(request.bearer(), hash => {
+    found = database.state().accounts.find(it => it.token_hash, codec.hex(hash))
+    (id, account) = found else return :unknown
+    :found(id, account.role.rank)
+  })
+}
+
+fn require_role(caller: SignedIn<Text>, allowed: [Role]) {
+  if not allowed.any(role => role.rank == caller.role) { fail error.forbidden() }
+}
+
+pub check AsOperator { pub readonly user: SignedIn<Text> }
+
+pub AsOperator is verbs.Caller<Text> {
+  checks = ["operator"]
+  fn admit(take by: SignedIn<Text>, _given: (), edit _tx: NoDatabase) -> AsOperator {
+    require_role(by, [:operator])
+    AsOperator { user: by }
+  }
+}

@@ -1,0 +1,18 @@
+// Steps for the tests that run the real server on a simulated network, disk and clock.
+import json
+import server/scenarios { TestClient, as_user }
+import ./main
+
+const operator_token = "the-operators-test-token"
+
+pub fn with_server(scene: fn()) {
+  scenarios.run(main.main, settings: ["OPERATOR_TOKEN={operator_token}"], scene)
+}
+
+pub fn operator() -> TestClient {
+  as_user("operator").with_header("authorization", "Bearer {operator_token}")
+}
+
+pub fn new_issuer(id: Str) -> TestClient {
+  as_user(id).with_login(operator().post("/issuers", json.object().put("id", id).finish()))
+}
