@@ -1,0 +1,101 @@
+// What the service knows of the list inside one station, and the batches that change it.
+//
+// A station applies a batch one change at a time, and may lose its connection or its power at any
+// point. So a card that's named in a batch is in doubt from when that is sent until it's confirmed.
+// Each batch is right for every list that the station might have, which lets a new one take the
+// place of an unconfirmed one as soon as a card is blocked.
+
+pub type Capacity = Int where 1 <= it <= 2_000
+pub type BatchLimit = Int where 1 <= it <= 2_000
+
+pub type Change = remove(Text) | add(Text)
+pub data Batch { version: Int, changes: List<Change> }
+
+// A station reports this version if it's new or has wiped its list, until it completes a batch.
+pub const blank_version = 0
+
+pub type LocalList {
+  pub readonly capacity: Capacity,
+  pub readonly batch_limit: BatchLimit,
+  pub readonly surely_holds: Set<Text> = Set(),
+  pub readonly might_hold: Set<Text> = Set(),  // those, and the cards that are in doubt
+  pub readonly confirmed_version: Int = blank_version,
+  pub readonly last_sent_version: Int = blank_version,
+  pub readonly unconfirmed: Batch? = none,
+}
+
+pub fn LocalList.new(capacity: Capacity, batch_limit: BatchLimit) -> LocalList {
+  LocalList { capacity, batch_limit }
+}
+
+// Returns the batch to send next, or none if the list is up to date. `ranking` has the cards that
+// deserve a place, best first. `blocked` has to have every blocked card that the station might
+// hold.
+pub fn LocalList.next_batch(edit self, ranking: [Text], blocked: Set<Text>) -> Batch? {
+  changes = @plan(ranking, blocked)
+  if changes.is_empty() { return none }
+  if @unconfirmed is some(sent) and sent.changes == changes { return sent }
+
+  for change in changes {
+    match change {
+      :remove(card) => @surely_holds.swap_remove(card)
+      :add(card) => @might_hold.add(card)
+    }
+  }
+
+  @last_sent_version += 1
+  @unconfirmed = Batch { version: @last_sent_version, changes }
+  @unconfirmed
+}
+
+// Additions come last. By then only wanted cards are left, and those fit.
+fn LocalList.plan(self, ranking: [Text], blocked: Set<Text>) -> List<Change> {
+  var wanted = ranking.filter(card => not blocked.has(card))
+  wanted.truncate(@capacity)
+
+  var changes = List<Change>()
+  for card in @might_hold {
+    if blocked.has(card) { changes.push(:remove(card)) }
+  }
+
+  for card in @might_hold {
+    if not blocked.has(card) and not wanted.has(card) { changes.push(:remove(card)) }
+  }
+
+  for card in wanted {
+    if not @surely_holds.has(card) { changes.push(:add(card)) }
+  }
+
+  changes.truncate(@batch_limit)
+  changes
+}
+
+// The station's version was never sent, or is older than one that it has confirmed.
+pub data UnknownVersion {}
+
+// Takes the station's word for the last batch that it applied in full.
+pub fn LocalList.report_version(edit self, version: Int) {
+  if version == blank_version {
+    // This report may have been delayed, so it's no evidence that any card has gone.
+    @surely_holds.clear()
+    @unconfirmed = none
+    return
+  }
+
+  if not @confirmed_version <= version <= @last_sent_version { fail UnknownVersion {} }
+  if version == @confirmed_version { return }
+
+  // If the station applied a batch that has since been replaced, its cards stay in doubt, and the
+  // next batch names them again.
+  if @unconfirmed is some(batch) and batch.version == version {
+    for change in batch.changes {
+      match change {
+        :remove(card) => @might_hold.swap_remove(card)
+        :add(card) => @surely_holds.add(card)
+      }
+    }
+  }
+
+  @confirmed_version = version
+  @unconfirmed = none
+}
