@@ -1,5 +1,5 @@
 import server/scenarios { anonymous, kill, start }
-import ./scene { new_issuer, operator, with_server }
+import ./scene { new_issuer, new_station, operator, with_server }
 
 with scenarios
 
@@ -12,5 +12,26 @@ test "only the operator adds issuers, and their tokens outlast a crash" {
     expect anonymous().post("/issuers", `{"id":"other"}`).status() == 401
     expect operator().post("/issuers", `{"id":"laadpas"}`).text_at("error") == "id_taken"
     expect operator().post("/issuers", `{"id":"the operator"}`).status() == 400
+  })
+}
+
+test "a station needs an id of its own, and room for a card" {
+  with_server(() => {
+    _ = new_issuer("laadpas")
+    expect operator().post("/stations", `{"id":"laadpas","capacity":300}`).status() == 409
+    expect operator().post("/stations", `{"id":"delft","capacity":0}`).status() == 400
+    expect operator().post("/stations", `{"id":"delft","capacity":1,"batch_limit":0}`).status()
+      == 400
+    expect operator().post("/stations", `{"id":"delft","capacity":300}`).status() == 201
+  })
+}
+
+test "a replaced token stops working" {
+  with_server(() => {
+    stolen = new_station("delft")
+    renewed = anonymous().with_login(operator().post("/accounts/delft/token", ""))
+    expect stolen.post("/accounts/delft/token", "").status() == 401
+    expect renewed.post("/accounts/delft/token", "").status() == 403
+    expect operator().post("/accounts/nobody/token", "").status() == 404
   })
 }

@@ -4,6 +4,7 @@
 // point. So a card that's named in a batch is in doubt from when that is sent until it's confirmed.
 // Each batch is right for every list that the station might have, which lets a new one take the
 // place of an unconfirmed one as soon as a card is blocked.
+import server/store
 
 pub type Capacity = Int where 1 <= it <= 2_000
 pub type BatchLimit = Int where 1 <= it <= 2_000
@@ -23,6 +24,8 @@ pub type LocalList {
   pub readonly last_sent_version: Int = blank_version,
   pub readonly unconfirmed: Batch? = none,
 }
+
+pub LocalList is store.Row
 
 pub fn LocalList.new(capacity: Capacity, batch_limit: BatchLimit) -> LocalList {
   LocalList { capacity, batch_limit }

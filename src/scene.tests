@@ -16,3 +16,8 @@ pub fn operator() -> TestClient {
 pub fn new_issuer(id: Str) -> TestClient {
   as_user(id).with_login(operator().post("/issuers", json.object().put("id", id).finish()))
 }
+
+pub fn new_station(id: Str, capacity: Int = 3, batch_limit: Int = 20) -> TestClient {
+  body = json.object().put("id", id).put("capacity", capacity).put("batch_limit", batch_limit)
+  as_user(id).with_login(operator().post("/stations", body.finish()))
+}

@@ -3,6 +3,7 @@
 import error
 import server/saved_state { Tx }
 import server/store
+import ./local_list { LocalList }
 
 // `rank` is the number by which the server library knows a role.
 pub table Role | rank: Int {
@@ -21,6 +22,9 @@ AccountIndexes is store.Indexes<Text, Account> {
 pub type State {
   // Issuers and stations, by id. The operator's token is a setting, so it has no row.
   pub accounts: store.Table<Text, Account, store.InMemory, AccountIndexes> = store.Table(),
+
+  // Each station's list, by the station's id.
+  pub lists: store.Table<Text, LocalList> = store.Table(),
 }
 
 pub State is store.Tables
@@ -38,9 +42,13 @@ pub State is saved_state.Stored {
 
   fn rules(before: State, after: State, edit tx: Tx) {
     // A new table won't compile until it's listed here.
-    State { accounts } = after
+    State { accounts, lists } = after
 
     by_operator = accounts.all_changes(before.accounts, (_, _, _) => tx.role == Role.operator.rank)
     tx.guard_rule("only the operator changes accounts", by_operator)
+
+    own_list =
+      lists.all_changes(before.lists, (station, was, _) => was is none or station == tx.user_id)
+    tx.guard_rule("only a station changes its list", own_list)
   }
 }
