@@ -5,7 +5,7 @@ import server/auth
 import server/config
 import server/http { SignedIn }
 import server/verbs { NoDatabase }
-import ./state { database, Role }
+import ./state { database, Card, Role, State }
 
 // The operator's id has a space in it, so that no issuer or station can have the same one.
 pub fn read_operator_token() -> config.Tokens {
@@ -36,4 +36,32 @@ pub AsOperator is verbs.Caller<Text> {
     require_role(by, [:operator])
     AsOperator { user: by }
   }
+}
+
+pub check AsIssuer { pub readonly user: SignedIn<Text> }
+
+pub AsIssuer is verbs.Caller<Text> {
+  checks = ["issuer"]
+  fn admit(take by: SignedIn<Text>, _given: (), edit _tx: NoDatabase) -> AsIssuer {
+    require_role(by, [:issuer])
+    AsIssuer { user: by }
+  }
+}
+
+// An issuer, who sees what concerns its own cards, or the operator, who sees everything.
+pub check AsBackOffice { pub readonly user: SignedIn<Text> }
+
+pub AsBackOffice is verbs.Caller<Text> {
+  checks = ["issuer_or_operator"]
+  fn admit(take by: SignedIn<Text>, _given: (), edit _tx: NoDatabase) -> AsBackOffice {
+    require_role(by, [:issuer, :operator])
+    AsBackOffice { user: by }
+  }
+}
+
+// Another issuer's card gets 404, as if it didn't exist.
+pub fn card(state: State, user: SignedIn<Text>, id: Str) -> Card {
+  found = error.found(state.cards.get(id))
+  if found.issuer != user.id and user.role != Role.operator.rank { fail error.not_found() }
+  found
 }

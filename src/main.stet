@@ -10,10 +10,12 @@ import server/http
 import server/saved_state
 import ./access
 import ./accounts
+import ./cards
 import ./state { database }
 
 fn add_routes(edit router: http.Router<Text>) {
   accounts.add_routes(edit router)
+  cards.add_routes(edit router)
   router.health("/healthz", () => true)
 }
 

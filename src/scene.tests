@@ -21,3 +21,12 @@ pub fn new_station(id: Str, capacity: Int = 3, batch_limit: Int = 20) -> TestCli
   body = json.object().put("id", id).put("capacity", capacity).put("batch_limit", batch_limit)
   as_user(id).with_login(operator().post("/stations", body.finish()))
 }
+
+pub fn issuer_with_cards(id: Str, cards: [Str]) -> TestClient {
+  issuer = new_issuer(id)
+  for card in cards {
+    expect issuer.post("/cards", json.object().put("id", card).finish()).status() == 201
+  }
+
+  issuer
+}

@@ -19,9 +19,34 @@ AccountIndexes is store.Indexes<Text, Account> {
   fn add_keys(edit self, _id: Text, account: Account) { @token_hash.add_unique(account.token_hash) }
 }
 
+pub data Card {
+  issuer: Text,
+  original: Text,  // the first card in its line of replacements, which may be itself
+  added_at: Moment,
+  blocked_at: Moment? = none,
+  replaced_by: Text? = none,
+}
+
+// The time of the first block stands, since it decides who pays.
+pub fn Card.block(edit self, now: Moment) {
+  if @blocked_at is none { @blocked_at = now }
+}
+
+// Each line of replacements has at most one card that isn't blocked.
+pub data CardIndexes { active_by_original: store.Index<Text> }
+
+CardIndexes is store.Indexes<Text, Card> {
+  fn add_keys(edit self, _id: Text, card: Card) {
+    if card.blocked_at is none { @active_by_original.add_unique(card.original) }
+  }
+}
+
 pub type State {
   // Issuers and stations, by id. The operator's token is a setting, so it has no row.
   pub accounts: store.Table<Text, Account, store.InMemory, AccountIndexes> = store.Table(),
+
+  // Every card that there has been, by id.
+  pub cards: store.Table<Text, Card, store.InMemory, CardIndexes> = store.Table(),
 
   // Each station's list, by the station's id.
   pub lists: store.Table<Text, LocalList> = store.Table(),
@@ -42,10 +67,20 @@ pub State is saved_state.Stored {
 
   fn rules(before: State, after: State, edit tx: Tx) {
     // A new table won't compile until it's listed here.
-    State { accounts, lists } = after
+    State { accounts, cards, lists } = after
 
     by_operator = accounts.all_changes(before.accounts, (_, _, _) => tx.role == Role.operator.rank)
     tx.guard_rule("only the operator changes accounts", by_operator)
+
+    own_cards = cards.all_old_rows(before.cards, card => card.issuer == tx.user_id)
+      and cards.all_new_values(before.cards, card => card.issuer, issuer => issuer == tx.user_id)
+    tx.guard_rule("only its issuer changes a card", own_cards)
+
+    blocks_stand = cards.all_changes(before.cards, (_, was, card) => {
+      was?.blocked_at is none or card?.blocked_at == was?.blocked_at
+    })
+
+    tx.guard_rule("a block is final", blocks_stand)
 
     own_list =
       lists.all_changes(before.lists, (station, was, _) => was is none or station == tx.user_id)

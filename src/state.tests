@@ -1,0 +1,52 @@
+// These tests break each rule in `State.rules` on purpose. The routes never do, so nothing else
+// would notice if a rule were weakened or removed.
+
+const start = Moment.epoch()
+
+fn card_of(issuer: Str, id: Str) -> Card { Card { issuer, original: id, added_at: start } }
+
+// Laadpas has the cards A and STOLEN, which is blocked. Delft holds STOLEN.
+fn example() -> State {
+  var state = State {}, list = LocalList(2, 2)
+  state.cards.insert("A", card_of("laadpas", "A"))
+  state.cards.insert("STOLEN", Card { ..card_of("laadpas", "STOLEN"), blocked_at: start })
+  _ = list.next_batch(["STOLEN"], Set())
+  list.report_version(1)
+  state.lists.insert("delft", list)
+  state
+}
+
+fn is_allowed(user_id: Str, role: Role, make_edit: fn(edit State)) -> Bool {
+  before = example()
+  var after = copy before, tx = saved_state.fake_tx(user_id, start, role.rank)
+  make_edit(edit after)
+  saved_state.run_rules(before, after, edit tx)
+  tx.broken_rule is none
+}
+
+test "only the operator changes accounts" {
+  role = each(Role.all)
+  account = Account { role: :issuer, token_hash: "00" }
+  expect is_allowed("someone", role, state => state.accounts.insert("new", account))
+    == (role == :operator)
+}
+
+test "only a station changes its list" {
+  station = each("delft", "gouda")
+  expect is_allowed(station, :station, state => {
+    _ = state.lists.update("delft", list => { _ = list.next_batch([], Set()) })
+  }) == (station == "delft")
+}
+
+test "only its issuer changes a card" {
+  issuer = each("laadpas", "rival")
+  expect is_allowed(issuer, :issuer, state => state.cards.insert("B", card_of("laadpas", "B")))
+    == (issuer == "laadpas")
+  expect not is_allowed(issuer, :issuer, state => state.cards.put("A", card_of("rival", "A")))
+}
+
+test "a block is final" {
+  expect not is_allowed("laadpas", :issuer, state => state.cards.remove("STOLEN"))
+  changed = Card { ..card_of("laadpas", "STOLEN"), blocked_at: each(none, some(start + 1s)) }
+  expect not is_allowed("laadpas", :issuer, state => state.cards.put("STOLEN", changed))
+}
