@@ -48,6 +48,16 @@ pub AsIssuer is verbs.Caller<Text> {
   }
 }
 
+pub check AsStation { pub readonly user: SignedIn<Text> }
+
+pub AsStation is verbs.Caller<Text> {
+  checks = ["station"]
+  fn admit(take by: SignedIn<Text>, _given: (), edit _tx: NoDatabase) -> AsStation {
+    require_role(by, [:station])
+    AsStation { user: by }
+  }
+}
+
 // An issuer, who sees what concerns its own cards, or the operator, who sees everything.
 pub check AsBackOffice { pub readonly user: SignedIn<Text> }
 

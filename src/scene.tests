@@ -1,6 +1,6 @@
 // Steps for the tests that run the real server on a simulated network, disk and clock.
 import json
-import server/scenarios { TestClient, as_user }
+import server/scenarios { Reply, TestClient, as_user }
 import ./main
 
 const operator_token = "the-operators-test-token"
@@ -29,4 +29,13 @@ pub fn issuer_with_cards(id: Str, cards: [Str]) -> TestClient {
   }
 
   issuer
+}
+
+data Visit is json.Json { card: Text, at: Moment }
+
+// Reports a visit by each of these cards. The first is the most recent.
+pub fn visit(station: TestClient, cards: [Str]) -> Reply {
+  now = Clock.now()
+  visits = List.filled_by(cards.size, i => Visit { card: cards[i], at: now - 1s * i })
+  station.post("/visits", json.object().put("visits", visits).finish())
 }

@@ -32,6 +32,10 @@ pub fn Card.block(edit self, now: Moment) {
   if @blocked_at is none { @blocked_at = now }
 }
 
+pub fn Card.was_blocked_by(self, time: Moment) -> Bool {
+  @blocked_at is some(blocked_at) and blocked_at <= time
+}
+
 // Each line of replacements has at most one card that isn't blocked.
 pub data CardIndexes { active_by_original: store.Index<Text> }
 
@@ -50,6 +54,9 @@ pub type State {
 
   // Each station's list, by the station's id.
   pub lists: store.Table<Text, LocalList> = store.Table(),
+
+  // By station, time and card. The value is that card's `original`, which gets the credit.
+  pub visits: store.Table<(Text, Moment, Text), Text> = store.Table(),
 }
 
 pub State is store.Tables
@@ -67,7 +74,7 @@ pub State is saved_state.Stored {
 
   fn rules(before: State, after: State, edit tx: Tx) {
     // A new table won't compile until it's listed here.
-    State { accounts, cards, lists } = after
+    State { accounts, cards, lists, visits: _ } = after
 
     by_operator = accounts.all_changes(before.accounts, (_, _, _) => tx.role == Role.operator.rank)
     tx.guard_rule("only the operator changes accounts", by_operator)

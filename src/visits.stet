@@ -1,0 +1,65 @@
+// The visits that stations report, and the ranking that each station gets from its own.
+import error
+import json { Json }
+import server/http { Request, Response }
+import server/verbs { Verbs }
+import ./access { AsStation }
+import ./ids { CardId }
+import ./ranking { Visit }
+import ./state { database, State }
+
+// This bounds the work of ranking. It's over 200 visits a day for the whole window.
+const max_visits_per_station = 20_000
+
+// How far a station's clock may run ahead of ours.
+const clock_tolerance = 5m
+
+pub fn add_routes(edit router: http.Router<Text>) { router.write("POST /visits", report) }
+
+data ReportedVisit { card: CardId, at: Moment }
+type ReportedVisits = List<ReportedVisit> where it.size <= 500
+data Report is Json { visits: ReportedVisits }
+data Receipt is Json { recorded: Int = 0, repeated: Int = 0, ignored: Int = 0 }
+
+fn report(caller: AsStation, request: Request, body: Report) -> Response {
+  database.write(request, caller.user, (state, tx) => {
+    http.json_of(200, record(edit state, tx.user_id, body.visits, tx.now))
+  })
+}
+
+fn record(edit state: State, station: Str, visits: [ReportedVisit], now: Moment) -> Receipt {
+  oldest = now - ranking.window
+  _ = state.visits.remove_range(:between(station, (station, oldest)))
+
+  var receipt = Receipt {}
+  for visit in visits {
+    key = (station, visit.at, visit.card)
+    if state.visits.has(key) {
+      receipt.repeated += 1
+    } else if oldest < visit.at <= now + clock_tolerance
+        and state.cards.get(visit.card) is some(card)
+        and not card.was_blocked_by(visit.at) {
+      state.visits.insert(key, card.original)
+      receipt.recorded += 1
+    } else {
+      receipt.ignored += 1
+    }
+  }
+
+  if state.visits.count_under(station) > max_visits_per_station {
+    fail error.conflict("This station has reported too many visits.", code: "too_many_visits")
+  }
+
+  receipt
+}
+
+// Returns the cards that deserve a place on this station's list, best first. A replacement gets the
+// visits of the cards that came before it.
+pub fn ranking_at(state: State, station: Str, now: Moment) -> List<Text> {
+  visits =
+    state.visits.all().under(station).map(row => Visit { card: row.value(), at: row.key().1 })
+  ranking.rank(visits, now).filter_map(original => {
+    (id, _) = try state.cards.find(it => it.active_by_original, original)
+    id
+  })
+}

@@ -1,0 +1,57 @@
+import server/scenarios
+import ./scene { issuer_with_cards, new_station, visit, with_server }
+import ./state { Card }
+
+const now = Moment.from_seconds(1_800_000_000)
+
+// A is active. OLD was blocked a day ago, and NEW took its place.
+fn with_cards() -> State {
+  var state = State {}
+  card = Card { issuer: "laadpas", original: "OLD", added_at: Moment.epoch() }
+  state.cards.insert("A", Card { ..card, original: "A" })
+  state.cards.insert("OLD", Card { ..card, blocked_at: now - 24h, replaced_by: "NEW" })
+  state.cards.insert("NEW", card)
+  state
+}
+
+fn ago(card: CardId, age: Duration) -> ReportedVisit { ReportedVisit { card, at: now - age } }
+
+test "a visit counts once, and only at its own station" {
+  var state = with_cards()
+  expect record(edit state, "delft", [ago("A", 1h), ago("A", 1h)], now)
+    == Receipt { recorded: 1, repeated: 1 }
+  expect ranking_at(state, "delft", now) == ["A"]
+  expect ranking_at(state, "del", now).is_empty()
+}
+
+test "a replacement gets the visits from before the block" {
+  var state = with_cards()
+  _ = record(edit state, "delft", [ago("A", 1h), ago("OLD", 48h), ago("NEW", 2h)], now)
+  expect ranking_at(state, "delft", now) == ["NEW", "A"]
+}
+
+test "a visit is ignored if it's stale, in the future, or by a card that's unknown or was blocked" {
+  var state = with_cards()
+  odd = each(ago("A", 24h * 90), ago("A", -6m), ago("UNKNOWN", 1h), ago("OLD", 24h))
+  expect record(edit state, "delft", [odd, ago("A", -5m)], now)
+    == Receipt { recorded: 1, ignored: 1 }
+}
+
+test "a station at its quota gets room again as its own visits expire" {
+  var state = with_cards()
+  _ = record(edit state, "breda", [ago("A", 1h)], now)
+  _ = record(edit state, "delft", List.filled_by(20_000, i => ago("A", 1h + 1s * i)), now)
+  var overfull = copy state
+  expect record(edit overfull, "delft", [ago("A", 0s)], now) fails error.Error { status: 409, .. }
+
+  expect record(edit state, "delft", [ago("A", 0s)], now + 24h * 90 - 1m).recorded == 1
+  expect state.visits.count_under("delft") == 1 and state.visits.count_under("breda") == 1
+}
+
+test "only stations report visits" with scenarios {
+  with_server(() => {
+    issuer = issuer_with_cards("laadpas", ["A"])
+    expect visit(new_station("delft"), ["A", "B"]).body == `{"recorded":1,"repeated":0,"ignored":1}`
+    expect visit(issuer, ["A"]).status() == 403
+  })
+}
