@@ -12,12 +12,14 @@ import ./access
 import ./accounts
 import ./cards
 import ./state { database }
+import ./stations
 import ./visits
 
 fn add_routes(edit router: http.Router<Text>) {
   accounts.add_routes(edit router)
   cards.add_routes(edit router)
   visits.add_routes(edit router)
+  stations.add_routes(edit router)
   router.health("/healthz", () => true)
 }
 

@@ -39,3 +39,16 @@ pub fn visit(station: TestClient, cards: [Str]) -> Reply {
   visits = List.filled_by(cards.size, i => Visit { card: cards[i], at: now - 1s * i })
   station.post("/visits", json.object().put("visits", visits).finish())
 }
+
+pub fn sync_from(station: TestClient, version: Int) -> Reply {
+  station.post("/sync", json.object().put("version", version).finish())
+}
+
+// Returns a full station that has confirmed these cards, as version 1.
+pub fn station_holding(id: Str, cards: [Str]) -> TestClient {
+  station = new_station(id, capacity: cards.size)
+  _ = visit(station, cards)
+  expect sync_from(station, 0).int_at("changes.size") == cards.size
+  expect sync_from(station, 1).int_at("changes.size") == 0
+  station
+}

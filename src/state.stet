@@ -61,6 +61,8 @@ pub type State {
 
 pub State is store.Tables
 
+pub fn State.is_blocked(self, card: Str) -> Bool { @cards.get(card)?.blocked_at is not none }
+
 pub const database = saved_state.Database<State>.new()
 
 pub State is saved_state.Stored {
@@ -92,5 +94,15 @@ pub State is saved_state.Stored {
     own_list =
       lists.all_changes(before.lists, (station, was, _) => was is none or station == tx.user_id)
     tx.guard_rule("only a station changes its list", own_list)
+
+    none_blocked = lists.all_new_values(
+      before.lists,
+      list => list.unconfirmed,
+      sent => {
+        batch = sent else return true
+        not batch.changes.any(change => change is :add(card) and after.is_blocked(card))
+      },
+    )
+    tx.guard_rule("a new batch never adds a blocked card", none_blocked)
   }
 }

@@ -50,3 +50,10 @@ test "a block is final" {
   changed = Card { ..card_of("laadpas", "STOLEN"), blocked_at: each(none, some(start + 1s)) }
   expect not is_allowed("laadpas", :issuer, state => state.cards.put("STOLEN", changed))
 }
+
+test "a new batch never adds a blocked card" {
+  card = each("A", "STOLEN")
+  var list = LocalList(2, 2)
+  _ = list.next_batch([card], Set())
+  expect is_allowed("gouda", :station, state => state.lists.insert("gouda", list)) == (card == "A")
+}

@@ -1,0 +1,57 @@
+import server/scenarios { day, kill, start, wait }
+import ./scene {
+  issuer_with_cards, new_station, operator, station_holding, sync_from, visit, with_server,
+}
+
+with scenarios
+
+test "a station gets its best visitors in batches, each against the version that it confirmed" {
+  with_server(() => {
+    _ = issuer_with_cards("laadpas", ["A", "B", "C"])
+    delft = new_station("delft", capacity: 2, batch_limit: 1)
+    _ = visit(delft, ["A", "B", "C", "C"])
+    expect sync_from(delft, 0).body == `{"base_version":0,"version":1,"changes":[{"add":"C"}]}`
+    expect sync_from(delft, 1).body == `{"base_version":1,"version":2,"changes":[{"add":"A"}]}`
+
+    kill()
+    start([])
+    shown = operator().get("/stations/delft")
+    expect shown.json_at("holds") == `["C"]` and shown.json_at("in_doubt") == `["A"]`
+    expect sync_from(delft, 1).body == `{"base_version":1,"version":2,"changes":[{"add":"A"}]}`
+    expect sync_from(delft, 2).body == `{"base_version":2,"version":2,"changes":[]}`
+    expect sync_from(delft, 1).text_at("error") == "unknown_version"
+    expect sync_from(delft, 0).body == `{"base_version":0,"version":3,"changes":[{"add":"C"}]}`
+  })
+}
+
+test "a replaced card makes room for its replacement" {
+  with_server(() => {
+    issuer = issuer_with_cards("laadpas", ["A", "B"])
+    delft = station_holding("delft", ["A", "B"])
+    _ = issuer.post("/cards/B/replace", `{"id":"C"}`)
+    expect sync_from(delft, 1).json_at("changes") == `[{"remove":"B"},{"add":"C"}]`
+  })
+}
+
+test "a retry never gets a batch from before a block, even with the same idempotency key" {
+  with_server(() => {
+    issuer = issuer_with_cards("laadpas", ["A", "B"])
+    delft = station_holding("delft", ["A"])
+    _ = visit(delft, ["B", "B"])
+    retrying = delft.with_header("idempotency-key", "key")
+    expect sync_from(retrying, 1).json_at("changes") == `[{"remove":"A"},{"add":"B"}]`
+    _ = issuer.post("/cards/B/block", "")
+    expect sync_from(retrying, 1).json_at("changes") == `[{"remove":"B"},{"add":"A"}]`
+  })
+}
+
+test "a card leaves the list after 90 days away" {
+  with_server(() => {
+    _ = issuer_with_cards("laadpas", ["A"])
+    delft = station_holding("delft", ["A"])
+    wait(day * 89)
+    expect sync_from(delft, 1).json_at("changes") == "[]"
+    wait(day)
+    expect sync_from(delft, 1).json_at("changes") == `[{"remove":"A"}]`
+  })
+}
