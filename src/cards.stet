@@ -5,6 +5,7 @@ import server/http { Request, Response }
 import server/verbs { Verbs }
 import ./access { AsBackOffice, AsIssuer }
 import ./ids { CardId }
+import ./paging
 import ./state { database, Card, State }
 
 pub fn add_routes(edit router: http.Router<Text>) {
@@ -12,26 +13,51 @@ pub fn add_routes(edit router: http.Router<Text>) {
   router.write("POST /cards/:id/block", block)
   router.write("POST /cards/:id/replace", replace_card)
   router.read("GET /cards/:id", show)
+  router.read("GET /cards/:id/stations", list_stations)
 }
 
-type Status = active | blocked
+// A blocked card becomes withdrawn once no station might hold it.
+type Status = active | blocked | withdrawn
+
+fn status(state: State, id: Str) -> Status {
+  if not state.is_blocked(id) { return :active }
+  if state.lists.count_by(it => it.might_hold, id) == 0 { :withdrawn } else { :blocked }
+}
 
 data CardView { id: Text, issuer: Text, status: Status, blocked_at: Moment?, replaced_by: Text? }
 
 CardView is Json { writes_null = true }
 
-fn view(id: Str, card: Card) -> CardView {
+fn view(state: State, id: Str, card: Card) -> CardView {
   CardView {
     id,
     issuer: card.issuer,
-    status: if card.blocked_at is none { :active } else { :blocked },
+    status: status(state, id),
     blocked_at: card.blocked_at,
     replaced_by: card.replaced_by,
   }
 }
 
 fn show(caller: AsBackOffice, request: Request, id: Str) -> CardView {
-  database.read(request, state => view(id, access.card(state, caller.user, id)))
+  database.read(request, state => view(state, id, access.card(state, caller.user, id)))
+}
+
+data Stations { stations: List<Text>, next: Text? }
+Stations is Json { writes_null = true }
+
+// Lists the stations that might hold the card. If it's blocked, those have yet to confirm.
+fn list_stations(
+  caller: AsBackOffice,
+  request: Request,
+  id: Str,
+  wanted: paging.Wanted,
+) -> Stations {
+  database.read(request, state => {
+    _ = access.card(state, caller.user, id)
+    holders = state.lists.all_with_key(it => it.might_hold, id)
+    page = holders.page(wanted.from, wanted.limit, (station, _) => some(copy station))
+    Stations { stations: page.items, next: page.next }
+  })
 }
 
 fn insert_card(edit state: State, id: Str, card: Card) {
@@ -48,7 +74,7 @@ fn add(caller: AsIssuer, request: Request, new: NewCard) -> Response {
   database.write(request, caller.user, (state, tx) => {
     card = Card { issuer: tx.user_id, original: new.id, added_at: tx.now }
     insert_card(edit state, new.id, card)
-    http.json_of(201, view(new.id, card))
+    http.json_of(201, view(state, new.id, card))
   })
 }
 
@@ -58,7 +84,7 @@ fn block(caller: AsIssuer, request: Request, id: Str) -> Response {
     var card = access.card(state, caller.user, id)
     card.block(tx.now)
     state.cards.put(id, card)
-    http.json_of(200, view(id, card))
+    http.json_of(200, view(state, id, card))
   })
 }
 
@@ -76,6 +102,6 @@ fn replace_card(caller: AsIssuer, request: Request, id: Str, new: NewCard) -> Re
 
     replacement = Card { issuer: card.issuer, original: card.original, added_at: tx.now }
     insert_card(edit state, new.id, replacement)
-    http.json_of(201, view(new.id, replacement))
+    http.json_of(201, view(state, new.id, replacement))
   })
 }

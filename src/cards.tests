@@ -1,5 +1,7 @@
 import server/scenarios { wait }
-import ./scene { issuer_with_cards, new_station, operator, with_server }
+import ./scene {
+  issuer_with_cards, new_station, operator, station_holding, sync_from, visit, with_server,
+}
 
 with scenarios
 
@@ -42,5 +44,36 @@ test "only its issuer changes a card, and only the operator sees it too" {
     expect new_station("delft").get("/cards/A").status() == 403
     expect operator().post("/cards/A/block", "").status() == 403
     expect operator().get("/cards/A").text_at("status") == "active"
+  })
+}
+
+test "a card that no station was sent is withdrawn as soon as it's blocked" {
+  with_server(() => {
+    issuer = issuer_with_cards("laadpas", ["A", "AB"])
+    _ = station_holding("delft", ["AB"])
+    expect issuer.post("/cards/A/block", "").text_at("status") == "withdrawn"
+  })
+}
+
+test "a withdrawal waits for every station, even one that never confirmed getting the card" {
+  with_server(() => {
+    issuer = issuer_with_cards("laadpas", ["A"])
+    (delft, gouda) = (station_holding("delft", ["A"]), new_station("gouda"))
+    _ = visit(gouda, ["A"])
+    expect sync_from(gouda, 0).json_at("changes") == `[{"add":"A"}]`
+    expect issuer.post("/cards/A/block", "").text_at("status") == "blocked"
+
+    // Sending the removals isn't enough.
+    expect sync_from(delft, 1).json_at("changes") == `[{"remove":"A"}]`
+    expect sync_from(gouda, 0).json_at("changes") == `[{"remove":"A"}]`
+    first = issuer.get("/cards/A/stations?limit=1")
+    expect first.json_at("stations") == `["delft"]`
+    expect issuer.get("/cards/A/stations?from={first.text_at("next")}").json_at("stations")
+      == `["gouda"]`
+
+    _ = sync_from(delft, 2)
+    expect issuer.get("/cards/A").text_at("status") == "blocked"
+    _ = sync_from(gouda, 2)
+    expect issuer.get("/cards/A").text_at("status") == "withdrawn"
   })
 }

@@ -45,6 +45,14 @@ CardIndexes is store.Indexes<Text, Card> {
   }
 }
 
+pub data ListIndexes { might_hold: store.Index<Text> }
+
+ListIndexes is store.Indexes<Text, LocalList> {
+  fn add_keys(edit self, _station: Text, list: LocalList) {
+    for card in list.might_hold { @might_hold.add(card) }
+  }
+}
+
 pub type State {
   // Issuers and stations, by id. The operator's token is a setting, so it has no row.
   pub accounts: store.Table<Text, Account, store.InMemory, AccountIndexes> = store.Table(),
@@ -53,7 +61,7 @@ pub type State {
   pub cards: store.Table<Text, Card, store.InMemory, CardIndexes> = store.Table(),
 
   // Each station's list, by the station's id.
-  pub lists: store.Table<Text, LocalList> = store.Table(),
+  pub lists: store.Table<Text, LocalList, store.InMemory, ListIndexes> = store.Table(),
 
   // By station, time and card. The value is that card's `original`, which gets the credit.
   pub visits: store.Table<(Text, Moment, Text), Text> = store.Table(),
