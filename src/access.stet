@@ -69,6 +69,11 @@ pub AsBackOffice is verbs.Caller<Text> {
   }
 }
 
+// The issuer whose rows this caller is limited to, or none for the operator.
+pub fn AsBackOffice.only_issuer(self) -> Text? {
+  if @user.role == Role.operator.rank { none } else { @user.id }
+}
+
 // Another issuer's card gets 404, as if it didn't exist.
 pub fn card(state: State, user: SignedIn<Text>, id: Str) -> Card {
   found = error.found(state.cards.get(id))

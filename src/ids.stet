@@ -7,6 +7,9 @@ pub type Name = Text
   where 1 <= it.size <= 48 and it.skip(0, name_characters) == it.size,
     "must have 1 to 48 letters, digits, hyphens or underscores"
 
+// A station's own number for a charge.
+pub type ChargeId = Name
+
 const card_characters = ascii_set_where(c => c is 'A'..='Z' | '0'..='9' | '-')
 
 // What a station reads from a card. Lower case is refused, so that a blocked card can't come back

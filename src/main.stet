@@ -8,9 +8,11 @@ import system
 import server/config
 import server/http
 import server/saved_state
+import server/saved_state_disk
 import ./access
 import ./accounts
 import ./cards
+import ./charges
 import ./state { database }
 import ./stations
 import ./visits
@@ -20,6 +22,7 @@ fn add_routes(edit router: http.Router<Text>) {
   cards.add_routes(edit router)
   visits.add_routes(edit router)
   stations.add_routes(edit router)
+  charges.add_routes(edit router)
   router.health("/healthz", () => true)
 }
 
@@ -32,7 +35,7 @@ pub fn main() {
 
   // Check the settings first, since opening the data may upgrade it, and that can't be undone.
   http_config.validate(host)
-  with saved_state.Store = database.open() {
+  with saved_state.Store = saved_state_disk.open(database) {
     cores.each(config.core_count(port), _ => {
       http.serve(
         host,

@@ -52,3 +52,15 @@ pub fn station_holding(id: Str, cards: [Str]) -> TestClient {
   expect sync_from(station, 1).int_at("changes.size") == 0
   station
 }
+
+data Charge is json.Json { id: Text, card: Text, started_at: Moment, cents: Int }
+
+pub fn charge(
+  station: TestClient,
+  id: Str,
+  card: Str,
+  started_at: Moment,
+  cents: Int = 1250,
+) -> Reply {
+  station.post("/charges", json.encode(Charge { id, card, started_at, cents }))
+}

@@ -3,6 +3,7 @@
 import error
 import server/saved_state { Tx }
 import server/store
+import ./liability { Reason }
 import ./local_list { LocalList }
 
 // `rank` is the number by which the server library knows a role.
@@ -53,6 +54,30 @@ ListIndexes is store.Indexes<Text, LocalList> {
   }
 }
 
+// Euro cents. The limit is far above the price of any one charge.
+pub type Cents = Int where 0 <= it <= 10_000_000
+
+pub data Charge {
+  card: Text,
+  issuer: Text?,  // none if the card was unknown
+  started_at: Moment,
+  received_at: Moment,
+  cents: Cents,
+  reason: Reason,
+}
+
+pub data ChargeIndexes {
+  received_at: store.Index<Moment>,
+  issuer_and_received_at: store.Index<(Text, Moment)>,
+}
+
+ChargeIndexes is store.Indexes<(Text, Text), Charge> {
+  fn add_keys(edit self, _key: (Text, Text), charge: Charge) {
+    @received_at.add(charge.received_at)
+    if charge.issuer is some(issuer) { @issuer_and_received_at.add((issuer, charge.received_at)) }
+  }
+}
+
 pub type State {
   // Issuers and stations, by id. The operator's token is a setting, so it has no row.
   pub accounts: store.Table<Text, Account, store.InMemory, AccountIndexes> = store.Table(),
@@ -65,6 +90,9 @@ pub type State {
 
   // By station, time and card. The value is that card's `original`, which gets the credit.
   pub visits: store.Table<(Text, Moment, Text), Text> = store.Table(),
+
+  // By station and the station's id for the charge. These are kept for good, so they're on disk.
+  pub charges: store.Table<(Text, Text), Charge, store.OnDisk, ChargeIndexes> = store.Table(),
 }
 
 pub State is store.Tables
@@ -84,7 +112,7 @@ pub State is saved_state.Stored {
 
   fn rules(before: State, after: State, edit tx: Tx) {
     // A new table won't compile until it's listed here.
-    State { accounts, cards, lists, visits: _ } = after
+    State { accounts, cards, lists, visits: _, charges } = after
 
     by_operator = accounts.all_changes(before.accounts, (_, _, _) => tx.role == Role.operator.rank)
     tx.guard_rule("only the operator changes accounts", by_operator)
@@ -112,5 +140,7 @@ pub State is saved_state.Stored {
       },
     )
     tx.guard_rule("a new batch never adds a blocked card", none_blocked)
+
+    tx.guard_rule("a charge never changes", charges.all_old_rows(before.charges, _ => false))
   }
 }

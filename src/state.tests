@@ -3,9 +3,18 @@
 
 const start = Moment.epoch()
 
+const charge = Charge {
+  card: "STOLEN",
+  issuer: "laadpas",
+  started_at: start,
+  received_at: start,
+  cents: 1250,
+  reason: :after_block,
+}
+
 fn card_of(issuer: Str, id: Str) -> Card { Card { issuer, original: id, added_at: start } }
 
-// Laadpas has the cards A and STOLEN, which is blocked. Delft holds STOLEN.
+// Laadpas has the cards A and STOLEN, which is blocked. Delft holds STOLEN, and let it charge.
 fn example() -> State {
   var state = State {}, list = LocalList(2, 2)
   state.cards.insert("A", card_of("laadpas", "A"))
@@ -13,6 +22,7 @@ fn example() -> State {
   _ = list.next_batch(["STOLEN"], Set())
   list.report_version(1)
   state.lists.insert("delft", list)
+  state.charges.insert(("delft", "1"), charge)
   state
 }
 
@@ -56,4 +66,11 @@ test "a new batch never adds a blocked card" {
   var list = LocalList(2, 2)
   _ = list.next_batch([card], Set())
   expect is_allowed("gouda", :station, state => state.lists.insert("gouda", list)) == (card == "A")
+}
+
+test "a charge never changes" {
+  changed = Charge { ..charge, reason: :before_block }
+  expect is_allowed("delft", :station, state => state.charges.put(("delft", "2"), charge))
+  expect not is_allowed("delft", :station, state => state.charges.put(("delft", "1"), changed))
+  expect not is_allowed("delft", :station, state => state.charges.remove(("delft", "1")))
 }

@@ -1,0 +1,107 @@
+// The charges that stations allowed while they were offline, each with who pays for it.
+import error
+import json { Json }
+import server/http { Request, Response }
+import server/verbs { Verbs }
+import ./access { AsBackOffice, AsStation }
+import ./ids { CardId, ChargeId }
+import ./liability { CardHistory, Payer, Reason }
+import ./paging
+import ./state { database, Cents, Charge, State }
+
+pub fn add_routes(edit router: http.Router<Text>) {
+  router.write("POST /charges", report)
+  router.read("GET /charges", list)
+}
+
+data ChargeView {
+  station: Text,
+  id: Text,
+  card: Text,
+  issuer: Text?,
+  started_at: Moment,
+  received_at: Moment,
+  cents: Int,
+  payer: Payer,
+  reason: Reason,
+}
+
+ChargeView is Json { writes_null = true }
+
+fn view(station: Str, id: Str, charge: Charge) -> ChargeView {
+  Charge { card, issuer, started_at, received_at, cents, reason } = charge
+  ChargeView {
+    station,
+    id,
+    card,
+    issuer,
+    started_at,
+    received_at,
+    cents,
+    payer: reason.payer,
+    reason,
+  }
+}
+
+data NewCharge is Json { id: ChargeId, card: CardId, started_at: Moment, cents: Cents }
+
+fn report(caller: AsStation, request: Request, new: NewCharge) -> Response {
+  database.write(request, caller.user, (state, tx) => {
+    station = tx.user_id
+    if state.charges.get((station, new.id)) is some(first) {
+      if (first.card, first.started_at, first.cents) != (new.card, new.started_at, new.cents) {
+        fail error.conflict("This station used that id for another charge.", code: "id_taken")
+      }
+
+      return http.json_of(200, view(station, new.id, first))
+    }
+
+    charge = settle(state, new, tx.now)
+    state.charges.insert((station, new.id), charge)
+    http.json_of(201, view(station, new.id, charge))
+  })
+}
+
+fn settle(state: State, new: NewCharge, now: Moment) -> Charge {
+  card = state.cards.get(new.card)
+  history =
+    card.map(known => CardHistory { added_at: known.added_at, blocked_at: known.blocked_at })
+  Charge {
+    card: new.card,
+    issuer: card?.issuer,
+    started_at: new.started_at,
+    received_at: now,
+    cents: new.cents,
+    reason: liability.decide(history, new.started_at),
+  }
+}
+
+data Charges { charges: List<ChargeView>, next: Text? }
+Charges is Json { writes_null = true }
+
+data Received is http.Query { since: Moment = Moment.epoch() }
+
+// Lists charges in the order that they arrived.
+fn list(
+  caller: AsBackOffice,
+  request: Request,
+  received: Received,
+  wanted: paging.Wanted,
+) -> Charges {
+  database.read(request, state => {
+    page = if caller.only_issuer() is some(issuer) {
+      state.charges
+        .all_by(it => it.issuer_and_received_at)
+        .under(issuer)
+        .from((issuer, received.since))
+        .page(wanted.from, wanted.limit, ((station, id), charge) => some(view(station, id, charge)))
+    } else {
+      state.charges
+        .all_by(it => it.received_at)
+        .from(received.since)
+        .page(wanted.from, wanted.limit, ((station, id), charge) => some(view(station, id, charge)))
+    }
+
+    Charges { charges: page.items, next: page.next }
+  })
+}

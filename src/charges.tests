@@ -1,0 +1,73 @@
+import tasks
+import server/scenarios { wait }
+import ./scene { charge, issuer_with_cards, new_station, operator, station_holding, with_server }
+
+with scenarios
+
+test "late charges are judged by when they began" {
+  with_server(() => {
+    issuer = issuer_with_cards("laadpas", ["A"])
+    delft = station_holding("delft", ["A"])
+    early = Clock.now()
+    wait(1h)
+    _ = issuer.post("/cards/A/block", "")
+    wait(1h)
+    expect charge(delft, "1", "A", early).text_at("payer") == "issuer"
+    expect charge(delft, "2", "A", Clock.now()).text_at("payer") == "network"
+    expect charge(delft, "3", "A", Moment.epoch()).text_at("reason") == "implausible_time"
+  })
+}
+
+test "a repeated charge keeps its first decision, and its id can't be used for another" {
+  with_server(() => {
+    (delft, began) = (new_station("delft"), Clock.now())
+    first = charge(delft, "1", "A", began)
+    expect first.status() == 201 and first.text_at("reason") == "unknown_card"
+
+    _ = issuer_with_cards("laadpas", ["A"])
+    again = charge(delft, "1", "A", began)
+    expect again.status() == 200 and again.body == first.body
+    expect charge(delft, "1", "B", began).status() == 409
+    expect charge(delft, "1", "A", began + 1s).status() == 409
+    expect charge(delft, "1", "A", began, cents: 1).status() == 409
+    expect charge(delft, "2", "A", began, cents: -1).status() == 400
+    expect charge(new_station("gouda"), "1", "A", began).status() == 201
+  })
+}
+
+test "an issuer lists its own cards' charges, and the operator all of them, as they arrived" {
+  with_server(() => {
+    (laad, laadpas) = (issuer_with_cards("laad", ["A"]), issuer_with_cards("laadpas", ["B"]))
+    (delft, began) = (new_station("delft"), Clock.now())
+    for (id, card) in [("z", "A"), ("y", "B"), ("x", "A"), ("w", "UNKNOWN")] {
+      _ = charge(delft, id, card, began)
+      wait(1h)
+    }
+
+    expect ids_in(laad.get("/charges")) == "z x" and ids_in(laadpas.get("/charges")) == "y"
+    expect ids_in(laad.get("/charges?since={began + 30m}")) == "x"
+    expect ids_in(operator().get("/charges?since={began + 30m}")) == "y x w"
+    first = operator().get("/charges?limit=3")
+    expect ids_in(first) == "z y x"
+    expect ids_in(operator().get("/charges?from={first.text_at("next")}")) == "w"
+  })
+}
+
+fn ids_in(reply: scenarios.Reply) -> Text {
+  List.filled_by(reply.int_at("charges.size"), i => reply.text_at("charges.{i}.id")).join(" ")
+}
+
+test "whatever fails, an acknowledged charge is kept, and retries count it once" {
+  with_server(() => {
+    issuer = issuer_with_cards("laadpas", ["A"])
+    (delft, began) = (new_station("delft"), Clock.now())
+    replies = simulate(() => tasks.map_index(2, _ => charge(delft, "1", "A", began)))
+    expect replies.count(reply => reply.end is :status(201)) <= 1
+    if replies.any(reply => reply.end is :status(200 | 201)) {
+      expect ids_in(issuer.get("/charges")) == "1"
+    }
+
+    expect charge(delft, "1", "A", began).int_at("cents") == 1250
+    expect ids_in(issuer.get("/charges")) == "1"
+  })
+}
