@@ -31,7 +31,7 @@ pub fn main() {
   host = settings.host("HOST") else "127.0.0.1"
   port = settings.port("PORT") else 8080
   operator_token = access.read_operator_token()
-  http_config = http.Config { max_body: 65_536 }
+  http_config = http.Config { max_body: 131_072 }
 
   // Check the settings first, since opening the data may upgrade it, and that can't be undone.
   http_config.validate(host)

@@ -1,0 +1,104 @@
+// Runs the built server with the largest list, batch and visit history that it allows, and kills it
+// in the middle of a withdrawal.
+import exec
+import json { Json }
+import settings
+import tasks
+import web
+
+const capacity = 2_000
+const visits_per_report = 500
+const reports = 40
+
+data Account is Json { token: Text }
+data Card is Json { status: Text }
+data Visit is Json { card: Text, at: Moment }
+data Receipt is Json { recorded: Int }
+type Change = remove(Text) | add(Text)
+data Batch is Json { version: Int, changes: List<Change> }
+data Charge is Json { id: Text, card: Text, started_at: Moment, cents: Int }
+data Decision is Json { payer: Text }
+data Decisions is Json { charges: List<Decision> }
+
+// Starts the server, and waits until it says that it's ready.
+fn start(operator_token: Str) -> exec.Child {
+  program = settings.program("PROGRAM") else panic("PROGRAM isn't set")
+  options = exec.Start {
+    output: :pipe,
+    env: [exec.Variable { name: "OPERATOR_TOKEN", value: operator_token }],
+    overrides: exec.any_environment(),
+  }
+
+  :started(server) = exec.start(program, options) else panic("the server didn't start")
+  if Exec.stream(server, :output)?.next() is none { panic("the server didn't start") }
+  server
+}
+
+fn client(token: Text) -> web.Client {
+  url = settings.url("URL") else panic("URL isn't set")
+  web.Client { site: web.site(url), auth: web.bearer_from_secret(copy token, url) }
+}
+
+fn card(number: Int) -> Text { number.zero_pad(36) }
+
+fn with_id(id: Str) -> Text { json.object().put("id", id).finish() }
+
+fn sync(station: web.Client, version: Int) -> Batch {
+  began = Clock.monotonic()
+  batch = station.post_json<Batch>("/sync", json.object().put("version", version).finish())
+  Log.line("a sync of {batch.changes.size} changes took {Clock.monotonic() - began}")
+  batch
+}
+
+// Each visit is by another card, and card 0 came last.
+fn report_visits(issuer: web.Client, station: web.Client) {
+  now = Clock.now()
+  for report in 0..reports {
+    visits = tasks.map_index(visits_per_report, max_tasks: 64, i => {
+      number = report * visits_per_report + i
+      _ = issuer.post_json<Card>("/cards", with_id(card(number)))
+      Visit { card: card(number), at: now - 1m * number }
+    })
+
+    receipt = station.post_json<Receipt>("/visits", json.object().put("visits", visits).finish())
+    if receipt.recorded != visits_per_report { panic("a visit wasn't recorded") }
+  }
+}
+
+fn main() {
+  operator_token = "the-operators-test-token"
+  var server = start(operator_token)
+  operator = client(operator_token)
+  issuer = client(operator.post_json<Account>("/issuers", with_id("laadpas")).token)
+  sizes = json.object().put("id", "delft").put("capacity", capacity).put("batch_limit", capacity)
+  station = client(operator.post_json<Account>("/stations", sizes.finish()).token)
+  report_visits(issuer, station)
+
+  filled = sync(station, 0)
+  if filled.changes != List.filled_by(capacity, i => Change.add(card(i))) {
+    panic("the list isn't the latest visitors")
+  }
+
+  stolen = card(capacity - 1)
+  _ = issuer.post_json<Card>("/cards/{stolen}/block", "\{}")
+  _ = exec.stop(server, :kill, 0s)
+  server = start(operator_token)
+
+  removal = sync(station, filled.version)
+  if removal.changes != [:remove(stolen), :add(card(capacity))] { panic("the block was lost") }
+  if issuer.get_json<Card>("/cards/{stolen}").status != "blocked" { panic("withdrawn too soon") }
+  _ = sync(station, removal.version)
+  if issuer.get_json<Card>("/cards/{stolen}").status != "withdrawn" { panic("never withdrawn") }
+
+  _ = tasks.map_index(500, max_tasks: 64, i => {
+    charge = Charge { id: i.zero_pad(48), card: stolen, started_at: Clock.now(), cents: 10_000_000 }
+    station.post_json<Decision>("/charges", json.encode(charge))
+  })
+
+  page = issuer.get_json<Decisions>("/charges?limit=500")
+  if page.charges.count(charge => charge.payer == "network") != 500 {
+    panic("the network doesn't bear every charge")
+  }
+
+  if exec.stop(server, :term, 10s) is not :exited(0) { panic("the server didn't stop cleanly") }
+}
