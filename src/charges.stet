@@ -63,6 +63,22 @@ fn report(caller: AsStation, request: Request, new: NewCharge) -> Response {
 }
 
 fn settle(state: State, new: NewCharge, now: Moment) -> Charge {
+  // An issuer never pays for a charge that began after its block, or for a card that isn't its own.
+  claim if result.reason.payer == :issuer {
+    state.cards.row(result.card) is some(used)
+      and result.issuer == some(used.issuer)
+      and not (used.blocked_at is some(blocked_at) and blocked_at <= result.started_at)
+  }
+
+  // The network never pays for a card that's in good standing.
+  claim if state.cards.row(new.card) is some(used) and used.blocked_at is none {
+    result.reason.payer == :issuer
+  }
+
+  claim result.card == new.card
+    and result.started_at == new.started_at
+    and result.cents == new.cents
+
   card = state.cards.get(new.card)
   history =
     card.map(known => CardHistory { added_at: known.added_at, blocked_at: known.blocked_at })

@@ -15,6 +15,12 @@ pub data CardHistory { added_at: Moment, blocked_at: Moment? }
 
 // `started_at` comes from the station's clock, which may be wrong.
 pub fn decide(history: CardHistory?, started_at: Moment) -> Reason {
+  claim (result.payer == :issuer)
+    == (history is some(known) and match known.blocked_at {
+      none => true
+      some(end) => known.added_at <= started_at < end
+    })
+
   card = history else return :unknown_card
 
   // The charge has arrived, so it came before any block, whatever that clock says.

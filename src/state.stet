@@ -125,7 +125,8 @@ pub State is saved_state.Stored {
       was?.blocked_at is none or card?.blocked_at == was?.blocked_at
     })
 
-    tx.guard_rule("a block is final", blocks_stand)
+    kept_blocks = tx.keeps_rule("a block is final", blocks_stand)
+    proved require kept_blocks
 
     own_list =
       lists.all_changes(before.lists, (station, was, _) => was is none or station == tx.user_id)
@@ -141,6 +142,8 @@ pub State is saved_state.Stored {
     )
     tx.guard_rule("a new batch never adds a blocked card", none_blocked)
 
-    tx.guard_rule("a charge never changes", charges.all_old_rows(before.charges, _ => false))
+    charges_stand =
+      tx.keeps_rule("a charge never changes", charges.all_old_rows(before.charges, _ => false))
+    proved require charges_stand
   }
 }
