@@ -20,6 +20,11 @@ pub fn add_routes(edit router: http.Router<Text>) {
 type Status = active | blocked | withdrawn
 
 fn status(state: State, id: Str) -> Status {
+  claim (result == :withdrawn)
+    == (state.cards.row(id)?.blocked_at is not none and every station: Text {
+      if state.lists.row(station) is some(list) { not list.might_hold.has(id) }
+    })
+
   if not state.is_blocked(id) { return :active }
   if state.lists.count_by(it => it.might_hold, id) == 0 { :withdrawn } else { :blocked }
 }

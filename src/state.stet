@@ -50,6 +50,10 @@ pub data ListIndexes { might_hold: store.Index<Text> }
 
 ListIndexes is store.Indexes<Text, LocalList> {
   fn add_keys(edit self, _station: Text, list: LocalList) {
+    claim every card: Text {
+      @might_hold.has(card) == ((old @might_hold).has(card) or list.might_hold.has(card))
+    }
+
     for card in list.might_hold { @might_hold.add(card) }
   }
 }
