@@ -31,13 +31,37 @@ pub fn LocalList.new(capacity: Capacity, batch_limit: BatchLimit) -> LocalList {
   LocalList { capacity, batch_limit }
 }
 
+// Until each of these cards that's blocked has been removed, there are changes, and they only
+// remove blocked cards.
+pub spec fn blocked_go_first(changes: [Change], cards: Set<Text>, blocked: Set<Text>) -> Bool {
+  every card in cards {
+    if blocked.has(card) {
+      changes.size > 0 and every i in 0..changes.size {
+        changes[..i].has(:remove(card)) or (changes[i] is :remove(other) and blocked.has(other))
+      }
+    }
+  }
+}
+
 // Returns the batch to send next, or none if the list is up to date. `ranking` has the cards that
 // deserve a place, best first. `blocked` has to have every blocked card that the station might
 // hold.
 pub fn LocalList.next_batch(edit self, ranking: [Text], blocked: Set<Text>) -> Batch? {
-  changes = @plan(ranking, blocked)
+  claim @might_hold.has_all(old @might_hold)
+  claim every card in @might_hold { (old @might_hold).has(card) or ranking.has(card) }
+  claim match result {
+    none => not @might_hold.has_any(blocked)
+    some(batch) => batch.changes.size <= @batch_limit
+      and blocked_go_first(batch.changes, old @might_hold, blocked)
+      and every change in batch.changes {
+        if change is :add(card) { not blocked.has(card) and @might_hold.has(card) }
+      }
+  }
+
+  var wanted = ranking.filter(card => not blocked.has(card))
+  wanted.truncate(@capacity)
+  changes = @plan(wanted, blocked)
   if changes.is_empty() { return none }
-  if @unconfirmed is some(sent) and sent.changes == changes { return sent }
 
   for change in changes {
     match change {
@@ -46,29 +70,36 @@ pub fn LocalList.next_batch(edit self, ranking: [Text], blocked: Set<Text>) -> B
     }
   }
 
+  if @unconfirmed is some(sent) and sent.changes == changes { return sent }
   @last_sent_version += 1
   @unconfirmed = Batch { version: @last_sent_version, changes }
   @unconfirmed
 }
 
 // Additions come last. By then only wanted cards are left, and those fit.
-fn LocalList.plan(self, ranking: [Text], blocked: Set<Text>) -> List<Change> {
-  var wanted = ranking.filter(card => not blocked.has(card))
-  wanted.truncate(@capacity)
-
-  var changes = List<Change>()
-  for card in @might_hold {
-    if blocked.has(card) { changes.push(:remove(card)) }
+fn LocalList.plan(self, wanted: [Text], blocked: Set<Text>) -> List<Change> {
+  claim result.size <= @batch_limit
+  claim blocked_go_first(result, @might_hold, blocked)
+  claim every i in 0..result.size {
+    if result[i] is :add(added) {
+      wanted.has(added)
+        and every card in @might_hold { wanted.has(card) or result[..i].has(:remove(card)) }
+    }
   }
 
-  for card in @might_hold {
-    if not blocked.has(card) and not wanted.has(card) { changes.push(:remove(card)) }
+  held = @might_hold.keys()
+  urgent = held.filter(card => blocked.has(card)).map(card => Change.remove(card))
+  unwanted = held
+    .filter(card => not blocked.has(card) and not wanted.has(card))
+    .map(card => Change.remove(card))
+  missing = wanted.filter(card => not @surely_holds.has(card)).map(card => Change.add(card))
+  prove every card in @might_hold {
+    if blocked.has(card) { urgent.has(:remove(card)) }
   }
 
-  for card in wanted {
-    if not @surely_holds.has(card) { changes.push(:add(card)) }
-  }
+  prove every card in @might_hold { wanted.has(card) or (urgent + unwanted).has(:remove(card)) }
 
+  var changes = urgent + unwanted + missing
   changes.truncate(@batch_limit)
   changes
 }
@@ -78,6 +109,14 @@ pub data UnknownVersion {}
 
 // Takes the station's word for the last batch that it applied in full.
 pub fn LocalList.report_version(edit self, version: Int) {
+  // A card stops counting as held just when the station confirms a batch that removes it.
+  claim every card in old @might_hold {
+    @might_hold.has(card)
+      or (old @unconfirmed is some(sent)
+        and sent.version == version
+        and sent.changes.has(:remove(card)))
+  }
+
   if version == blank_version {
     // This report may have been delayed, so it's no evidence that any card has gone.
     @surely_holds.clear()

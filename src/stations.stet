@@ -29,6 +29,17 @@ fn sync(caller: AsStation, body: SyncRequest) -> SyncResponse {
 }
 
 fn confirm_and_plan(edit state: State, station: Str, version: Int, now: Moment) -> Batch? {
+  // Nothing is added until every blocked card that the station might hold has been removed.
+  claim if succeeds and result is some(sent) and state.lists.row(station) is some(saved) {
+    every i, change in sent.changes {
+      if change is :add(_) {
+        every card in saved.might_hold {
+          if state.is_blocked(card) { sent.changes[..i].has(:remove(card)) }
+        }
+      }
+    }
+  }
+
   var list = state.lists.get(station) else panic("every station's account has a list")
   list.report_version(version) catch _ {
     fail error.conflict("Wipe the list, and report version 0.", code: "unknown_version")

@@ -56,6 +56,10 @@ fn record(edit state: State, station: Str, visits: [ReportedVisit], now: Moment)
 // Returns the cards that deserve a place on this station's list, best first. A replacement gets the
 // visits of the cards that came before it.
 pub fn ranking_at(state: State, station: Str, now: Moment) -> List<Text> {
+  claim every card in result {
+    state.cards.row(card) is some(known) and known.blocked_at is none
+  }
+
   visits =
     state.visits.all().under(station).map(row => Visit { card: row.value(), at: row.key().1 })
   ranking.rank(visits, now).filter_map(original => {
