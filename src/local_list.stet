@@ -4,6 +4,8 @@
 // point. So a card that's named in a batch is in doubt from when that is sent until it's confirmed.
 // Each batch is right for every list that the station might have, which lets a new one take the
 // place of an unconfirmed one as soon as a card is blocked.
+part local_list_spec
+
 import server/store
 
 pub type Capacity = Int where 1 <= it <= 2_000
@@ -24,23 +26,20 @@ pub type LocalList {
   pub readonly last_sent_version: Int = blank_version,
   pub readonly unconfirmed: Batch? = none,
 }
+  claim every method {
+    @capacity == old @capacity
+      and @batch_limit == old @batch_limit
+      and @last_sent_version >= old @last_sent_version
+  }
 
 pub LocalList is store.Row
 
 pub fn LocalList.new(capacity: Capacity, batch_limit: BatchLimit) -> LocalList {
-  LocalList { capacity, batch_limit }
-}
+  claim result.allows(SpecSet<Text>())
+    and result.capacity == capacity
+    and result.batch_limit == batch_limit
 
-// Until each of these cards that's blocked has been removed, there are changes, and they only
-// remove blocked cards.
-pub spec fn blocked_go_first(changes: [Change], cards: Set<Text>, blocked: Set<Text>) -> Bool {
-  every card in cards {
-    if blocked.has(card) {
-      changes.size > 0 and every i in 0..changes.size {
-        changes[..i].has(:remove(card)) or (changes[i] is :remove(other) and blocked.has(other))
-      }
-    }
-  }
+  LocalList { capacity, batch_limit }
 }
 
 // Returns the batch to send next, or none if the list is up to date. `ranking` has the cards that
@@ -58,10 +57,35 @@ pub fn LocalList.next_batch(edit self, ranking: [Text], blocked: Set<Text>) -> B
       }
   }
 
+  // Whatever the station really holds, its list fits at every step of the batch. At the end, the
+  // cards that a confirmation would stop counting have really gone.
+  claim every held: SpecSet<Text> {
+    if (old self).allows(held) and result is some(batch) {
+      (every done in 0..=batch.changes.size { @allows(applied(held, batch.changes[..done])) })
+        and every card: Text {
+          if batch.changes.has(:remove(card)) { not applied(held, batch.changes).has(card) }
+        }
+    }
+  }
+
+  // Two different batches never have the same version.
+  claim if result is some(batch) {
+    @unconfirmed == result
+      and (result == old @unconfirmed
+        or old @last_sent_version < batch.version <= @last_sent_version)
+  }
+
   var wanted = ranking.filter(card => not blocked.has(card))
   wanted.truncate(@capacity)
   changes = @plan(wanted, blocked)
   if changes.is_empty() { return none }
+  prove every held: SpecSet<Text> {
+    every done in 0..=changes.size {
+      if @allows(held) { applied(held, changes[..done]).size() <= @capacity }
+    }
+  } by {
+    if @allows(held) { fits_partway(self, held, changes, wanted, done) }
+  }
 
   for change in changes {
     match change {
@@ -80,11 +104,9 @@ pub fn LocalList.next_batch(edit self, ranking: [Text], blocked: Set<Text>) -> B
 fn LocalList.plan(self, wanted: [Text], blocked: Set<Text>) -> List<Change> {
   claim result.size <= @batch_limit
   claim blocked_go_first(result, @might_hold, blocked)
-  claim every i in 0..result.size {
-    if result[i] is :add(added) {
-      wanted.has(added)
-        and every card in @might_hold { wanted.has(card) or result[..i].has(:remove(card)) }
-    }
+  claim makes_room_first(result, @might_hold, wanted)
+  claim every change in result {
+    if change is :remove(card) { blocked.has(card) or not wanted.has(card) }
   }
 
   held = @might_hold.keys()
@@ -109,7 +131,7 @@ pub data UnknownVersion {}
 
 // Takes the station's word for the last batch that it applied in full.
 pub fn LocalList.report_version(edit self, version: Int) {
-  // A card stops counting as held just when the station confirms a batch that removes it.
+  // A card stops counting as held only when the station confirms a batch that removes it.
   claim every card in old @might_hold {
     @might_hold.has(card)
       or (old @unconfirmed is some(sent)

@@ -29,11 +29,12 @@ fn sync(caller: AsStation, body: SyncRequest) -> SyncResponse {
 }
 
 fn confirm_and_plan(edit state: State, station: Str, version: Int, now: Moment) -> Batch? {
-  // Nothing is added until every blocked card that the station might hold has been removed.
+  // No blocked card is added, and no other until every blocked card that the station might hold has
+  // been removed.
   claim if succeeds and result is some(sent) and state.lists.row(station) is some(saved) {
     every i, change in sent.changes {
-      if change is :add(_) {
-        every card in saved.might_hold {
+      if change is :add(added) {
+        not state.is_blocked(added) and every card in saved.might_hold {
           if state.is_blocked(card) { sent.changes[..i].has(:remove(card)) }
         }
       }
