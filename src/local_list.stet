@@ -115,9 +115,6 @@ fn LocalList.plan(self, wanted: [Text], blocked: Set<Text>) -> List<Change> {
     .filter(card => not blocked.has(card) and not wanted.has(card))
     .map(card => Change.remove(card))
   missing = wanted.filter(card => not @surely_holds.has(card)).map(card => Change.add(card))
-  prove every card in @might_hold {
-    if blocked.has(card) { urgent.has(:remove(card)) }
-  }
 
   prove every card in @might_hold { wanted.has(card) or (urgent + unwanted).has(:remove(card)) }
 

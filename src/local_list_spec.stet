@@ -50,7 +50,6 @@ proof fn fits_partway(
 
   if done > 0 {
     fits_partway(list, held, changes, wanted, done - 1)
-    prove changes[..done][..done - 1] == changes[..done - 1]
     if changes[done - 1] is :add(_) {
       pigeonhole(applied(held, changes[..done]).keys(), card => card, wanted)
     }
