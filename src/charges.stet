@@ -70,8 +70,10 @@ fn settle(state: State, new: NewCharge, now: Moment) -> Charge {
       and not (used.blocked_at is some(blocked_at) and blocked_at <= result.started_at)
   }
 
-  // The network never pays for a card that's in good standing.
-  claim if state.cards.row(new.card) is some(used) and used.blocked_at is none {
+  // The network never pays for a card that's in good standing, or was when the charge began.
+  claim if state.cards.row(new.card) is some(used)
+      and (used.blocked_at is none
+        or (used.blocked_at is some(end) and used.added_at <= new.started_at < end)) {
     result.reason.payer == :issuer
   }
 
