@@ -18,3 +18,26 @@
 5. An issuer never pays for a charge that began after it had blocked the card.
 6. A charge is counted once, and who pays for it never changes.
 7. Nobody sees or changes another issuer's cards and charges, or speaks for another station.
+
+## Other rules
+- Issuers and stations share one set of ids. Those, and a charge's id, have 1 to 48 letters, digits,
+  hyphens or underscores.
+- A station's capacity and batch limit are fixed when it's added.
+- A card's id has 1 to 36 capital letters, digits or hyphens. It's unique across issuers and is never
+  used again, so an issuer can learn that an id is taken. Otherwise another issuer's card is a 404.
+- Blocking a card again changes nothing. A card can be replaced once, whether or not it's blocked.
+- A visit is ignored if its card is unknown or was blocked by then, if it's 90 days old, or if it's
+  over 5 minutes in the future. The same card, station and time count once.
+- A charge isn't a visit. A station reports both.
+- A tie in the ranking goes to the later visitor, and then to the lower id of the original card.
+- A card leaves a list after 90 days with no visit, even if there's room for it.
+- A station's expired visits are deleted when it next reports any. A report that would leave it with
+  over 20,000 is refused whole, with 409 `too_many_visits`. Cards and charges have no quota.
+- An unconfirmed batch is sent again under the same version while it's still right, except that a
+  sync from version 0 always gets a new one. So versions may skip numbers.
+- If a station confirms a batch that has since been replaced, its changes may be sent again.
+- A station that reports version 0 still has to confirm each removal.
+- A version that's older than the confirmed one, or newer than any sent, gets `unknown_version` and
+  changes nothing. It may be a delayed request, so a withdrawn card stays withdrawn.
+- A charge is 0 to 10,000,000 euro cents, and is accepted whether or not its card was on the list.
+  Sending it again returns the first decision. Other details under the same id get 409.
