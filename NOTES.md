@@ -41,3 +41,4 @@
   changes nothing. It may be a delayed request, so a withdrawn card stays withdrawn.
 - A charge is 0 to 10,000,000 euro cents, and is accepted whether or not its card was on the list.
   Sending it again returns the first decision. Other details under the same id get 409.
+- A charge is taken however wrong the station's clock is, if its time is in the years 0 to 9999 UTC.

@@ -43,7 +43,12 @@ fn view(station: Str, id: Str, charge: Charge) -> ChargeView {
   }
 }
 
-data NewCharge is Json { id: ChargeId, card: CardId, started_at: Moment, cents: Cents }
+// An offset can put a time outside RFC 3339's years, and an issuer then couldn't read its list.
+type StartTime = Moment
+  where -62_167_219_200_000_000 <= it.micros() < 253_402_300_800_000_000,
+    "must be in the years 0 to 9999"
+
+data NewCharge is Json { id: ChargeId, card: CardId, started_at: StartTime, cents: Cents }
 
 fn report(caller: AsStation, request: Request, new: NewCharge) -> Response {
   database.write(request, caller.user, (state, tx) => {

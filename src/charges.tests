@@ -1,3 +1,4 @@
+import json
 import tasks
 import server/scenarios { wait }
 import ./scene { charge, issuer_with_cards, new_station, operator, station_holding, with_server }
@@ -15,6 +16,22 @@ test "late charges are judged by when they began" {
     expect charge(delft, "1", "A", early).text_at("payer") == "issuer"
     expect charge(delft, "2", "A", Clock.now()).text_at("payer") == "network"
     expect charge(delft, "3", "A", Moment.epoch()).text_at("reason") == "implausible_time"
+  })
+}
+
+test "any clock's charge is taken, unless its time can't be written in UTC" {
+  with_server(() => {
+    delft = new_station("delft")
+    (started_at, status) = each(
+      ("0000-01-01T00:00:00Z", 201),
+      ("9999-12-31T23:59:59Z", 201),
+      ("0000-01-01T00:00:00+23:00", 400),
+      ("9999-12-31T23:59:59-23:00", 400),
+    )
+
+    body =
+      json.object().put("id", "1").put("card", "A").put("started_at", started_at).put("cents", 5)
+    expect delft.post("/charges", body.finish()).status() == status
   })
 }
 
