@@ -82,8 +82,9 @@ The proofs trust the store, and that stations follow the steps above.
 - Planning a batch never stops counting a card as possibly held. A confirmation does so only if it's
   of the latest batch, and that batch removes the card.
 - A card's status is `withdrawn` exactly when it's blocked and no station might hold it.
-- An issuer never pays for a charge that's dated at or after its block. It always pays for its
-  unblocked cards, and for charges dated from when it added the card until it blocked it.
+- If a card is blocked when its charge arrives, the issuer pays just when the charge is dated from
+  when it added the card until it blocked it. If the card isn't blocked yet, the issuer pays whatever
+  the date, and a later block doesn't change that.
 - No route undoes a block or moves its time, or changes or removes a saved charge.
 
 **Checked on every change:** only the operator changes accounts, only its issuer a card, and only

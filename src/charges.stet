@@ -68,7 +68,8 @@ fn report(caller: AsStation, request: Request, new: NewCharge) -> Response {
 }
 
 fn settle(state: State, new: NewCharge, now: Moment) -> Charge {
-  // An issuer never pays for a charge that began after its block, or for a card that isn't its own.
+  // An issuer never pays for a card that isn't its own, or for a charge that arrives after its
+  // block and is dated at or after it.
   claim if result.reason.payer == :issuer {
     state.cards.row(result.card) is some(used)
       and result.issuer == some(used.issuer)

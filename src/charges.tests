@@ -19,6 +19,20 @@ test "late charges are judged by when they began" {
   })
 }
 
+test "a charge that arrives before the block stays the issuer's, even if it's dated after it" {
+  with_server(() => {
+    issuer = issuer_with_cards("laadpas", ["A"])
+    (delft, next_year) = (new_station("delft"), Clock.now() + 24h * 365)
+    first = charge(delft, "1", "A", next_year)
+    expect first.text_at("payer") == "issuer" and first.text_at("reason") == "card_not_blocked"
+
+    _ = issuer.post("/cards/A/block", "")
+    expect charge(delft, "1", "A", next_year).body == first.body
+    expect issuer.get("/charges").json_at("charges.0") == first.body
+    expect charge(delft, "2", "A", next_year).text_at("payer") == "network"
+  })
+}
+
 test "any clock's charge is taken, unless its time can't be written in UTC" {
   with_server(() => {
     delft = new_station("delft")
