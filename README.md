@@ -85,6 +85,8 @@ The proofs trust the store, and that stations follow the steps above.
 - If a card is blocked when its charge arrives, the issuer pays just when the charge is dated from
   when it added the card until it blocked it. If the card isn't blocked yet, the issuer pays whatever
   the date, and a later block doesn't change that.
+- Every charge that any route saves has that payer, its card's issuer, and the station that sent it.
+  `POST /charges` saves the card, time and amount that were sent, once, and shows what it saved.
 - No route undoes a block or moves its time, or changes or removes a saved charge.
 
 **Checked on every change:** only the operator changes accounts, only its issuer a card, and only

@@ -43,6 +43,18 @@ fn view(station: Str, id: Str, charge: Charge) -> ChargeView {
   }
 }
 
+spec fn ChargeView.shows(self, station: Str, id: Str, charge: Charge) -> Bool {
+  @station == station
+    and @id == id
+    and @card == charge.card
+    and @issuer == charge.issuer
+    and @started_at == charge.started_at
+    and @received_at == charge.received_at
+    and @cents == charge.cents
+    and @payer == charge.reason.payer
+    and @reason == charge.reason
+}
+
 // An offset can put a time outside RFC 3339's years, and an issuer then couldn't read its list.
 type StartTime = Moment
   where -62_167_219_200_000_000 <= it.micros() < 253_402_300_800_000_000,
@@ -52,19 +64,44 @@ data NewCharge is Json { id: ChargeId, card: CardId, started_at: StartTime, cent
 
 fn report(caller: AsStation, request: Request, new: NewCharge) -> Response {
   database.write(request, caller.user, (state, tx) => {
-    station = tx.user_id
-    if state.charges.get((station, new.id)) is some(first) {
-      if (first.card, first.started_at, first.cents) != (new.card, new.started_at, new.cents) {
-        fail error.conflict("This station used that id for another charge.", code: "id_taken")
-      }
+    (status, shown) = record(edit state, tx.user_id, new, tx.now)
+    http.json_of(status, shown)
+  })
+}
 
-      return http.json_of(200, view(station, new.id, first))
+// Returns the reply's status and body.
+fn record(edit state: State, station: Str, new: NewCharge, now: Moment) -> (u16, ChargeView) {
+  // A charge is refused only if its id was used for another, and it's counted only the first time.
+  claim match (old state).charges.row((station, new.id)) {
+    none => succeeds and result.0 == 201
+    some(first) => identical(state, old state)
+      and if is_same(first, new) { succeeds and result.0 == 200 } else { fails }
+  }
+
+  // What's saved is what the station sent, and the reply shows what's saved.
+  claim if succeeds {
+    state.charges.row((station, new.id)) is some(saved)
+      and is_same(saved, new)
+      and result.1.shows(station, new.id, saved)
+  }
+
+  claim state.charges.differs_only_at((old state).charges, (station, new.id))
+
+  if state.charges.get((station, new.id)) is some(first) {
+    if (first.card, first.started_at, first.cents) != (new.card, new.started_at, new.cents) {
+      fail error.conflict("This station used that id for another charge.", code: "id_taken")
     }
 
-    charge = settle(state, new, tx.now)
-    state.charges.insert((station, new.id), charge)
-    http.json_of(201, view(station, new.id, charge))
-  })
+    return (200, view(station, new.id, first))
+  }
+
+  charge = settle(state, new, now)
+  state.charges.insert((station, new.id), charge)
+  (201, view(station, new.id, charge))
+}
+
+spec fn is_same(saved: Charge, sent: NewCharge) -> Bool {
+  saved.card == sent.card and saved.started_at == sent.started_at and saved.cents == sent.cents
 }
 
 fn settle(state: State, new: NewCharge, now: Moment) -> Charge {

@@ -1,9 +1,11 @@
 // The stored data, and the rules that every change has to pass. Each change is synced to disk
 // before its response is sent.
+part state_rules
+
 import error
 import server/saved_state { Tx }
 import server/store
-import ./liability { Reason }
+import ./liability { Payer, Reason }
 import ./local_list { LocalList }
 
 // `rank` is the number by which the server library knows a role.
@@ -149,5 +151,21 @@ pub State is saved_state.Stored {
     charges_stand =
       tx.keeps_rule("a charge never changes", charges.all_old_rows(before.charges, _ => false))
     proved require charges_stand
+
+    own_charges = charges.all_changes(before.charges, ((station, _), _, charge) => {
+      station == tx.user_id and charge?.received_at == some(tx.now)
+    })
+
+    kept_own_charges =
+      tx.keeps_rule("a charge is saved for its station, as it arrives", own_charges)
+    proved require kept_own_charges
+
+    settled = charges.all_changes(before.charges, (_, _, saved) => {
+      charge = saved else return true
+      is_fairly_settled(charge, before.cards.get(charge.card))
+    })
+
+    kept_settled = tx.keeps_rule("a charge's payer follows from its card", settled)
+    proved require kept_settled
   }
 }

@@ -12,7 +12,7 @@ const charge = Charge {
   reason: :after_block,
 }
 
-fn card_of(issuer: Str, id: Str) -> Card { Card { issuer, original: id, added_at: start } }
+fn card_of(issuer: Str, id: Str) -> Card { Card { issuer, original: id, added_at: start - 24h } }
 
 // Laadpas has the cards A and STOLEN, which is blocked. Delft holds STOLEN, and let it charge.
 fn example() -> State {
@@ -26,12 +26,17 @@ fn example() -> State {
   state
 }
 
-fn is_allowed(user_id: Str, role: Role, make_edit: fn(edit State)) -> Bool {
+// Returns the first rule that this change to the example breaks.
+fn broken_rule(user_id: Str, role: Role, make_edit: fn(edit State)) -> Text? {
   before = example()
   var after = copy before, tx = saved_state.fake_tx(user_id, start, role.rank)
   make_edit(edit after)
   saved_state.run_rules(before, after, edit tx)
-  tx.broken_rule is none
+  tx.broken_rule.map(broken => copy Str(broken.text()))
+}
+
+fn is_allowed(user_id: Str, role: Role, make_edit: fn(edit State)) -> Bool {
+  broken_rule(user_id, role, make_edit) is none
 }
 
 test "only the operator changes accounts" {
@@ -69,8 +74,31 @@ test "a new batch never adds a blocked card" {
 }
 
 test "a charge never changes" {
-  changed = Charge { ..charge, reason: :before_block }
+  changed = each(Charge { ..charge, reason: :before_block }, Charge { ..charge, cents: 1 })
   expect is_allowed("delft", :station, state => state.charges.put(("delft", "2"), charge))
-  expect not is_allowed("delft", :station, state => state.charges.put(("delft", "1"), changed))
+  expect broken_rule("delft", :station, state => state.charges.put(("delft", "1"), changed))
+    == "a charge never changes"
   expect not is_allowed("delft", :station, state => state.charges.remove(("delft", "1")))
+}
+
+test "a charge is saved for its station, as it arrives" {
+  (station, received_at) = each(("gouda", start), ("delft", start - 1s))
+  new = Charge { ..charge, received_at }
+  expect broken_rule("delft", :station, state => state.charges.put((station, "2"), new))
+    == "a charge is saved for its station, as it arrives"
+}
+
+test "a charge's payer follows from its card" {
+  (card, started_at, right_issuer, right_reason) = each<(Text, Moment, Text?, Reason)>(
+    ("A", start + 1h, "laadpas", :card_not_blocked),
+    ("STOLEN", start - 1h, "laadpas", :before_block),
+    ("STOLEN", start, "laadpas", :after_block),
+    ("STOLEN", start - 25h, "laadpas", :implausible_time),
+    ("UNKNOWN", start, none, :unknown_card),
+  )
+
+  (issuer, reason) = (each<Text?>("laadpas", "rival", none), each(Reason.all))
+  new = Charge { ..charge, card, started_at, issuer, reason }
+  expect is_allowed("delft", :station, state => state.charges.put(("delft", "2"), new))
+    == (issuer == right_issuer and reason == right_reason)
 }
