@@ -87,10 +87,11 @@ The proofs trust the store, and that stations follow the steps above.
   the date, and a later block doesn't change that.
 - Every charge that any route saves has that payer, its card's issuer, and the station that sent it.
   `POST /charges` saves the card, time and amount that were sent, once, and shows what it saved.
-- No route undoes a block or moves its time, or changes or removes a saved charge.
+- No route undoes a block, backdates it or moves its time, or changes or removes a saved charge.
+- No route changes another issuer's card, or removes a card or an account. An issuer's request to
+  block its own card blocks it.
 
-**Checked on every change:** only the operator changes accounts, only its issuer a card, and only
-its station a list.
+**Checked on every change:** only the operator changes accounts, and only its station a list.
 
 **Only tested**
 - That `/sync` joins the proved steps rightly, saving the list and sending the batch that they give.

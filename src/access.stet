@@ -74,9 +74,9 @@ pub fn AsBackOffice.only_issuer(self) -> Text? {
   if @user.role == Role.operator.rank { none } else { @user.id }
 }
 
-// Another issuer's card gets 404, as if it didn't exist.
-pub fn card(state: State, user: SignedIn<Text>, id: Str) -> Card {
+// Another issuer's card gets 404, as if it didn't exist. `only_issuer` is none for the operator.
+pub fn card(state: State, only_issuer: Text?, id: Str) -> Card {
   found = error.found(state.cards.get(id))
-  if found.issuer != user.id and user.role != Role.operator.rank { fail error.not_found() }
+  if only_issuer is some(issuer) and found.issuer != issuer { fail error.not_found() }
   found
 }

@@ -11,7 +11,7 @@ import ./state { database, Card, State }
 pub fn add_routes(edit router: http.Router<Text>) {
   router.write("POST /cards", add)
   router.write("POST /cards/:id/block", block)
-  router.write("POST /cards/:id/replace", replace_card)
+  router.write("POST /cards/:id/replace", replace_by_new)
   router.read("GET /cards/:id", show)
   router.read("GET /cards/:id/stations", list_stations)
 }
@@ -20,6 +20,7 @@ pub fn add_routes(edit router: http.Router<Text>) {
 type Status = active | blocked | withdrawn
 
 fn status(state: State, id: Str) -> Status {
+  claim (result == :active) == (state.cards.row(id)?.blocked_at is none)
   claim (result == :withdrawn)
     == (state.cards.row(id)?.blocked_at is not none and every station: Text {
       if state.lists.row(station) is some(list) { not list.might_hold.has(id) }
@@ -44,7 +45,7 @@ fn view(state: State, id: Str, card: Card) -> CardView {
 }
 
 fn show(caller: AsBackOffice, request: Request, id: Str) -> CardView {
-  database.read(request, state => view(state, id, access.card(state, caller.user, id)))
+  database.read(request, state => view(state, id, access.card(state, caller.only_issuer(), id)))
 }
 
 data Stations { stations: List<Text>, next: Text? }
@@ -58,7 +59,7 @@ fn list_stations(
   wanted: paging.Wanted,
 ) -> Stations {
   database.read(request, state => {
-    _ = access.card(state, caller.user, id)
+    _ = access.card(state, caller.only_issuer(), id)
     holders = state.lists.all_with_key(it => it.might_hold, id)
     page = holders.page(wanted.from, wanted.limit, (station, _) => some(copy station))
     Stations { stations: page.items, next: page.next }
@@ -77,36 +78,74 @@ data NewCard is Json { id: CardId }
 
 fn add(caller: AsIssuer, request: Request, new: NewCard) -> Response {
   database.write(request, caller.user, (state, tx) => {
-    card = Card { issuer: tx.user_id, original: new.id, added_at: tx.now }
-    insert_card(edit state, new.id, card)
-    http.json_of(201, view(state, new.id, card))
+    http.json_of(201, add_card(edit state, tx.user_id, new.id, tx.now))
   })
+}
+
+fn add_card(edit state: State, issuer: Str, id: Str, now: Moment) -> CardView {
+  claim fails == ((old state).cards.row(id) is not none)
+  claim if succeeds { is_active(state, issuer, id) and result.status == :active }
+  claim state.cards.differs_only_at((old state).cards, id)
+
+  card = Card { issuer, original: id, added_at: now }
+  insert_card(edit state, id, card)
+  view(state, id, card)
 }
 
 fn block(caller: AsIssuer, request: Request, id: Str) -> Response {
   database.write(request, caller.user, (state, tx) => {
     tx.allow_when_full()
-    var card = access.card(state, caller.user, id)
-    card.block(tx.now)
-    state.cards.put(id, card)
-    http.json_of(200, view(state, id, card))
+    http.json_of(200, block_card(edit state, tx.user_id, id, tx.now))
   })
 }
 
-// Blocks the card if it isn't blocked yet, and responds with the one that takes its place.
-fn replace_card(caller: AsIssuer, request: Request, id: Str, new: NewCard) -> Response {
+fn block_card(edit state: State, issuer: Str, id: Str, now: Moment) -> CardView {
+  claim succeeds == ((old state).cards.row(id) is some(known) and known.issuer == issuer)
+  claim if succeeds {
+    state.cards.row(id)?.blocked_at is not none and result.status != :active
+  }
+
+  claim state.cards.differs_only_at((old state).cards, id)
+
+  var card = access.card(state, issuer, id)
+  card.block(now)
+  state.cards.put(id, card)
+  view(state, id, card)
+}
+
+fn replace_by_new(caller: AsIssuer, request: Request, id: Str, new: NewCard) -> Response {
   database.write(request, caller.user, (state, tx) => {
-    var card = access.card(state, caller.user, id)
-    if card.replaced_by is not none {
-      fail error.conflict("That card has already been replaced.", code: "already_replaced")
-    }
-
-    card.block(tx.now)
-    card.replaced_by = new.id
-    state.cards.put(id, card)
-
-    replacement = Card { issuer: card.issuer, original: card.original, added_at: tx.now }
-    insert_card(edit state, new.id, replacement)
-    http.json_of(201, view(state, new.id, replacement))
+    http.json_of(201, replace_card(edit state, tx.user_id, id, new.id, tx.now))
   })
+}
+
+// Blocks the card if it isn't blocked yet, and returns the one that takes its place.
+fn replace_card(edit state: State, issuer: Str, id: Str, new_id: Str, now: Moment) -> CardView {
+  claim succeeds
+    == ((old state).cards.row(id) is some(known)
+      and known.issuer == issuer
+      and known.replaced_by is none
+      and (old state).cards.row(new_id) is none)
+  claim if succeeds {
+    state.cards.row(id)?.blocked_at is not none
+      and is_active(state, issuer, new_id)
+      and state.cards.row(new_id)?.original == state.cards.row(id)?.original
+  }
+
+  var card = access.card(state, issuer, id)
+  if card.replaced_by is not none {
+    fail error.conflict("That card has already been replaced.", code: "already_replaced")
+  }
+
+  card.block(now)
+  card.replaced_by = new_id
+  state.cards.put(id, card)
+
+  replacement = Card { issuer: card.issuer, original: card.original, added_at: now }
+  insert_card(edit state, new_id, replacement)
+  view(state, new_id, replacement)
+}
+
+spec fn is_active(state: State, issuer: Str, id: Str) -> Bool {
+  state.cards.row(id) is some(card) and card.issuer == issuer and card.blocked_at is none
 }

@@ -123,9 +123,18 @@ pub State is saved_state.Stored {
     by_operator = accounts.all_changes(before.accounts, (_, _, _) => tx.role == Role.operator.rank)
     tx.guard_rule("only the operator changes accounts", by_operator)
 
+    // Otherwise an id could pass to someone else, along with its cards or its list.
+    roles_stand = accounts.all_changes(before.accounts, (_, was, account) => {
+      was is none or account?.role == was?.role
+    })
+
+    kept_roles = tx.keeps_rule("an account stays, and keeps its role", roles_stand)
+    proved require kept_roles
+
     own_cards = cards.all_old_rows(before.cards, card => card.issuer == tx.user_id)
       and cards.all_new_values(before.cards, card => card.issuer, issuer => issuer == tx.user_id)
-    tx.guard_rule("only its issuer changes a card", own_cards)
+    kept_own_cards = tx.keeps_rule("only its issuer changes a card", own_cards)
+    proved require kept_own_cards
 
     blocks_stand = cards.all_changes(before.cards, (_, was, card) => {
       was?.blocked_at is none or card?.blocked_at == was?.blocked_at
@@ -133,6 +142,13 @@ pub State is saved_state.Stored {
 
     kept_blocks = tx.keeps_rule("a block is final", blocks_stand)
     proved require kept_blocks
+
+    histories_true = cards.all_changes(before.cards, (_, was, card) => {
+      card is some(saved) and is_true_history(was, saved, tx.now)
+    })
+
+    kept_histories = tx.keeps_rule("a card stays, and its history is true", histories_true)
+    proved require kept_histories
 
     own_list =
       lists.all_changes(before.lists, (station, was, _) => was is none or station == tx.user_id)

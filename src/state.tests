@@ -14,11 +14,16 @@ const charge = Charge {
 
 fn card_of(issuer: Str, id: Str) -> Card { Card { issuer, original: id, added_at: start - 24h } }
 
+fn stolen() -> Card {
+  Card { ..card_of("laadpas", "STOLEN"), blocked_at: start, replaced_by: "A" }
+}
+
 // Laadpas has the cards A and STOLEN, which is blocked. Delft holds STOLEN, and let it charge.
 fn example() -> State {
   var state = State {}, list = LocalList(2, 2)
+  state.accounts.insert("delft", Account { role: :station, token_hash: "01" })
   state.cards.insert("A", card_of("laadpas", "A"))
-  state.cards.insert("STOLEN", Card { ..card_of("laadpas", "STOLEN"), blocked_at: start })
+  state.cards.insert("STOLEN", stolen())
   _ = list.next_batch(["STOLEN"], Set())
   list.report_version(1)
   state.lists.insert("delft", list)
@@ -46,6 +51,14 @@ test "only the operator changes accounts" {
     == (role == :operator)
 }
 
+test "an account stays, and keeps its role" {
+  role = each(Role.issuer, Role.station)
+  account = Account { role, token_hash: "02" }
+  expect is_allowed("someone", :operator, state => state.accounts.put("delft", account))
+    == (role == :station)
+  expect not is_allowed("someone", :operator, state => state.accounts.remove("delft"))
+}
+
 test "only a station changes its list" {
   station = each("delft", "gouda")
   expect is_allowed(station, :station, state => {
@@ -55,15 +68,36 @@ test "only a station changes its list" {
 
 test "only its issuer changes a card" {
   issuer = each("laadpas", "rival")
-  expect is_allowed(issuer, :issuer, state => state.cards.insert("B", card_of("laadpas", "B")))
-    == (issuer == "laadpas")
+  new = Card { ..card_of("laadpas", "B"), added_at: start }
+  expect is_allowed(issuer, :issuer, state => state.cards.insert("B", new)) == (issuer == "laadpas")
   expect not is_allowed(issuer, :issuer, state => state.cards.put("A", card_of("rival", "A")))
 }
 
 test "a block is final" {
   expect not is_allowed("laadpas", :issuer, state => state.cards.remove("STOLEN"))
-  changed = Card { ..card_of("laadpas", "STOLEN"), blocked_at: each(none, some(start + 1s)) }
-  expect not is_allowed("laadpas", :issuer, state => state.cards.put("STOLEN", changed))
+  changed = Card { ..stolen(), blocked_at: each(none, some(start + 1s)) }
+  expect broken_rule("laadpas", :issuer, state => state.cards.put("STOLEN", changed))
+    == "a block is final"
+}
+
+test "a card stays, and its history is true" {
+  card = card_of("laadpas", "A")
+  replaced = Card { ..card, blocked_at: start, replaced_by: "B" }
+  expect is_allowed("laadpas", :issuer, state => state.cards.put("A", replaced))
+  expect not is_allowed("laadpas", :issuer, state => state.cards.remove("A"))
+
+  (id, changed) = each(
+    ("A", Card { ..card, blocked_at: start - 1s }),
+    ("A", Card { ..card, blocked_at: start + 1s }),
+    ("A", Card { ..card, added_at: start }),
+    ("A", Card { ..card, original: "B" }),
+    ("A", Card { ..card, replaced_by: "B" }),
+    ("B", card_of("laadpas", "B")),
+    ("STOLEN", Card { ..stolen(), replaced_by: "B" }),
+  )
+
+  expect broken_rule("laadpas", :issuer, state => state.cards.put(id, changed))
+    == "a card stays, and its history is true"
 }
 
 test "a new batch never adds a blocked card" {

@@ -2,6 +2,16 @@
 // since a mistake in one would then be in the rule too.
 part of state
 
+// A card's times decide who pays, so each is that of the change which set it.
+fn is_true_history(was: Card?, card: Card, now: Moment) -> Bool {
+  if card.blocked_at != was?.blocked_at and card.blocked_at != some(now) { return false }
+  if card.replaced_by is not none and card.blocked_at is none { return false }
+  earlier = was else return card.added_at == now
+  card.added_at == earlier.added_at
+    and card.original == earlier.original
+    and (earlier.replaced_by is none or card.replaced_by == earlier.replaced_by)
+}
+
 // `card` is the charge's card as it was when the charge arrived, or none if it was unknown.
 fn is_fairly_settled(charge: Charge, card: Card?) -> Bool {
   known = card
