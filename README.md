@@ -82,6 +82,8 @@ The proofs trust the store, and that stations follow the steps above.
 - Planning a batch never stops counting a card as possibly held. A confirmation does so only if it's
   of the latest batch, and that batch removes the card.
 - A card's status is `withdrawn` exactly when it's blocked and no station might hold it.
+- No route drops or resets a list, changes another station's, or stops counting a card in any other
+  way. So a withdrawn card stays withdrawn.
 - If a card is blocked when its charge arrives, the issuer pays just when the charge is dated from
   when it added the card until it blocked it. If the card isn't blocked yet, the issuer pays whatever
   the date, and a later block doesn't change that.
@@ -91,7 +93,7 @@ The proofs trust the store, and that stations follow the steps above.
 - No route changes another issuer's card, or removes a card or an account. An issuer's request to
   block its own card blocks it.
 
-**Checked on every change:** only the operator changes accounts, and only its station a list.
+**Checked on every change:** only the operator changes accounts, and so only it creates a list.
 
 **Only tested**
 - That `/sync` joins the proved steps rightly, saving the list and sending the batch that they give.

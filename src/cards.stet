@@ -21,10 +21,7 @@ type Status = active | blocked | withdrawn
 
 fn status(state: State, id: Str) -> Status {
   claim (result == :active) == (state.cards.row(id)?.blocked_at is none)
-  claim (result == :withdrawn)
-    == (state.cards.row(id)?.blocked_at is not none and every station: Text {
-      if state.lists.row(station) is some(list) { not list.might_hold.has(id) }
-    })
+  claim (result == :withdrawn) == state.is_withdrawn(id)
 
   if not state.is_blocked(id) { return :active }
   if state.lists.count_by(it => it.might_hold, id) == 0 { :withdrawn } else { :blocked }

@@ -46,10 +46,11 @@ pub fn LocalList.new(capacity: Capacity, batch_limit: BatchLimit) -> LocalList {
 // deserve a place, best first. `blocked` has to have every blocked card that the station might
 // hold.
 pub fn LocalList.next_batch(edit self, ranking: [Text], blocked: Set<Text>) -> Batch? {
+  claim @follows(old self) and @confirmed_version == old @confirmed_version
   claim @might_hold.has_all(old @might_hold)
   claim every card in @might_hold { (old @might_hold).has(card) or ranking.has(card) }
   claim match result {
-    none => not @might_hold.has_any(blocked)
+    none => not @might_hold.has_any(blocked) and identical(self, old self)
     some(batch) => batch.changes.size <= @batch_limit
       and blocked_go_first(batch.changes, old @might_hold, blocked)
       and every change in batch.changes {
@@ -135,6 +136,9 @@ pub fn LocalList.report_version(edit self, version: Int) {
         and sent.version == version
         and sent.changes.has(:remove(card)))
   }
+
+  claim @follows(old self) and @last_sent_version == old @last_sent_version
+  claim (old @might_hold).has_all(@might_hold)
 
   if version == blank_version {
     // This report may have been delayed, so it's no evidence that any card has gone.

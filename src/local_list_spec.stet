@@ -25,6 +25,28 @@ spec fn LocalList.allows(self, held: SpecSet<Text>) -> Bool {
   }
 }
 
+// How any one change may alter what the service knows of a list. A card stops counting as held only
+// as the batch that removes it is confirmed, and a version never stands for two batches.
+pub spec fn LocalList.follows(self, was: LocalList) -> Bool {
+  confirms = @confirmed_version != was.confirmed_version
+  @capacity == was.capacity
+    and @batch_limit == was.batch_limit
+    and was.last_sent_version <= @last_sent_version
+    and (not confirms or was.confirmed_version < @confirmed_version <= was.last_sent_version)
+    and (every card in was.might_hold {
+      @might_hold.has(card)
+        or (was.unconfirmed is some(sent)
+          and confirms
+          and sent.version == @confirmed_version
+          and sent.changes.has(:remove(card)))
+    })
+    and match @unconfirmed {
+      none => true
+      some(batch) => (@unconfirmed == was.unconfirmed and not confirms)
+        or was.last_sent_version < batch.version <= @last_sent_version
+    }
+}
+
 // Each addition is of a wanted card, and follows the removal of all these cards that aren't wanted.
 spec fn makes_room_first(changes: [Change], cards: Set<Text>, wanted: [Text]) -> Bool {
   every i in 0..changes.size {

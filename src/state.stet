@@ -6,7 +6,7 @@ import error
 import server/saved_state { Tx }
 import server/store
 import ./liability { Payer, Reason }
-import ./local_list { LocalList }
+import ./local_list { Change, LocalList }
 
 // `rank` is the number by which the server library knows a role.
 pub table Role | rank: Int {
@@ -103,7 +103,18 @@ pub type State {
 
 pub State is store.Tables
 
-pub fn State.is_blocked(self, card: Str) -> Bool { @cards.get(card)?.blocked_at is not none }
+pub fn State.is_blocked(self, card: Str) -> Bool {
+  claim result == (@cards.row(card)?.blocked_at is not none)
+
+  @cards.get(card)?.blocked_at is not none
+}
+
+// The card is blocked, and no station might hold it.
+pub spec fn State.is_withdrawn(self, card: Str) -> Bool {
+  @cards.row(card)?.blocked_at is not none and every station: Text {
+    if @lists.row(station) is some(list) { not list.might_hold.has(card) }
+  }
+}
 
 pub const database = saved_state.Database<State>.new()
 
@@ -150,9 +161,42 @@ pub State is saved_state.Stored {
     kept_histories = tx.keeps_rule("a card stays, and its history is true", histories_true)
     proved require kept_histories
 
+    // A list that was dropped, or made again, would forget the cards that its station holds.
+    one_list_each = lists.all_changes(before.lists, (station, was, saved) => {
+      list = saved else return false
+      was is not none
+        or (list == LocalList(list.capacity, list.batch_limit)
+          and not before.accounts.has(station)
+          and accounts.get(station)?.role == some(Role.station))
+    })
+      and accounts.all_changes(before.accounts, (id, was, account) => {
+        was is not none or account?.role != some(Role.station) or lists.has(id)
+      })
+
+    kept_lists = tx.keeps_rule("a list starts empty with its station, and stays", one_list_each)
+    proved require kept_lists
+
     own_list =
       lists.all_changes(before.lists, (station, was, _) => was is none or station == tx.user_id)
-    tx.guard_rule("only a station changes its list", own_list)
+    kept_own_list = tx.keeps_rule("only a station changes its list", own_list)
+    proved require kept_own_list
+
+    in_step = lists.all_changes(before.lists, (_, was, saved) => {
+      if was is some(earlier) and saved is some(list) { is_next_list(earlier, list) } else { true }
+    })
+
+    kept_in_step = tx.keeps_rule("a list follows from its station's confirmations", in_step)
+    proved require kept_in_step
+
+    none_return = lists.all_changes(before.lists, (_, was, saved) => {
+      list = saved else return true
+      list.might_hold.all(card => {
+        (was is some(earlier) and earlier.might_hold.has(card)) or not after.is_blocked(card)
+      })
+    })
+
+    kept_out = tx.keeps_rule("a blocked card never comes onto a list", none_return)
+    proved require kept_out
 
     none_blocked = lists.all_new_values(
       before.lists,
@@ -162,7 +206,8 @@ pub State is saved_state.Stored {
         not batch.changes.any(change => change is :add(card) and after.is_blocked(card))
       },
     )
-    tx.guard_rule("a new batch never adds a blocked card", none_blocked)
+    kept_none_blocked = tx.keeps_rule("a new batch never adds a blocked card", none_blocked)
+    proved require kept_none_blocked
 
     charges_stand =
       tx.keeps_rule("a charge never changes", charges.all_old_rows(before.charges, _ => false))
@@ -183,5 +228,11 @@ pub State is saved_state.Stored {
 
     kept_settled = tx.keeps_rule("a charge's payer follows from its card", settled)
     proved require kept_settled
+
+    if not tx.skips_proof {
+      proved require every card: Text {
+        if before.is_withdrawn(card) { after.is_withdrawn(card) }
+      }
+    }
   }
 }

@@ -1,5 +1,6 @@
 // These tests break each rule in `State.rules` on purpose. The routes never do, so nothing else
 // would notice if a rule were weakened or removed.
+import ./local_list { BatchLimit, Capacity }
 
 const start = Moment.epoch()
 
@@ -18,15 +19,23 @@ fn stolen() -> Card {
   Card { ..card_of("laadpas", "STOLEN"), blocked_at: start, replaced_by: "A" }
 }
 
-// Laadpas has the cards A and STOLEN, which is blocked. Delft holds STOLEN, and let it charge.
+// A list whose station has confirmed this card, as version 1.
+fn confirmed(card: Text, capacity: Capacity, batch_limit: BatchLimit) -> LocalList {
+  var list = LocalList(capacity, batch_limit)
+  _ = list.next_batch([card], Set())
+  list.report_version(1)
+  list
+}
+
+// Laadpas has the card A, and the blocked cards STOLEN and WITHDRAWN. Delft holds STOLEN, and let
+// it charge.
 fn example() -> State {
-  var state = State {}, list = LocalList(2, 2)
+  var state = State {}
   state.accounts.insert("delft", Account { role: :station, token_hash: "01" })
   state.cards.insert("A", card_of("laadpas", "A"))
   state.cards.insert("STOLEN", stolen())
-  _ = list.next_batch(["STOLEN"], Set())
-  list.report_version(1)
-  state.lists.insert("delft", list)
+  state.cards.insert("WITHDRAWN", Card { ..card_of("laadpas", "WITHDRAWN"), blocked_at: start })
+  state.lists.insert("delft", confirmed("STOLEN", 2, 2))
   state.charges.insert(("delft", "1"), charge)
   state
 }
@@ -100,11 +109,63 @@ test "a card stays, and its history is true" {
     == "a card stays, and its history is true"
 }
 
+// Returns the first rule that delft breaks by changing its list in this way.
+fn broken_by_delft(make_edit: fn(edit LocalList)) -> Text? {
+  broken_rule("delft", :station, state => {
+    _ = state.lists.update("delft", list => make_edit(edit list))
+  })
+}
+
 test "a new batch never adds a blocked card" {
   card = each("A", "STOLEN")
+  broken = broken_by_delft(list => {
+    list.report_version(0) catch _ { panic("version 0 is always known") }
+    _ = list.next_batch([card], Set())
+  })
+
+  expect broken == if card == "A" { none } else { some("a new batch never adds a blocked card") }
+}
+
+test "a blocked card never comes onto a list" {
+  card = each("A", "WITHDRAWN")
+  broken = broken_by_delft(list => {
+    _ = list.next_batch([card], Set())
+    list.report_version(0) catch _ { panic("version 0 is always known") }
+  })
+
+  expect broken == if card == "A" { none } else { some("a blocked card never comes onto a list") }
+}
+
+test "a list starts empty with its station, and stays" {
+  (role, has_list, is_empty) =
+    (each(Role.issuer, Role.station), each(true, false), each(true, false))
   var list = LocalList(2, 2)
-  _ = list.next_batch([card], Set())
-  expect is_allowed("gouda", :station, state => state.lists.insert("gouda", list)) == (card == "A")
+  if not is_empty { _ = list.next_batch(["A"], Set()) }
+  expect is_allowed("someone", :operator, state => {
+    state.accounts.insert("gouda", Account { role, token_hash: "02" })
+    if has_list { state.lists.insert("gouda", list) }
+  }) == if role == :station { has_list and is_empty } else { not has_list }
+}
+
+test "nobody drops a list, or makes one without its station" {
+  (id, role) = each(("delft", Role.station), ("gouda", Role.station), ("someone", Role.operator))
+  expect not is_allowed(id, role, state => state.lists.remove("delft"))
+  expect not is_allowed(id, role, state => state.lists.insert("gouda", LocalList(2, 2)))
+}
+
+test "a list follows from its station's confirmations" {
+  rule = "a list follows from its station's confirmations"
+  expect broken_by_delft(list => list = LocalList(2, 2)) == rule
+
+  // Each of these has delft's versions, but forgets its card or changes its limits.
+  other = each(confirmed("A", 2, 2), confirmed("STOLEN", 3, 2), confirmed("STOLEN", 2, 3))
+  expect broken_by_delft(list => list = other) == rule
+
+  // The station can't have confirmed a batch that hasn't been saved and sent yet.
+  expect broken_by_delft(list => {
+    _ = list.next_batch([], Set())
+    list.report_version(2) catch _ { panic("version 2 was just planned") }
+  }) == rule
 }
 
 test "a charge never changes" {

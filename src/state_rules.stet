@@ -12,6 +12,28 @@ fn is_true_history(was: Card?, card: Card, now: Moment) -> Bool {
     and (earlier.replaced_by is none or card.replaced_by == earlier.replaced_by)
 }
 
+// This is `follows`, in a form that's quick to run.
+fn is_next_list(was: LocalList, list: LocalList) -> Bool {
+  claim result == list.follows(was)
+
+  confirms = list.confirmed_version != was.confirmed_version
+  var removals = Set<Change>()
+  if was.unconfirmed is some(sent) and confirms and sent.version == list.confirmed_version {
+    removals = Set.of(sent.changes)
+  }
+
+  list.capacity == was.capacity
+    and list.batch_limit == was.batch_limit
+    and was.last_sent_version <= list.last_sent_version
+    and (not confirms or was.confirmed_version < list.confirmed_version <= was.last_sent_version)
+    and was.might_hold.all(card => list.might_hold.has(card) or removals.has(:remove(card)))
+    and match list.unconfirmed {
+      none => true
+      some(batch) => (list.unconfirmed == was.unconfirmed and not confirms)
+        or was.last_sent_version < batch.version <= list.last_sent_version
+    }
+}
+
 // `card` is the charge's card as it was when the charge arrived, or none if it was unknown.
 fn is_fairly_settled(charge: Charge, card: Card?) -> Bool {
   known = card
