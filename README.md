@@ -81,6 +81,8 @@ The proofs trust the store, and that stations follow the steps above.
   removed every blocked card that the station might hold.
 - Planning a batch never stops counting a card as possibly held. A confirmation does so only if it's
   of the latest batch, and that batch removes the card.
+- `/sync` confirms the version that was sent, saves the list that it planned, and replies with that
+  batch's version and changes. It refuses only an unknown version, and no other route confirms one.
 - A card's status is `withdrawn` exactly when it's blocked and no station might hold it.
 - No route drops or resets a list, changes another station's, or stops counting a card in any other
   way. So a withdrawn card stays withdrawn.
@@ -96,7 +98,6 @@ The proofs trust the store, and that stations follow the steps above.
 **Checked on every change:** only the operator changes accounts, and so only it creates a list.
 
 **Only tested**
-- That `/sync` joins the proved steps rightly, saving the list and sending the batch that they give.
 - The ranking, and that a list ends up with the best cards once its connection is good.
 - Who may see what, and that retries, races, crashes and disk faults lose or double nothing.
 - The largest sizes. With 2,000 cards and 20,000 visits at one station, a sync took about 20 ms.

@@ -32,6 +32,8 @@ pub type LocalList {
       and @last_sent_version >= old @last_sent_version
   }
 
+  claim every method except [report_version] { @confirmed_version == old @confirmed_version }
+
 pub LocalList is store.Row
 
 pub fn LocalList.new(capacity: Capacity, batch_limit: BatchLimit) -> LocalList {
@@ -58,15 +60,9 @@ pub fn LocalList.next_batch(edit self, ranking: [Text], blocked: Set<Text>) -> B
       }
   }
 
-  // Whatever the station really holds, its list fits at every step of the batch. At the end, the
-  // cards that a confirmation would stop counting have really gone.
-  claim every held: SpecSet<Text> {
-    if (old self).allows(held) and result is some(batch) {
-      (every done in 0..=batch.changes.size { @allows(applied(held, batch.changes[..done])) })
-        and every card: Text {
-          if batch.changes.has(:remove(card)) { not applied(held, batch.changes).has(card) }
-        }
-    }
+  claim if result is some(batch) { batch.changes.size > 0 and @is_safe_to_send(batch.changes) }
+  claim if result is none and every card in ranking { not blocked.has(card) } {
+    @has_just(ranking.first_items(@capacity))
   }
 
   // Two different batches never have the same version.
@@ -80,19 +76,20 @@ pub fn LocalList.next_batch(edit self, ranking: [Text], blocked: Set<Text>) -> B
   wanted.truncate(@capacity)
   changes = @plan(wanted, blocked)
   if changes.is_empty() { return none }
+  for change in changes {
+    match change {
+      :remove(card) => @surely_holds.swap_remove(card)
+      :add(card) => @might_hold.add(card)
+    }
+  }
+
+  prove makes_room_first(changes, @might_hold, wanted)
   prove every held: SpecSet<Text> {
     every done in 0..=changes.size {
       if @allows(held) { applied(held, changes[..done]).size() <= @capacity }
     }
   } by {
     if @allows(held) { fits_partway(self, held, changes, wanted, done) }
-  }
-
-  for change in changes {
-    match change {
-      :remove(card) => @surely_holds.swap_remove(card)
-      :add(card) => @might_hold.add(card)
-    }
   }
 
   if @unconfirmed is some(sent) and sent.changes == changes { return sent }
@@ -109,6 +106,8 @@ fn LocalList.plan(self, wanted: [Text], blocked: Set<Text>) -> List<Change> {
   claim every change in result {
     if change is :remove(card) { blocked.has(card) or not wanted.has(card) }
   }
+
+  claim if result.is_empty() { @has_just(wanted) }
 
   held = @might_hold.keys()
   urgent = held.filter(card => blocked.has(card)).map(card => Change.remove(card))
@@ -139,6 +138,16 @@ pub fn LocalList.report_version(edit self, version: Int) {
 
   claim @follows(old self) and @last_sent_version == old @last_sent_version
   claim (old @might_hold).has_all(@might_hold)
+  claim succeeds == (old self).knows(version)
+  claim if version == blank_version {
+    @confirmed_version == old @confirmed_version and @unconfirmed is none
+  } else if succeeds {
+    @confirmed_version == version
+  }
+
+  claim if (old self).is_confirmed_by(version) and old @unconfirmed is some(sent) {
+    every card in @might_hold { not sent.changes.has(:remove(card)) }
+  }
 
   if version == blank_version {
     // This report may have been delayed, so it's no evidence that any card has gone.

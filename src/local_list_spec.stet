@@ -47,6 +47,52 @@ pub spec fn LocalList.follows(self, was: LocalList) -> Bool {
     }
 }
 
+// A station may report this version.
+pub spec fn LocalList.knows(self, version: Int) -> Bool {
+  version == blank_version or @confirmed_version <= version <= @last_sent_version
+}
+
+pub spec fn LocalList.is_confirmed_by(self, version: Int) -> Bool {
+  @unconfirmed is some(sent)
+    and sent.version == version
+    and version != blank_version
+    and @confirmed_version < version <= @last_sent_version
+}
+
+// Whatever the station really holds, its list fits at every step of these changes. At the end, the
+// cards that a confirmation would stop counting have really gone.
+pub spec fn LocalList.is_safe_to_send(self, changes: [Change]) -> Bool {
+  every held: SpecSet<Text> {
+    if @allows(held) {
+      (every done in 0..=changes.size { @allows(applied(held, changes[..done])) })
+        and every card: Text {
+          if changes.has(:remove(card)) { not applied(held, changes).has(card) }
+        }
+    }
+  }
+}
+
+// How a sync's request, its reply and the list that it saves go together.
+pub spec fn LocalList.answers(self, was: LocalList, version: Int, reply: Batch) -> Bool {
+  is_blank = version == blank_version
+  @follows(was)
+    and @confirmed_version == (if is_blank { was.confirmed_version } else { version })
+    and if reply.changes.is_empty() {
+      reply.version == version
+    } else {
+      @unconfirmed == some(reply)
+        and (not is_blank or reply.version > was.last_sent_version)
+        and reply.changes.size <= @batch_limit
+        and @is_safe_to_send(reply.changes)
+    }
+}
+
+// The station has confirmed each of these cards, and can't be holding any other.
+pub spec fn LocalList.has_just(self, cards: [Text]) -> Bool {
+  (every card in cards { @surely_holds.has(card) })
+    and every card in @might_hold { cards.has(card) }
+}
+
 // Each addition is of a wanted card, and follows the removal of all these cards that aren't wanted.
 spec fn makes_room_first(changes: [Change], cards: Set<Text>, wanted: [Text]) -> Bool {
   every i in 0..changes.size {

@@ -13,9 +13,14 @@ import ./access
 import ./accounts
 import ./cards
 import ./charges
+import ./local_list
 import ./state { database }
 import ./stations
 import ./visits
+
+// A version is only ever confirmed by a station's own request to `POST /sync`.
+claim never uses local_list.LocalList.report_version except [stations.confirm_and_plan]
+claim never uses stations.confirm_and_plan except [stations.sync]
 
 fn add_routes(edit router: http.Router<Text>) {
   accounts.add_routes(edit router)

@@ -19,23 +19,68 @@ data SyncResponse is Json { base_version: Int, version: Int, changes: List<Chang
 // This doesn't use `database.write`, which would answer a repeated idempotency key with the stored
 // batch, even if a card had been blocked since. A sync is safe to repeat without that.
 fn sync(caller: AsStation, body: SyncRequest) -> SyncResponse {
-  planned = database.change(caller.user, (state, tx) => {
+  // The version that's confirmed is the request's, and the reply is the one that was planned.
+  claim before confirm_and_plan(_, _, version, _) { version == body.version }
+  claim if succeeds {
+    any confirm_and_plan(_, _, _, _) returned reply { reply == result }
+  }
+
+  database.change(caller.user, (state, tx) => {
     tx.allow_when_full()  // Blocked cards still have to come off the lists.
     confirm_and_plan(edit state, tx.user_id, body.version, tx.now)
   })
-
-  batch = planned else Batch { version: body.version, changes: [] }
-  SyncResponse { base_version: body.version, version: batch.version, changes: batch.changes }
 }
 
-fn confirm_and_plan(edit state: State, station: Str, version: Int, now: Moment) -> Batch? {
+fn confirm_and_plan(edit state: State, station: Str, version: Int, now: Moment) -> SyncResponse {
+  // Just the unknown versions are refused, and the saved list is the one that goes with the reply.
+  claim if (old state).lists.row(station) is some(was) {
+    succeeds == was.knows(version)
+      and if succeeds {
+        result.base_version == version
+          and state.lists.row(station) is some(saved)
+          and saved.answers(was, version, Batch {
+            version: result.version,
+            changes: result.changes,
+          })
+      }
+  }
+
+  claim state.lists.differs_only_at((old state).lists, station)
+
+  // If the station might hold a blocked card, the batch begins by removing one.
+  claim if succeeds and state.lists.row(station) is some(saved) {
+    every card in saved.might_hold {
+      if state.is_blocked(card) {
+        result.changes.first() is some(:remove(first)) and state.is_blocked(first)
+      }
+    }
+  }
+
+  // Once a blocked card's removal is confirmed, this station no longer holds up its withdrawal.
+  claim if succeeds
+      and (old state).lists.row(station) is some(was)
+      and was.is_confirmed_by(version)
+      and was.unconfirmed is some(sent)
+      and state.lists.row(station) is some(saved) {
+    every card: Text {
+      if state.is_blocked(card) and sent.changes.has(:remove(card)) {
+        not saved.might_hold.has(card)
+      }
+    }
+  }
+
+  // There are changes until the station has confirmed the top of its ranking, and nothing else.
+  claim if succeeds and result.changes.is_empty() and state.lists.row(station) is some(saved) {
+    saved.has_just(visits.ranking_at(old state, station, now).first_items(saved.capacity))
+  }
+
   // No blocked card is added, and no other until every blocked card that the station might hold has
   // been removed.
-  claim if succeeds and result is some(sent) and state.lists.row(station) is some(saved) {
-    every i, change in sent.changes {
+  claim if succeeds and state.lists.row(station) is some(saved) {
+    every i, change in result.changes {
       if change is :add(added) {
         not state.is_blocked(added) and every card in saved.might_hold {
-          if state.is_blocked(card) { sent.changes[..i].has(:remove(card)) }
+          if state.is_blocked(card) { result.changes[..i].has(:remove(card)) }
         }
       }
     }
@@ -48,8 +93,9 @@ fn confirm_and_plan(edit state: State, station: Str, version: Int, now: Moment) 
 
   blocked = list.might_hold.filter(card => state.is_blocked(card))
   batch = list.next_batch(visits.ranking_at(state, station, now), blocked)
+    else Batch { version, changes: [] }
   state.lists.put(station, list)
-  batch
+  SyncResponse { base_version: version, version: batch.version, changes: batch.changes }
 }
 
 data StationView {
