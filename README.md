@@ -74,9 +74,9 @@ gets the unblocked cards with the highest totals there.
 The proofs trust the store, and that stations follow the steps above.
 
 **Proved**
-- A list that fits before a batch fits after every change in it, and never has a card that the
-  service doesn't count the station as possibly holding. That holds however little of an earlier
-  batch was applied.
+- Over a station's whole life, its list fits after every single change, and never has a card that the
+  service doesn't count it as possibly holding. That holds through lost replies, interrupted batches,
+  wipes, and old requests that arrive late or twice. Its own version is never refused.
 - A batch keeps to the station's limit and never adds a blocked card. It adds nothing until it has
   removed every blocked card that the station might hold.
 - Planning a batch never stops counting a card as possibly held. A confirmation does so only if it's

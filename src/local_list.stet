@@ -4,7 +4,7 @@
 // point. So a card that's named in a batch is in doubt from when that is sent until it's confirmed.
 // Each batch is right for every list that the station might have, which lets a new one take the
 // place of an unconfirmed one as soon as a card is blocked.
-part local_list_spec
+part local_list_spec, local_list_history
 
 import server/store
 
@@ -37,7 +37,8 @@ pub type LocalList {
 pub LocalList is store.Row
 
 pub fn LocalList.new(capacity: Capacity, batch_limit: BatchLimit) -> LocalList {
-  claim result.allows(SpecSet<Text>())
+  claim result.is_new()
+    and result.allows(SpecSet<Text>())
     and result.capacity == capacity
     and result.batch_limit == batch_limit
 

@@ -25,6 +25,12 @@ spec fn LocalList.allows(self, held: SpecSet<Text>) -> Bool {
   }
 }
 
+pub spec fn LocalList.is_new(self) -> Bool {
+  @confirmed_version == blank_version
+    and @last_sent_version == blank_version
+    and @unconfirmed is none
+}
+
 // How any one change may alter what the service knows of a list. A card stops counting as held only
 // as the batch that removes it is confirmed, and a version never stands for two batches.
 pub spec fn LocalList.follows(self, was: LocalList) -> Bool {

@@ -1,0 +1,150 @@
+// Proves that a station's real list fits, and is never undercounted, over its whole life. The
+// station here follows the steps in README.md. The service is only assumed to do what's proved of
+// it elsewhere: `answers` by `stations.confirm_and_plan`, and `follows` by `State.rules`.
+part of local_list
+
+pub spec data Station {
+  start: SpecSet<Text>,  // its cards before it began `pending`
+  pending: Batch?,       // the reply that it's applying
+  done: Int,             // how many of that reply's changes it has made
+  version: Int,          // what it will report next
+  highest: Int,          // the highest version that it has ever stored, even before a wipe
+}
+
+// The cards that it would accept right now.
+pub spec fn Station.held(self) -> SpecSet<Text> {
+  batch = @pending else return @start
+  if 0 <= @done <= batch.changes.size { applied(@start, batch.changes[..@done]) } else { @start }
+}
+
+spec fn Station.stopped(self) -> Station {
+  Station { ..self, start: @held(), pending: none, done: 0 }
+}
+
+pub spec type Step =
+  // The station drops any batch that it had begun, sends its version, and gets the reply.
+  | syncs(LocalList, Batch)
+  // A request gets through but its reply isn't used. It may be an old one that arrives late or
+  // twice, even in the middle of a batch or after a wipe.
+  | stray_request(Int, LocalList, Batch)
+  // Some other route changes the saved list.
+  | list_changes(LocalList)
+  | applies_change
+  | stores_version
+  | is_interrupted
+  | is_wiped
+
+pub spec data Both { list: LocalList, station: Station }
+
+spec fn Both.can_take(self, step: Step) -> Bool {
+  Both { list, station } = self
+  match step {
+    :syncs(saved, reply) => saved.answers(list, station.version, reply)
+    :stray_request(version, saved, reply) =>
+      version <= station.highest and saved.answers(list, version, reply)
+    :list_changes(saved) =>
+      saved.follows(list) and saved.confirmed_version == list.confirmed_version
+    :applies_change => station.pending is some(batch) and station.done < batch.changes.size
+    :stores_version => station.pending is some(batch) and station.done == batch.changes.size
+    :is_interrupted | :is_wiped => true
+  }
+}
+
+spec fn Both.after(self, step: Step) -> Both {
+  if not @can_take(step) { return self }
+  Both { list, station } = self
+  match step {
+    :syncs(saved, reply) => Both {
+      list: saved,
+      station: Station { ..station.stopped(), pending: reply },
+    }
+    :stray_request(_, saved, _) | :list_changes(saved) => Both { list: saved, station }
+    :applies_change => Both { list, station: Station { ..station, done: station.done + 1 } }
+    :stores_version => {
+      version = station.pending?.version else station.version
+      highest = max(station.highest, version)
+      Both { list, station: Station { ..station.stopped(), version, highest } }
+    }
+    :is_interrupted => Both { list, station: station.stopped() }
+    :is_wiped => Both { list, station: blank_station(station.highest) }
+  }
+}
+
+spec fn blank_station(highest: Int) -> Station {
+  Station { start: SpecSet<Text>(), pending: none, done: 0, version: blank_version, highest }
+}
+
+pub spec fn history(new: LocalList, steps: [Step]) -> Both {
+  last = steps.last() else return Both { list: new, station: blank_station(blank_version) }
+  history(new, steps[..steps.size - 1]).after(last)
+}
+
+pub proof fn every_history_is_safe(new: LocalList, steps: [Step]) {
+  require new.is_new()
+
+  spec now = history(new, steps)
+
+  // The list fits, even partway through a batch.
+  claim now.station.held().size() <= new.capacity
+
+  // The service counts every card that the station would accept, so none of those is withdrawn.
+  claim every card: Text {
+    if now.station.held().has(card) { now.list.might_hold.has(card) }
+  }
+
+  // The station's own version is never refused.
+  claim now.list.knows(now.station.version)
+
+  always_in_step(new, steps)
+}
+
+// What carries those claims from each step to the next.
+spec fn Both.is_in_step(self) -> Bool {
+  Both { list, station } = self
+  list.allows(station.held())
+    and blank_version <= list.confirmed_version <= station.highest <= list.last_sent_version
+    and (station.version == blank_version or station.version == station.highest)
+    and (if list.unconfirmed is some(sent) {
+      list.confirmed_version < sent.version
+        and station.highest <= sent.version <= list.last_sent_version
+        // Once a request could confirm this batch, its removals are real, and stay so.
+        and if sent.version == station.highest { has_removed(station.held(), sent.changes) }
+    })
+    and if station.pending is some(batch) {
+      0 <= station.done <= batch.changes.size
+        and if batch.changes.is_empty() {
+          batch.version == station.version
+        } else {
+          station.highest < batch.version <= list.last_sent_version
+            and (if list.unconfirmed is some(sent) {
+              sent == batch or sent.version > batch.version
+            })
+            and (every done in 0..=batch.changes.size {
+              list.allows(applied(station.start, batch.changes[..done]))
+            })
+            and has_removed(applied(station.start, batch.changes), batch.changes)
+        }
+    }
+}
+
+spec fn has_removed(held: SpecSet<Text>, changes: [Change]) -> Bool {
+  every card: Text {
+    if changes.has(:remove(card)) { not held.has(card) }
+  }
+}
+
+proof fn stays_in_step(both: Both, step: Step) {
+  require both.is_in_step()
+  claim both.after(step).is_in_step() and both.after(step).list.capacity == both.list.capacity
+}
+
+proof fn always_in_step(new: LocalList, steps: [Step]) {
+  require new.is_new()
+  claim history(new, steps).is_in_step() and history(new, steps).list.capacity == new.capacity
+
+  if steps.last() is some(last) {
+    earlier = steps[..steps.size - 1]
+    always_in_step(new, earlier)
+    stays_in_step(history(new, earlier), last)
+  }
+}
