@@ -94,6 +94,8 @@ The proofs trust the store, and that stations follow the steps above.
 - No route undoes a block, backdates it or moves its time, or changes or removes a saved charge.
 - No route changes another issuer's card, or removes a card or an account. An issuer's request to
   block its own card blocks it.
+- No reply or refusal about cards depends on another issuer's card, or on any charge, except that an
+  id is taken.
 
 **Checked on every change:** only the operator changes accounts, and so only it creates a list.
 

@@ -1,4 +1,5 @@
-// The routes by which issuers add, block and replace their cards.
+// The routes by which issuers add, block and replace their cards. Each handler only passes its
+// inputs to a function that privacy.stet's proofs cover, so put any new logic there.
 import error
 import json { Json }
 import server/http { Request, Response }
@@ -17,7 +18,7 @@ pub fn add_routes(edit router: http.Router<Text>) {
 }
 
 // A blocked card becomes withdrawn once no station might hold it.
-type Status = active | blocked | withdrawn
+pub type Status = active | blocked | withdrawn
 
 fn status(state: State, id: Str) -> Status {
   claim (result == :active) == (state.cards.row(id)?.blocked_at is none)
@@ -27,7 +28,13 @@ fn status(state: State, id: Str) -> Status {
   if state.lists.count_by(it => it.might_hold, id) == 0 { :withdrawn } else { :blocked }
 }
 
-data CardView { id: Text, issuer: Text, status: Status, blocked_at: Moment?, replaced_by: Text? }
+pub data CardView {
+  id: Text,
+  issuer: Text,
+  status: Status,
+  blocked_at: Moment?,
+  replaced_by: Text?,
+}
 
 CardView is Json { writes_null = true }
 
@@ -42,25 +49,36 @@ fn view(state: State, id: Str, card: Card) -> CardView {
 }
 
 fn show(caller: AsBackOffice, request: Request, id: Str) -> CardView {
-  database.read(request, state => view(state, id, access.card(state, caller.only_issuer(), id)))
+  database.read(request, state => show_card(state, caller.only_issuer(), id))
 }
 
-data Stations { stations: List<Text>, next: Text? }
+pub fn show_card(state: State, only_issuer: Text?, id: Str) -> CardView {
+  claim succeeds
+    == (state.cards.row(id) is some(card)
+      and (only_issuer is none or only_issuer == some(card.issuer)))
+  claim if succeeds { (result.status == :withdrawn) == state.is_withdrawn(id) }
+
+  view(state, id, access.card(state, only_issuer, id))
+}
+
+pub data Stations { stations: List<Text>, next: Text? }
 Stations is Json { writes_null = true }
 
-// Lists the stations that might hold the card. If it's blocked, those have yet to confirm.
 fn list_stations(
   caller: AsBackOffice,
   request: Request,
   id: Str,
   wanted: paging.Wanted,
 ) -> Stations {
-  database.read(request, state => {
-    _ = access.card(state, caller.only_issuer(), id)
-    holders = state.lists.all_with_key(it => it.might_hold, id)
-    page = holders.page(wanted.from, wanted.limit, (station, _) => some(copy station))
-    Stations { stations: page.items, next: page.next }
-  })
+  database.read(request, state => holders(state, caller.only_issuer(), id, wanted))
+}
+
+// Lists the stations that might hold the card. If it's blocked, those have yet to confirm.
+pub fn holders(state: State, only_issuer: Text?, id: Str, wanted: paging.Wanted) -> Stations {
+  _ = access.card(state, only_issuer, id)
+  lists = state.lists.all_with_key(it => it.might_hold, id)
+  page = lists.page(wanted.from, wanted.limit, (station, _) => some(copy station))
+  Stations { stations: page.items, next: page.next }
 }
 
 fn insert_card(edit state: State, id: Str, card: Card) {
@@ -79,7 +97,7 @@ fn add(caller: AsIssuer, request: Request, new: NewCard) -> Response {
   })
 }
 
-fn add_card(edit state: State, issuer: Str, id: Str, now: Moment) -> CardView {
+pub fn add_card(edit state: State, issuer: Str, id: Str, now: Moment) -> CardView {
   claim fails == ((old state).cards.row(id) is not none)
   claim if succeeds { is_active(state, issuer, id) and result.status == :active }
   claim state.cards.differs_only_at((old state).cards, id)
@@ -96,12 +114,13 @@ fn block(caller: AsIssuer, request: Request, id: Str) -> Response {
   })
 }
 
-fn block_card(edit state: State, issuer: Str, id: Str, now: Moment) -> CardView {
+pub fn block_card(edit state: State, issuer: Str, id: Str, now: Moment) -> CardView {
   claim succeeds == ((old state).cards.row(id) is some(known) and known.issuer == issuer)
   claim if succeeds {
     state.cards.row(id)?.blocked_at is not none and result.status != :active
   }
 
+  claim if succeeds { (result.status == :withdrawn) == state.is_withdrawn(id) }
   claim state.cards.differs_only_at((old state).cards, id)
 
   var card = access.card(state, issuer, id)
@@ -117,7 +136,7 @@ fn replace_by_new(caller: AsIssuer, request: Request, id: Str, new: NewCard) -> 
 }
 
 // Blocks the card if it isn't blocked yet, and returns the one that takes its place.
-fn replace_card(edit state: State, issuer: Str, id: Str, new_id: Str, now: Moment) -> CardView {
+pub fn replace_card(edit state: State, issuer: Str, id: Str, new_id: Str, now: Moment) -> CardView {
   claim succeeds
     == ((old state).cards.row(id) is some(known)
       and known.issuer == issuer

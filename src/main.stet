@@ -14,6 +14,7 @@ import ./accounts
 import ./cards
 import ./charges
 import ./local_list
+import ./privacy
 import ./state { database }
 import ./stations
 import ./visits
