@@ -96,6 +96,8 @@ The proofs trust the store, and that stations follow the steps above.
   block its own card blocks it.
 - No reply or refusal about cards depends on another issuer's card, or on any charge, except that an
   id is taken.
+- An issuer's list shows charges as they were saved. Its `next` only names the last one shown, and is
+  there only if more were found. That each one found is its own is checked on every call.
 
 **Checked on every change:** only the operator changes accounts, and so only it creates a list.
 

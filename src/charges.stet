@@ -150,19 +150,81 @@ fn list(
   wanted: paging.Wanted,
 ) -> Charges {
   database.read(request, state => {
-    page = if caller.only_issuer() is some(issuer) {
-      state.charges
-        .all_by(it => it.issuer_and_received_at)
-        .under(issuer)
-        .from((issuer, received.since))
-        .page(wanted.from, wanted.limit, ((station, id), charge) => some(view(station, id, charge)))
-    } else {
-      state.charges
-        .all_by(it => it.received_at)
-        .from(received.since)
-        .page(wanted.from, wanted.limit, ((station, id), charge) => some(view(station, id, charge)))
+    if caller.only_issuer() is some(issuer) {
+      return issuers_page(state, issuer, received.since, wanted)
     }
 
+    page = state.charges
+      .all_by(it => it.received_at)
+      .from(received.since)
+      .page(wanted.from, wanted.limit, ((station, id), charge) => some(view(station, id, charge)))
     Charges { charges: page.items, next: page.next }
   })
+}
+
+// This doesn't use the store's `page`, since a proof can't tell what goes into that one's cursor.
+fn issuers_page(state: State, issuer: Str, since: Moment, wanted: paging.Wanted) -> Charges
+    fails nothing {
+  claim every shown in result.charges { is_own(state, issuer, shown) }
+  claim result.charges.size <= wanted.limit
+
+  // `next` only names the last charge shown, and is there only if more of the issuer's own were
+  // found.
+  claim if result.next is some(next) {
+    result.charges.last() is some(last) and next == last.cursor()
+  }
+
+  claim any own_charges(_, owner, _, _, _) returned own {
+    owner == issuer and (result.next is not none) == (own.size > wanted.limit)
+  }
+
+  var charges = own_charges(state, issuer, since, read_cursor(wanted.from), wanted.limit + 1)
+  if charges.size <= wanted.limit { return Charges { charges, next: none } }
+  charges.truncate(wanted.limit)
+  Charges { next: charges[wanted.limit - 1].cursor(), charges }
+}
+
+// Returns the first `count` of the issuer's charges from `since` on that come after `start`.
+fn own_charges(
+  state: State,
+  issuer: Str,
+  since: Moment,
+  start: Position?,
+  count: Int,
+) -> List<ChargeView> {
+  claim every shown in result { is_own(state, issuer, shown) }
+
+  earliest = max(since, start?.0 else since)
+  var found = List<ChargeView>()
+  for row in state.charges
+      .all_by(it => it.issuer_and_received_at)
+      .under(issuer)
+      .from((issuer, earliest)) {
+    invariant every shown in found { is_own(state, issuer, shown) }
+
+    if found.size == count { break }
+    ((station, id), charge) = (row.key(), row.value())
+    if charge.issuer != some(issuer) { panic("the index has a charge under another issuer") }
+    if start is some(position) and (charge.received_at, station, id) <= position { continue }
+    found.push(view(station, id, charge))
+  }
+
+  found
+}
+
+spec fn is_own(state: State, issuer: Str, shown: ChargeView) -> Bool {
+  state.charges.row((shown.station, shown.id)) is some(charge)
+    and charge.issuer == some(issuer)
+    and shown.shows(shown.station, shown.id, charge)
+}
+
+// A charge's place in its issuer's list: when it arrived, its station and its id.
+type Position = (Moment, Text, Text)
+
+fn ChargeView.cursor(self) -> Text { "{@received_at.micros()}.{@station}.{@id}" }
+
+// Any other text is none, and so gets the first page, as it does from the store's `page`.
+fn read_cursor(cursor: Str) -> Position? {
+  [micros, station, id] = cursor.split('.').list() else return none
+  (try Moment.checked_from_micros(try micros.to_int()), station, id)
 }

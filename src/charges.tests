@@ -102,3 +102,59 @@ test "whatever fails, an acknowledged charge is kept, and retries count it once"
     expect ids_in(issuer.get("/charges")) == "1"
   })
 }
+
+type Owner = laad | laadpas | nobody
+type Town = delft | delft_zuid | gouda
+type Arrival = Int where 0 <= it <= 2
+type Few = Int where 1 <= it <= 3
+
+test "an issuer's pages have each of its charges once, in order, even if they arrived together" (
+  arrivals: List<(Owner, Town, Arrival)>,
+  since: Arrival,
+  limit: Few,
+) {
+  var state = State {}, own = List<Position>()
+  for number, (owner, town, arrival) in arrivals {
+    received_at = Moment.from_ms(arrival)
+    state.charges.insert((town.name, "{number}"), Charge {
+      card: "A",
+      issuer: if owner is :nobody { none } else { owner.name },
+      started_at: received_at,
+      received_at,
+      cents: 1,
+      reason: :card_not_blocked,
+    })
+
+    if owner is :laad and arrival >= since { own.push((received_at, town.name, "{number}")) }
+  }
+
+  own.sort()
+  var from = ""
+  for first in 0..max(own.size, 1) by limit {
+    page = issuers_page(state, "laad", Moment.from_ms(since), paging.Wanted { from, limit })
+    expect page.charges.map<Position>(shown => (shown.received_at, shown.station, shown.id))
+      == own[first..].first_items(limit)
+    expect (page.next is none) == (first + limit >= own.size)
+    from = page.next else ""
+  }
+}
+
+test "a cursor that's made up shows an issuer only its own charges" {
+  with_server(() => {
+    (laad, laadpas) = (issuer_with_cards("laad", ["A"]), issuer_with_cards("laadpas", ["B"]))
+    (delft, began) = (new_station("delft"), Clock.now())
+    for (id, card) in [("1", "B"), ("2", "A"), ("3", "B")] { _ = charge(delft, id, card, began) }
+
+    next_of = each(laadpas, operator()).get("/charges?limit=1").text_at("next")
+    for from in [
+      next_of,
+      "..",
+      "0.delft",
+      "-1..",
+      "99999999999999999999.a.b",
+      "9223372036854775807.a.b",
+    ] {
+      expect ids_in(laad.get("/charges?from={from}")) == "2"
+    }
+  })
+}

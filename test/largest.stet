@@ -17,8 +17,8 @@ data Receipt is Json { recorded: Int }
 type Change = remove(Text) | add(Text)
 data Batch is Json { version: Int, changes: List<Change> }
 data Charge is Json { id: Text, card: Text, started_at: Moment, cents: Int }
-data Decision is Json { payer: Text }
-data Decisions is Json { charges: List<Decision> }
+data Decision is Json { id: Text, payer: Text }
+data Decisions is Json { charges: List<Decision>, next: Text? }
 
 // Starts the server, and waits until it says that it's ready.
 fn start(operator_token: Str) -> exec.Child {
@@ -65,6 +65,16 @@ fn report_visits(issuer: web.Client, station: web.Client) {
   }
 }
 
+fn charges_by_pages(issuer: web.Client) -> List<Decision> {
+  var charges = List<Decision>(), from = ""
+  loop {
+    page = issuer.get_json<Decisions>("/charges?limit=7&from={from}")
+    charges.extend(page.charges)
+    if charges.size > 500 { panic("a charge is on two pages") }
+    from = page.next else return charges
+  }
+}
+
 fn main() {
   operator_token = "the-operators-test-token"
   var server = start(operator_token)
@@ -99,6 +109,9 @@ fn main() {
   if page.charges.count(charge => charge.payer == "network") != 500 {
     panic("the network doesn't bear every charge")
   }
+
+  // Many of those arrived in the same millisecond.
+  if charges_by_pages(issuer) != page.charges { panic("the pages don't add up to the list") }
 
   if exec.stop(server, :term, 10s) is not :exited(0) { panic("the server didn't stop cleanly") }
 }
