@@ -1,4 +1,5 @@
-import server/scenarios { anonymous, kill, start }
+import tasks
+import server/scenarios { anonymous, kill, start, wait }
 import ./scene { new_issuer, new_station, operator, with_server }
 
 with scenarios
@@ -33,5 +34,21 @@ test "a replaced token stops working" {
     expect stolen.post("/accounts/delft/token", "").status() == 401
     expect renewed.post("/accounts/delft/token", "").status() == 403
     expect operator().post("/accounts/nobody/token", "").status() == 404
+  })
+}
+
+test "a request that began before its token was replaced saves nothing" {
+  with_server(() => {
+    // After a body that takes much longer, the library refuses first, and `check_caller` is
+    // untried.
+    stolen = new_issuer("laadpas").with_slow_body(200ms)
+    replies = tasks.map_index(2, i => {
+      if i == 0 { return stolen.post("/cards", `{"id":"A"}`) }
+      wait(100ms)
+      operator().post("/accounts/laadpas/token", "")
+    })
+
+    expect replies[0].status() == 401 and replies[0].text_at("error") == "token_replaced"
+    expect operator().get("/cards/A").status() == 404
   })
 }

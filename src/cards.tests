@@ -1,3 +1,5 @@
+import json
+import tasks
 import server/scenarios { wait }
 import ./scene {
   issuer_with_cards, new_station, operator, station_holding, sync_from, visit, with_server,
@@ -75,5 +77,22 @@ test "a withdrawal waits for every station, even one that never confirmed gettin
     expect issuer.get("/cards/A").text_at("status") == "blocked"
     _ = sync_from(gouda, 2)
     expect issuer.get("/cards/A").text_at("status") == "withdrawn"
+  })
+}
+
+test "of two replacements at once, just one is made" {
+  with_server(() => {
+    issuer = issuer_with_cards("laadpas", ["A"])
+    ids = ["B", "C"]
+    replies = simulate(only: [], () => tasks.map_index(2, i => {
+      issuer.post("/cards/A/replace", json.object().put("id", ids[i]).finish())
+    }))
+
+    expect replies.map(reply => reply.status()).sorted() == [201, 409]
+    for i, id in ids {
+      is_made = replies[i].status() == 201
+      expect issuer.get("/cards/{id}").status() == if is_made { 200 } else { 404 }
+      expect (issuer.get("/cards/A").text_at("replaced_by") == id) == is_made
+    }
   })
 }

@@ -74,6 +74,7 @@ data Station {
   batch_limit: Int,
   held: Set<Text> = Set(),
   version: Int = 0,
+  requests: List<Int> = [],
   visits: List<(Driver, Moment)> = [],
 }
 
@@ -86,6 +87,7 @@ type Event =
   | loses_card(Driver)
   | gets_new_card(Driver)
   | syncs(Town, Connection)
+  | old_request_arrives(Town, u8)
   | is_wiped(Town)
   | month_passes
   | server_crashes
@@ -93,6 +95,7 @@ type Event =
 type Events = List<Event> where it.size <= 30
 
 fn Station.sync(edit self, connection: Connection, blocked: Set<Text>) {
+  @requests.push(@version)
   batch = json.decode<Batch>(sync_from(@client, @version).body)
   expect batch.base_version == @version and batch.changes.size <= @batch_limit
   if connection is :reply_lost { return }
@@ -110,6 +113,13 @@ fn Station.sync(edit self, connection: Connection, blocked: Set<Text>) {
   }
 
   @version = batch.version
+}
+
+// It's refused just if the station has reported a later version since, and it isn't version 0.
+fn Station.repeat_request(self, pick: u8) {
+  version = @requests[pick % @requests.size]
+  is_stale = version != 0 and @requests.any(other => other > version)
+  expect sync_from(@client, version).status() == if is_stale { 409 } else { 200 }
 }
 
 fn Station.welcome(edit self, driver: Driver, card: Str, blocked: Set<Text>) {
@@ -142,7 +152,7 @@ test "stations on bad connections keep the rules, and end up with the best cards
   set_time_limit(120s)
   with_server(() => {
     issuer = issuer_with_cards("laadpas", ["A", "B", "C", "D"])
-    var cards: List<Text> = ["A", "B", "C", "D"], blocked = Set<Text>()
+    var cards: List<Text> = ["A", "B", "C", "D"], blocked = Set<Text>(), withdrawn = Set<Text>()
     var stations = [
       Station { client: new_station("delft", 2, 1), capacity: 2, batch_limit: 1 },
       Station { client: new_station("gouda", 3, 3), capacity: 3, batch_limit: 3 },
@@ -168,6 +178,7 @@ test "stations on bad connections keep the rules, and end up with the best cards
           card.add("1")
         }
         :syncs(town, connection) => stations[Int(town)].sync(connection, blocked)
+        :old_request_arrives(town, pick) => stations[Int(town)].repeat_request(pick)
         :is_wiped(town) => {
           stations[Int(town)].held.clear()
           stations[Int(town)].version = 0
@@ -180,9 +191,10 @@ test "stations on bad connections keep the rules, and end up with the best cards
       }
 
       for card in blocked {
-        if stations.any(station => station.held.has(card)) {
-          expect issuer.get("/cards/{card}").text_at("status") == "blocked"
-        }
+        status = issuer.get("/cards/{card}").text_at("status")
+        if stations.any(station => station.held.has(card)) { expect status == "blocked" }
+        if withdrawn.has(card) { expect status == "withdrawn" }
+        if status == "withdrawn" { withdrawn.add(card) }
       }
     }
 

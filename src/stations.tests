@@ -1,3 +1,4 @@
+import tasks
 import server/scenarios { day, kill, start, wait }
 import ./scene {
   issuer_with_cards, new_station, operator, station_holding, sync_from, visit, with_server,
@@ -53,5 +54,32 @@ test "a card leaves the list after 90 days away" {
     expect sync_from(delft, 1).json_at("changes") == "[]"
     wait(day)
     expect sync_from(delft, 1).json_at("changes") == `[{"remove":"A"}]`
+  })
+}
+
+test "a confirmation that races a late request and a block withdraws only what was removed" {
+  with_server(() => {
+    issuer = issuer_with_cards("laadpas", ["A", "B"])
+    delft = station_holding("delft", ["A", "B"])
+    _ = issuer.post("/cards/A/block", "")
+    expect sync_from(delft, 1).body == `{"base_version":1,"version":2,"changes":[{"remove":"A"}]}`
+
+    late = each(0, 1, 2)
+    replies = simulate(only: [], () => tasks.map_index(3, i => match i {
+      0 => sync_from(delft, 2)
+      1 => sync_from(delft, late)
+      else => issuer.post("/cards/B/block", "")
+    }))
+
+    expect replies[0].status() == 200 and replies[2].text_at("status") == "blocked"
+    expect replies[1].status() == 200 or (late == 1 and replies[1].status() == 409)
+    expect issuer.get("/cards/B").text_at("status") == "blocked"
+
+    last = sync_from(delft, 2)
+    expect last.json_at("changes").contains(`{"remove":"B"}`) and not last.contains("add")
+    expect sync_from(delft, last.int_at("version")).json_at("changes") == "[]"
+    for card in ["A", "B"] {
+      expect issuer.get("/cards/{card}").text_at("status") == "withdrawn"
+    }
   })
 }
