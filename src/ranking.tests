@@ -36,3 +36,25 @@ test "each recent visitor is ranked once, whatever the order of the visits" (
     expect ranking.count(id => id == card.name) == if is_recent { 1 } else { 0 }
   }
 }
+
+// With so few ages, totals often tie.
+type Months = Int where -1 <= it <= 4
+
+test "the order is by total, then by latest visit, then by id" (visits: List<(Card, Months)>) {
+  ages = visits.map(((card, months)) => (card, months * 30))
+  var expected = List<(Int, Int, Text)>()
+  for card in Card.all {
+    days = ages.filter_map(((visitor, age)) => if visitor == card and age < 90 {
+      some(age)
+    } else {
+      none
+    })
+
+    if days.min() is some(latest) {
+      expected.push((-days.sum(age => 90 - age), latest, card.name))
+    }
+  }
+
+  expect rank(ages.map(((card, age)) => Visit { card: card.name, at: now - 24h * age }), now)
+    == expected.sorted().map(entry => entry.2)
+}
