@@ -1,3 +1,4 @@
+import json
 import tasks
 import server/scenarios { anonymous, kill, start, wait }
 import ./scene { new_issuer, new_station, operator, with_server }
@@ -50,5 +51,28 @@ test "a request that began before its token was replaced saves nothing" {
 
     expect replies[0].status() == 401 and replies[0].text_at("error") == "token_replaced"
     expect operator().get("/cards/A").status() == 404
+  })
+}
+
+test "a station's id and sizes are taken up to their limits, and no further" {
+  with_server(() => {
+    cases = [
+      ("a".repeat(48), 2_000, 2_000, 201),
+      ("aZ09-_", 1, 1, 201),
+      ("a".repeat(49), 1, 1, 400),
+      ("", 1, 1, 400),
+      ("a.b", 1, 1, 400),
+      ("big", 2_001, 1, 400),
+      ("fast", 1, 2_001, 400),
+    ]
+
+    for (id, capacity, batch_limit, status) in cases {
+      body = json.object().put("id", id).put("capacity", capacity).put("batch_limit", batch_limit)
+      expect operator().post("/stations", body.finish()).status() == status
+    }
+
+    _ = operator().post("/stations", `{"id":"delft","capacity":300}`)
+    shown = operator().get("/stations/delft")
+    expect shown.int_at("capacity") == 300 and shown.int_at("batch_limit") == 20
   })
 }

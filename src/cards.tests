@@ -1,6 +1,6 @@
 import json
 import tasks
-import server/scenarios { wait }
+import server/scenarios { set_disk_fault, wait }
 import ./scene {
   issuer_with_cards, new_station, operator, station_holding, sync_from, visit, with_server,
 }
@@ -94,5 +94,31 @@ test "of two replacements at once, just one is made" {
       expect issuer.get("/cards/{id}").status() == if is_made { 200 } else { 404 }
       expect (issuer.get("/cards/A").text_at("replaced_by") == id) == is_made
     }
+  })
+}
+
+test "a card's id has 1 to 36 characters" {
+  with_server(() => {
+    issuer = issuer_with_cards("laadpas", ["A", "AZ09-".pad_end(36, 'A')])
+    body = json.object().put("id", each("", "A".repeat(37), "A_")).finish()
+    expect issuer.post("/cards", body).status() == 400
+  })
+}
+
+test "a confirmation that can't be saved is refused, and withdraws nothing" {
+  with_server(() => {
+    issuer = issuer_with_cards("laadpas", ["A"])
+    delft = station_holding("delft", ["A"])
+    _ = issuer.post("/cards/A/block", "")
+    expect sync_from(delft, 1).json_at("changes") == `[{"remove":"A"}]`
+
+    set_disk_fault(:full)  // This fails every write, even into the store's reserve.
+    expect sync_from(delft, 2).status() == 507
+    expect issuer.get("/cards/A").text_at("status") == "blocked"
+
+    set_disk_fault(:ok)
+    wait(1m)
+    expect sync_from(delft, 2).status() == 200
+    expect issuer.get("/cards/A").text_at("status") == "withdrawn"
   })
 }

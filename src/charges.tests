@@ -62,6 +62,8 @@ test "a repeated charge keeps its first decision, and its id can't be used for a
     expect charge(delft, "1", "A", began + 1s).status() == 409
     expect charge(delft, "1", "A", began, cents: 1).status() == 409
     expect charge(delft, "2", "A", began, cents: -1).status() == 400
+    expect charge(delft, "2", "A", began, cents: 10_000_001).status() == 400
+    expect charge(delft, "2", "A", began, cents: each(0, 10_000_000)).status() == 201
     expect charge(new_station("gouda"), "1", "A", began).status() == 201
   })
 }

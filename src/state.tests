@@ -197,3 +197,11 @@ test "a charge's payer follows from its card" {
   expect is_allowed("delft", :station, state => state.charges.put(("delft", "2"), new))
     == (issuer == right_issuer and reason == right_reason)
 }
+
+test "a version never stands for two batches" {
+  var was = confirmed("A", 2, 2), same = copy was, other = copy was
+  _ = was.next_batch(["A", "B"], Set())
+  _ = same.next_batch(["A", "B"], Set())
+  _ = other.next_batch(["B", "C"], Set())
+  expect is_next_list(was, same) and not is_next_list(was, other)
+}

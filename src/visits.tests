@@ -48,6 +48,24 @@ test "a station at its quota gets room again as its own visits expire" {
   expect state.visits.count_under("delft") == 1 and state.visits.count_under("breda") == 1
 }
 
+test "a report deletes a visit only once it has expired" {
+  var state = with_cards()
+  _ = record(edit state, "delft", [ago("A", 24h * 90 - 1s)], now)
+  _ = record(edit state, "delft", [], now + 1s - 1us)
+  expect ranking_at(state, "delft", now + 1s - 1us) == ["A"]
+  _ = record(edit state, "delft", [], now + 1s + 1us)
+  expect state.visits.count_under("delft") == 0
+}
+
+test "a report has up to 500 visits" with scenarios {
+  with_server(() => {
+    _ = issuer_with_cards("laadpas", ["A"])
+    delft = new_station("delft")
+    expect visit(delft, List.filled(501, "A")).status() == 400
+    expect visit(delft, List.filled(500, "A")).int_at("recorded") == 500
+  })
+}
+
 test "only stations report visits" with scenarios {
   with_server(() => {
     issuer = issuer_with_cards("laadpas", ["A"])
