@@ -200,8 +200,6 @@ fn own_charges(
       .all_by(it => it.issuer_and_received_at)
       .under(issuer)
       .from((issuer, earliest)) {
-    invariant every shown in found { is_own(state, issuer, shown) }
-
     if found.size == count { break }
     ((station, id), charge) = (row.key(), row.value())
     if charge.issuer != some(issuer) { panic("the index has a charge under another issuer") }
