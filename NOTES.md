@@ -9,13 +9,20 @@
 - **What about a station that never comes back?** The spec asks for every station's confirmation, so
   its cards stay blocked and never count as withdrawn. There's no way to write a station off.
 - **Should a replaced card work until the new one arrives in the post?** Here it's blocked at once.
+- **May an issuer see that its card lost its place at a station?** Here it may, in
+  `GET /cards/:id/stations`. That tells it that other cards visit there more, but not whose or which.
+- **What should happen after a restore from an older backup?** Nothing does now. The service forgets
+  later batches and blocks, and may use their versions again, so rules 1 and 3 can break until every
+  station has wiped its list.
 
 ## Rules that must always hold
 1. A station's list never exceeds its capacity, even partway through an update.
 2. Removals of blocked cards always go before additions, and a blocked card is never added.
 3. A card counts as withdrawn everywhere only when every station that might hold it has confirmed.
+   It then stays withdrawn.
 4. A station never gets more changes in a batch than it can take.
-5. An issuer never pays for a charge that began after it had blocked the card.
+5. An issuer never pays for a charge that began after it had blocked the card. One that arrives
+   before the block began before it, whatever its date. For one that arrives later, its date decides.
 6. A charge is counted once, and who pays for it never changes.
 7. Nobody sees or changes another issuer's cards and charges, or speaks for another station.
 

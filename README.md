@@ -71,39 +71,57 @@ gets the unblocked cards with the highest totals there.
 | No issuer has added the card | `unknown_card` | network |
 
 ## What's proved, checked and tested
-The proofs trust the store, and that stations follow the steps above.
-
-**Proved**
+**Proved of the lists**
 - Over a station's whole life, its list fits after every single change, and never has a card that the
   service doesn't count it as possibly holding. That holds through lost replies, interrupted batches,
   wipes, and old requests that arrive late or twice. Its own version is never refused.
-- A batch keeps to the station's limit and never adds a blocked card. It adds nothing until it has
-  removed every blocked card that the station might hold.
-- Planning a batch never stops counting a card as possibly held. A confirmation does so only if it's
-  of the latest batch, and that batch removes the card.
 - `/sync` confirms the version that was sent, saves the list that it planned, and replies with that
-  batch's version and changes. It refuses only an unknown version, and no other route confirms one.
+  batch's version and changes. No other route confirms a version.
+- A batch keeps to the station's limit, and adds no card that's blocked when it's sent. If the station
+  might hold blocked cards, it begins by removing one, and adds nothing until it has removed them all.
+- A sync has changes until the station has confirmed the top of its ranking, and holds nothing else.
 - A card's status is `withdrawn` exactly when it's blocked and no station might hold it.
-- No route drops or resets a list, changes another station's, or stops counting a card in any other
-  way. So a withdrawn card stays withdrawn.
+- A card stops counting as held only when its station confirms the latest batch, and that removes it.
+  No route drops or resets a list, or changes another station's. A withdrawn card stays withdrawn.
+
+**Proved of cards and charges**
 - If a card is blocked when its charge arrives, the issuer pays just when the charge is dated from
   when it added the card until it blocked it. If the card isn't blocked yet, the issuer pays whatever
-  the date, and a later block doesn't change that.
-- Every charge that any route saves has that payer, its card's issuer, and the station that sent it.
-  `POST /charges` saves the card, time and amount that were sent, once, and shows what it saved.
-- No route undoes a block, backdates it or moves its time, or changes or removes a saved charge.
-- No route changes another issuer's card, or removes a card or an account. An issuer's request to
-  block its own card blocks it.
-- No reply or refusal about cards depends on another issuer's card, or on any charge, except that an
-  id is taken.
-- An issuer's list shows charges as they were saved. Its `next` only names the last one shown, and is
-  there only if more were found. That each one found is its own is checked on every call.
+  the date, and a later block doesn't change that. The network pays for an unknown card.
+- Every charge that any route saves has that payer and its card's issuer, and is never changed or
+  removed. Reporting one saves the card, time and amount that were sent, once, and shows what's saved.
+- No route changes another issuer's card, removes a card or an account, or changes an account's role.
+  None undoes a block, backdates it or moves its time. An issuer may always block its own card.
 
-**Checked on every change:** only the operator changes accounts, and so only it creates a list.
+**Proved of what an issuer can learn**
+- With the stations' lists as they are, no reply or refusal under `/cards` depends on another issuer's
+  card or on any charge, except that an id is taken.
+- An issuer's list shows charges as they were saved. Its `next` only names the last one shown, and is
+  there only if more were found.
+
+**Where the proofs stop**
+- They trust the store, sign-in and the server's JSON, and that stations follow the steps above. Any
+  request can still be refused if the store can't save it.
+- They begin at a new station, and assume that saved data is never set back. After a restore from an
+  older backup, a station may hold cards that the service doesn't count.
+- They're of the functions that the handlers call. Apart from `/sync`'s version and reply, that each
+  handler passes on its real caller and inputs, and sends the answer, is only tested.
+- A charge's date is the station's word.
+- Cards compete for places, so an issuer can tell that others' cards pushed its own off a list, though
+  not which. A station's own ids for charges may show how many it has had. Timing isn't covered.
+
+**Checked as it runs**
+- On every change: only the operator changes accounts, and so only it creates a list. The proved rules
+  in `State.rules` are checked too.
+- On every call: each charge that's found for an issuer's list is its own.
 
 **Only tested**
-- The ranking, and that a list ends up with the best cards once its connection is good.
-- Who may see what, and that retries, races, crashes and disk faults lose or double nothing.
+- The ranking, which visits count, and that a list ends up with the best cards once its connection is
+  good.
+- That the lists of charges and of a card's stations leave nothing out, and are in order. The store's
+  index finds an issuer's charges, so that others' charges never affect which are found is tested too.
+- Which role may call each route, and the limits on ids and sizes.
+- That retries, races, crashes and disk faults lose or double nothing.
 - The largest sizes. With 2,000 cards and 20,000 visits at one station, a sync took about 20 ms.
 
 NOTES.md has the open questions and the smaller rules.

@@ -229,6 +229,7 @@ pub State is saved_state.Stored {
     kept_settled = tx.keeps_rule("a charge's payer follows from its card", settled)
     proved require kept_settled
 
+    // This follows from the rules on cards and lists, so it needs no test at run time.
     if not tx.skips_proof {
       proved require every card: Text {
         if before.is_withdrawn(card) { after.is_withdrawn(card) }
