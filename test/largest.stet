@@ -9,6 +9,7 @@ import web
 const capacity = 2_000
 const visits_per_report = 500
 const reports = 40
+const keys_per_day = 100_000  // the store's limit on one caller's idempotency keys
 
 data Account is Json { token: Text }
 data Card is Json { status: Text }
@@ -65,6 +66,18 @@ fn report_visits(issuer: web.Client, station: web.Client) {
   }
 }
 
+fn post_with_key(caller: web.Client, path: Url, body: Text, key: Str) {
+  call = web.Request { method: "POST", headers: [("idempotency-key", key)], body: :json(body) }
+  _ = caller.request(path, call)
+}
+
+// An issuer whose client sends a key with every request can use them all up in one import.
+fn use_every_key(issuer: web.Client) {
+  _ = tasks.map_index(keys_per_day, max_tasks: 64, i => {
+    post_with_key(issuer, "/cards", with_id("IMPORTED-{i}"), "import-{i}")
+  })
+}
+
 fn charges_by_pages(issuer: web.Client) -> List<Decision> {
   var charges = List<Decision>(), from = ""
   loop {
@@ -90,7 +103,8 @@ fn main() {
   }
 
   stolen = card(capacity - 1)
-  _ = issuer.post_json<Card>("/cards/{stolen}/block", "\{}")
+  use_every_key(issuer)
+  post_with_key(issuer, "/cards/{stolen}/block", "\{}", "block")
   _ = exec.stop(server, :kill, 0s)
   server = start(operator_token)
 
