@@ -3,6 +3,7 @@
 import error
 import json { Json }
 import server/http { Request, Response }
+import server/saved_state
 import server/verbs { Verbs }
 import ./access { AsBackOffice, AsIssuer }
 import ./ids { CardId }
@@ -108,6 +109,10 @@ pub fn add_card(edit state: State, issuer: Str, id: Str, now: Moment) -> CardVie
 }
 
 fn block(caller: AsIssuer, request: Request, id: Str) -> Response {
+  // `write` refuses a caller that has used its day's idempotency keys. A block is safe to repeat
+  // without one.
+  claim never uses saved_state.Database.write
+
   database.write(request, caller.user, (state, tx) => {
     tx.allow_when_full()
     http.json_of(200, block_card(edit state, tx.user_id, id, tx.now))

@@ -2,6 +2,7 @@
 import error
 import json { Json }
 import server/http { Request, Response }
+import server/saved_state
 import server/verbs { Verbs }
 import ./access { AsOperator, AsStation }
 import ./local_list { Batch, Change }
@@ -16,9 +17,11 @@ pub fn add_routes(edit router: http.Router<Text>) {
 data SyncRequest is Json { version: Int }
 data SyncResponse is Json { base_version: Int, version: Int, changes: List<Change> }
 
-// This doesn't use `database.write`, which would answer a repeated idempotency key with the stored
-// batch, even if a card had been blocked since. A sync is safe to repeat without that.
 fn sync(caller: AsStation, body: SyncRequest) -> SyncResponse {
+  // `write` would answer a repeated idempotency key with the stored batch, even if a card had been
+  // blocked since. A sync is safe to repeat without one.
+  claim never uses saved_state.Database.write
+
   // The version that's confirmed is the request's, and the reply is the one that was planned.
   claim before confirm_and_plan(_, _, version, _) { version == body.version }
   claim if succeeds {
