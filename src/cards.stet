@@ -108,14 +108,14 @@ pub fn add_card(edit state: State, issuer: Str, id: Str, now: Moment) -> CardVie
   view(state, id, card)
 }
 
-fn block(caller: AsIssuer, request: Request, id: Str) -> Response {
+fn block(caller: AsIssuer, id: Str) -> CardView {
   // `write` refuses a caller that has used its day's idempotency keys. A block is safe to repeat
   // without one.
   claim never uses saved_state.Database.write
 
-  database.write(request, caller.user, (state, tx) => {
+  database.change(caller.user, (state, tx) => {
     tx.allow_when_full()
-    http.json_of(200, block_card(edit state, tx.user_id, id, tx.now))
+    block_card(edit state, tx.user_id, id, tx.now)
   })
 }
 
