@@ -1,5 +1,5 @@
 import tasks
-import server/scenarios { day, kill, start, wait }
+import server/scenarios { count_writes_containing, day, kill, start, wait }
 import ./scene {
   issuer_with_cards, new_station, operator, station_holding, sync_from, visit, with_server,
 }
@@ -81,5 +81,15 @@ test "a confirmation that races a late request and a block withdraws only what w
     for card in ["A", "B"] {
       expect issuer.get("/cards/{card}").text_at("status") == "withdrawn"
     }
+  })
+}
+
+test "a sync with no news doesn't write the list again" {
+  with_server(() => {
+    _ = issuer_with_cards("laadpas", ["REGULAR"])
+    delft = station_holding("delft", ["REGULAR"])
+    writes = count_writes_containing("REGULAR")
+    expect sync_from(delft, 1).json_at("changes") == "[]"
+    expect writes > 0 and count_writes_containing("REGULAR") == writes
   })
 }
