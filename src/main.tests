@@ -3,7 +3,7 @@ import json { Json }
 import tasks
 import server/access_test { Customer }
 import server/request_search
-import server/scenarios { TestClient, day, kill, start, wait }
+import server/scenarios { TestClient, count_writes_containing, day, kill, start, wait }
 import ./scene {
   charge, issuer_with_cards, new_station, operator, station_holding, sync_from, visit, with_server,
 }
@@ -87,6 +87,7 @@ type Event =
   | loses_card(Driver)
   | gets_new_card(Driver)
   | syncs(Town, Connection)
+  | asks_twice(Town)
   | old_request_arrives(Town, u8)
   | is_wiped(Town)
   | month_passes
@@ -113,6 +114,17 @@ fn Station.sync(edit self, connection: Connection, blocked: Set<Text>) {
   }
 
   @version = batch.version
+}
+
+// Except from version 0, asking again gets the same reply, and saves nothing.
+fn Station.ask_twice(edit self) {
+  @requests.push(@version)
+  first = sync_from(@client, @version)
+  writes = count_writes_containing(@client.name)
+  again = sync_from(@client, @version)
+  if @version != 0 {
+    expect again.body == first.body and count_writes_containing(@client.name) == writes
+  }
 }
 
 // It's refused just if the station has reported a later version since, and it isn't version 0.
@@ -178,6 +190,7 @@ test "stations on bad connections keep the rules, and end up with the best cards
           card.add("1")
         }
         :syncs(town, connection) => stations[Int(town)].sync(connection, blocked)
+        :asks_twice(town) => stations[Int(town)].ask_twice()
         :old_request_arrives(town, pick) => stations[Int(town)].repeat_request(pick)
         :is_wiped(town) => {
           stations[Int(town)].held.clear()
