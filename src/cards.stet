@@ -129,8 +129,11 @@ pub fn block_card(edit state: State, issuer: Str, id: Str, now: Moment) -> CardV
   claim state.cards.differs_only_at((old state).cards, id)
 
   var card = access.card(state, issuer, id)
-  card.block(now)
-  state.cards.put(id, card)
+  if card.blocked_at is none {
+    card.block(now)
+    state.cards.put(id, card)
+  }
+
   view(state, id, card)
 }
 

@@ -1,6 +1,6 @@
 import json
 import tasks
-import server/scenarios { set_disk_fault, wait }
+import server/scenarios { count_writes_containing, set_disk_fault, wait }
 import ./scene {
   issuer_with_cards, new_station, operator, station_holding, sync_from, visit, with_server,
 }
@@ -13,7 +13,9 @@ test "a block is final, and blocking again doesn't move its time" {
     expect issuer.get("/cards/A").text_at("status") == "active"
     blocked_at = issuer.post("/cards/A/block", "").text_at("blocked_at")
     wait(1h)
+    writes = count_writes_containing("laadpas")
     expect issuer.post("/cards/A/block", "").text_at("blocked_at") == blocked_at
+    expect count_writes_containing("laadpas") == writes
     expect issuer.post("/cards/A/replace", `{"id":"B"}`).status() == 201
     expect issuer.get("/cards/A").text_at("blocked_at") == blocked_at
     expect issuer.post("/cards", `{"id":"A"}`).status() == 409
@@ -120,5 +122,15 @@ test "a confirmation that can't be saved is refused, and withdraws nothing" {
     wait(1m)
     expect sync_from(delft, 2).status() == 200
     expect issuer.get("/cards/A").text_at("status") == "withdrawn"
+  })
+}
+
+test "whatever fails as a block is sent twice at once, neither succeeds until it's saved" {
+  with_server(() => {
+    issuer = issuer_with_cards("laadpas", ["A"])
+    replies = simulate(() => tasks.map_index(2, _ => issuer.post("/cards/A/block", "")))
+    if replies.any(reply => reply.end is :status(200)) {
+      expect issuer.get("/cards/A").text_at("status") == "withdrawn"
+    }
   })
 }

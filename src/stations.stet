@@ -89,7 +89,8 @@ fn confirm_and_plan(edit state: State, station: Str, version: Int, now: Moment) 
     }
   }
 
-  var list = state.lists.get(station) else panic("every station's account has a list")
+  known = state.lists.get(station) else panic("every station's account has a list")
+  var list = copy known
   list.report_version(version) catch _ {
     fail error.conflict("Wipe the list, and report version 0.", code: "unknown_version")
   }
@@ -97,7 +98,9 @@ fn confirm_and_plan(edit state: State, station: Str, version: Int, now: Moment) 
   blocked = list.might_hold.filter(card => state.is_blocked(card))
   batch = list.next_batch(visits.ranking_at(state, station, now), blocked)
     else Batch { version, changes: [] }
-  state.lists.put(station, list)
+
+  // Most syncs bring no news, and `put` writes the whole list even if it's the same.
+  if list != known { state.lists.put(station, list) }
   SyncResponse { base_version: version, version: batch.version, changes: batch.changes }
 }
 

@@ -93,3 +93,15 @@ test "a sync with no news doesn't write the list again" {
     expect writes > 0 and count_writes_containing("REGULAR") == writes
   })
 }
+
+test "whatever fails as a sync is sent twice at once, neither gets the batch until it's saved" {
+  with_server(() => {
+    issuer = issuer_with_cards("laadpas", ["A", "B"])
+    delft = station_holding("delft", ["A"])
+    _ = visit(delft, ["B", "B"])
+    replies = simulate(() => tasks.map_index(2, _ => sync_from(delft, 1)))
+    if replies.any(reply => reply.end is :status(200)) {
+      expect issuer.get("/cards/B/stations").json_at("stations") == `["delft"]`
+    }
+  })
+}
