@@ -1,3 +1,4 @@
+import runtime
 import tasks
 import server/scenarios { count_writes_containing, day, kill, start, wait }
 import ./scene {
@@ -103,5 +104,28 @@ test "whatever fails as a sync is sent twice at once, neither gets the batch unt
     if replies.any(reply => reply.end is :status(200)) {
       expect issuer.get("/cards/B/stations").json_at("stations") == `["delft"]`
     }
+  })
+}
+
+test "a blocked card comes off a list though the store has no room for the new visitors" {
+  with_server(() => {
+    newcomers = List.filled_by(19, i => i.zero_pad(36))
+    issuer = issuer_with_cards("laadpas", ["A"])
+    _ = issuer_with_cards("rival", newcomers.map(id => id[..]))
+    delft = new_station("delft", capacity: 300)
+    _ = visit(delft, ["A"])
+    expect sync_from(delft, 0).json_at("changes") == `[{"add":"A"}]`
+    _ = visit(delft, newcomers.map(id => id[..]))
+
+    runtime.simulate_memory_shortage(true)
+    expect issuer.post("/cards", `{"id":"B"}`).status() == 507
+    expect issuer.post("/cards/A/block", "").text_at("status") == "blocked"
+    expect sync_from(delft, 1).body == `{"base_version":1,"version":2,"changes":[{"remove":"A"}]}`
+    expect sync_from(delft, 2).json_at("changes") == "[]"
+    expect issuer.get("/cards/A").text_at("status") == "withdrawn"
+    expect sync_from(delft, 2).status() == 507
+
+    runtime.simulate_memory_shortage(false)
+    expect sync_from(delft, 2).int_at("changes.size") == 19
   })
 }
