@@ -2,47 +2,18 @@
 // in the middle of a withdrawal.
 import exec
 import json { Json }
-import settings
 import tasks
 import web
+import ./built_server { Account, Batch, Card, Change, Receipt, Visit, card, client, start, with_id }
 
 const capacity = 2_000
 const visits_per_report = 500
 const reports = 40
 const keys_per_day = 100_000  // the store's limit on one caller's idempotency keys
 
-data Account is Json { token: Text }
-data Card is Json { status: Text }
-data Visit is Json { card: Text, at: Moment }
-data Receipt is Json { recorded: Int }
-type Change = remove(Text) | add(Text)
-data Batch is Json { version: Int, changes: List<Change> }
 data Charge is Json { id: Text, card: Text, started_at: Moment, cents: Int }
 data Decision is Json { id: Text, payer: Text }
 data Decisions is Json { charges: List<Decision>, next: Text? }
-
-// Starts the server, and waits until it says that it's ready.
-fn start(operator_token: Str) -> exec.Child {
-  program = settings.program("PROGRAM") else panic("PROGRAM isn't set")
-  options = exec.Start {
-    output: :pipe,
-    env: [exec.Variable { name: "OPERATOR_TOKEN", value: operator_token }],
-    overrides: exec.any_environment(),
-  }
-
-  :started(server) = exec.start(program, options) else panic("the server didn't start")
-  if Exec.stream(server, :output)?.next() is none { panic("the server didn't start") }
-  server
-}
-
-fn client(token: Text) -> web.Client {
-  url = settings.url("URL") else panic("URL isn't set")
-  web.Client { site: web.site(url), auth: web.bearer_from_secret(copy token, url) }
-}
-
-fn card(number: Int) -> Text { number.zero_pad(36) }
-
-fn with_id(id: Str) -> Text { json.object().put("id", id).finish() }
 
 fn sync(station: web.Client, version: Int) -> Batch {
   began = Clock.monotonic()
