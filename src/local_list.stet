@@ -17,6 +17,10 @@ pub data Batch { version: Int, changes: List<Change> }
 // A station reports this version if it's new or has wiped its list, until it completes a batch.
 pub const blank_version = 0
 
+// How much a sync may do. `next_withdrawal` only works on getting blocked cards off, one at a time,
+// so that the saved list hardly grows.
+pub type Scope = everything | next_withdrawal
+
 pub type LocalList {
   pub readonly capacity: Capacity,
   pub readonly batch_limit: BatchLimit,
@@ -48,7 +52,12 @@ pub fn LocalList.new(capacity: Capacity, batch_limit: BatchLimit) -> LocalList {
 // Returns the batch to send next, or none if the list is up to date. `ranking` has the cards that
 // deserve a place, best first. `blocked` has to have every blocked card that the station might
 // hold.
-pub fn LocalList.next_batch(edit self, ranking: [Text], blocked: Set<Text>) -> Batch? {
+pub fn LocalList.next_batch(
+  edit self,
+  ranking: [Text],
+  blocked: Set<Text>,
+  scope: Scope = :everything,
+) -> Batch? {
   claim @follows(old self) and @confirmed_version == old @confirmed_version
   claim @might_hold.has_all(old @might_hold)
   claim every card in @might_hold { (old @might_hold).has(card) or ranking.has(card) }
@@ -62,7 +71,9 @@ pub fn LocalList.next_batch(edit self, ranking: [Text], blocked: Set<Text>) -> B
   }
 
   claim if result is some(batch) { batch.changes.size > 0 and @is_safe_to_send(batch.changes) }
-  claim if result is none and every card in ranking { not blocked.has(card) } {
+  claim if result is none
+      and scope is :everything
+      and every card in ranking { not blocked.has(card) } {
     @has_just(ranking.first_items(@capacity))
   }
 
@@ -75,7 +86,7 @@ pub fn LocalList.next_batch(edit self, ranking: [Text], blocked: Set<Text>) -> B
 
   var wanted = ranking.filter(card => not blocked.has(card))
   wanted.truncate(@capacity)
-  changes = @plan(wanted, blocked)
+  changes = @plan(wanted, blocked, scope)
   if changes.is_empty() { return none }
   for change in changes {
     match change {
@@ -100,7 +111,7 @@ pub fn LocalList.next_batch(edit self, ranking: [Text], blocked: Set<Text>) -> B
 }
 
 // Additions come last. By then only wanted cards are left, and those fit.
-fn LocalList.plan(self, wanted: [Text], blocked: Set<Text>) -> List<Change> {
+fn LocalList.plan(self, wanted: [Text], blocked: Set<Text>, scope: Scope) -> List<Change> {
   claim result.size <= @batch_limit
   claim blocked_go_first(result, @might_hold, blocked)
   claim makes_room_first(result, @might_hold, wanted)
@@ -108,10 +119,12 @@ fn LocalList.plan(self, wanted: [Text], blocked: Set<Text>) -> List<Change> {
     if change is :remove(card) { blocked.has(card) or not wanted.has(card) }
   }
 
-  claim if result.is_empty() { @has_just(wanted) }
+  claim if result.is_empty() and scope is :everything { @has_just(wanted) }
 
   held = @might_hold.keys()
   urgent = held.filter(card => blocked.has(card)).map(card => Change.remove(card))
+  if scope is :next_withdrawal { return urgent.first_items(1) }
+
   unwanted = held
     .filter(card => not blocked.has(card) and not wanted.has(card))
     .map(card => Change.remove(card))
@@ -128,7 +141,7 @@ fn LocalList.plan(self, wanted: [Text], blocked: Set<Text>) -> List<Change> {
 pub data UnknownVersion {}
 
 // Takes the station's word for the last batch that it applied in full.
-pub fn LocalList.report_version(edit self, version: Int) {
+pub fn LocalList.report_version(edit self, version: Int, scope: Scope = :everything) {
   // A card stops counting as held only when the station confirms a batch that removes it.
   claim every card in old @might_hold {
     @might_hold.has(card)
@@ -166,7 +179,7 @@ pub fn LocalList.report_version(edit self, version: Int) {
     for change in batch.changes {
       match change {
         :remove(card) => @might_hold.swap_remove(card)
-        :add(card) => @surely_holds.add(card)
+        :add(card) => if scope is :everything { @surely_holds.add(card) }
       }
     }
   }

@@ -76,6 +76,7 @@ type Event =
   | cut_off_after(Small)
   | old_request_arrives(u8)
   | wipe
+  | set_scope(Scope)
 
 // A station with a real list, and the service's side of it.
 type World {
@@ -85,13 +86,14 @@ type World {
   held: Set<Text> = Set(),
   version: Int = 0,
   requests: List<Int> = [0],
+  scope: Scope = :everything,
 }
 
 // The station applies at most `steps` of the changes that it's sent.
 fn World.sync(edit self, steps: Int) {
   @requests.push(@version)
-  @list.report_version(@version)
-  batch = @list.next_batch(@ranking, @blocked) else return
+  @list.report_version(@version, @scope)
+  batch = @list.next_batch(@ranking, @blocked, @scope) else return
   expect batch.changes.size <= @list.batch_limit
   for change in batch.changes.first_items(steps) {
     match change {
@@ -129,11 +131,13 @@ test "the rules hold on a bad connection, and the list is right once it's good a
         world.held.clear()
         world.version = 0
       }
+      :set_scope(scope) => world.scope = scope
     }
 
     expect world.list.might_hold.has_all(world.held)
   }
 
+  world.scope = :everything
   for _ in 0..10 { world.sync(9) }
 
   best = Set.of(world.ranking.filter(card => not world.blocked.has(card)).first_items(capacity))

@@ -23,13 +23,14 @@ import ./visits
 claim never uses local_list.LocalList.report_version except [stations.confirm_and_plan]
 claim never uses stations.confirm_and_plan except [stations.sync]
 
-// A block and a sync may use the store's reserve, so that a full store doesn't keep a card alive.
+// A block and a removal may use the store's reserve, so that a full store doesn't keep a card
+// alive.
 claim before cards.block_card(_, _, _, _) inside cards.block {
   saved_state.Tx.allow_when_full called
 }
 
-claim before stations.confirm_and_plan(_, _, _, _) inside stations.sync {
-  saved_state.Tx.allow_when_full called
+claim before stations.confirm_and_plan(_, _, _, _, scope) inside stations.sync {
+  scope is :everything or saved_state.Tx.allow_when_full called
 }
 
 fn add_routes(edit router: http.Router<Text>) {

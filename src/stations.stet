@@ -5,7 +5,7 @@ import server/http { Request, Response }
 import server/saved_state
 import server/verbs { Verbs }
 import ./access { AsOperator, AsStation }
-import ./local_list { Batch, Change }
+import ./local_list { Batch, Change, LocalList, Scope }
 import ./state { database, State }
 import ./visits
 
@@ -23,18 +23,45 @@ fn sync(caller: AsStation, body: SyncRequest) -> SyncResponse {
   claim never uses saved_state.Database.write
 
   // The version that's confirmed is the request's, and the reply is the one that was planned.
-  claim before confirm_and_plan(_, _, version, _) { version == body.version }
+  claim before confirm_and_plan(_, _, version, _, _) { version == body.version }
   claim if succeeds {
-    any confirm_and_plan(_, _, _, _) returned reply { reply == result }
+    any confirm_and_plan(_, _, _, _, _) returned reply { reply == result }
+  }
+
+  // A station gets less than its whole update only once the store has refused that.
+  claim before confirm_and_plan(_, _, _, _, scope) {
+    scope is :everything or saved_state.Database.change failed _
   }
 
   database.change(caller.user, (state, tx) => {
-    tx.allow_when_full()  // Blocked cards still have to come off the lists.
-    confirm_and_plan(edit state, tx.user_id, body.version, tx.now)
-  })
+    confirm_and_plan(edit state, tx.user_id, body.version, tx.now, :everything)
+  }) catch refusal {
+    if refusal.status != 507 { fail refusal }
+
+    // The store is full, but blocked cards still have to come off the lists. Its reserve takes only
+    // small changes, and is kept for those cards.
+    database.change(caller.user, (state, tx) => {
+      if not list_of(state, tx.user_id).might_hold.any(card => state.is_blocked(card)) {
+        fail refusal
+      }
+
+      tx.allow_when_full()
+      confirm_and_plan(edit state, tx.user_id, body.version, tx.now, :next_withdrawal)
+    })
+  }
 }
 
-fn confirm_and_plan(edit state: State, station: Str, version: Int, now: Moment) -> SyncResponse {
+fn list_of(state: State, station: Str) -> LocalList {
+  state.lists.get(station) else panic("every station's account has a list")
+}
+
+fn confirm_and_plan(
+  edit state: State,
+  station: Str,
+  version: Int,
+  now: Moment,
+  scope: Scope,
+) -> SyncResponse {
   // Just the unknown versions are refused, and the saved list is the one that goes with the reply.
   claim if (old state).lists.row(station) is some(was) {
     succeeds == was.knows(version)
@@ -73,7 +100,10 @@ fn confirm_and_plan(edit state: State, station: Str, version: Int, now: Moment) 
   }
 
   // There are changes until the station has confirmed the top of its ranking, and nothing else.
-  claim if succeeds and result.changes.is_empty() and state.lists.row(station) is some(saved) {
+  claim if succeeds
+      and scope is :everything
+      and result.changes.is_empty()
+      and state.lists.row(station) is some(saved) {
     saved.has_just(visits.ranking_at(old state, station, now).first_items(saved.capacity))
   }
 
@@ -89,14 +119,14 @@ fn confirm_and_plan(edit state: State, station: Str, version: Int, now: Moment) 
     }
   }
 
-  known = state.lists.get(station) else panic("every station's account has a list")
+  known = list_of(state, station)
   var list = copy known
-  list.report_version(version) catch _ {
+  list.report_version(version, scope) catch _ {
     fail error.conflict("Wipe the list, and report version 0.", code: "unknown_version")
   }
 
   blocked = list.might_hold.filter(card => state.is_blocked(card))
-  batch = list.next_batch(visits.ranking_at(state, station, now), blocked)
+  batch = list.next_batch(visits.ranking_at(state, station, now), blocked, scope)
     else Batch { version, changes: [] }
 
   // Most syncs bring no news, and `put` writes the whole list even if it's the same.
