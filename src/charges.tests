@@ -2,6 +2,7 @@ import json
 import tasks
 import server/scenarios { wait }
 import ./scene { charge, issuer_with_cards, new_station, operator, station_holding, with_server }
+import ./state { Card }
 
 with scenarios
 
@@ -159,4 +160,19 @@ test "a cursor that's made up shows an issuer only its own charges" {
       expect ids_in(laad.get("/charges?from={from}")) == "2"
     }
   })
+}
+
+test "a charge that arrives between two pages is on the second, even in the same millisecond" {
+  var state = State {}
+  now = Moment.from_seconds(1_800_000_000)
+  new = NewCharge { id: "1", card: "A", started_at: now, cents: 1250 }
+  state.cards.insert("A", Card { issuer: "laadpas", original: "A", added_at: now })
+  for station in ["gouda", "zwolle"] { _ = record(edit state, station, new, now) }
+
+  first = issuers_page(state, "laadpas", now, paging.Wanted { limit: 1 })
+  _ = record(edit state, "delft", new, now)
+  from = first.next else panic("there's no second page")
+  second = issuers_page(state, "laadpas", now, paging.Wanted { from })
+  expect (first.charges + second.charges).map(shown => shown.station)
+    == ["gouda", "zwolle", "delft"]
 }
