@@ -1,6 +1,6 @@
 import json
 import tasks
-import server/scenarios { wait }
+import server/scenarios { kill, move_clock, start, wait }
 import ./scene { charge, issuer_with_cards, new_station, operator, station_holding, with_server }
 import ./state { Card }
 
@@ -175,4 +175,49 @@ test "a charge that arrives between two pages is on the second, even in the same
   second = issuers_page(state, "laadpas", now, paging.Wanted { from })
   expect (first.charges + second.charges).map(shown => shown.station)
     == ["gouda", "zwolle", "delft"]
+}
+
+table ClockStep | by: Duration {
+  slightly_back | -30s
+  far_back      | -2h
+  forward       | 1h
+}
+
+type Event = arrives(Owner, Town) | clock_steps(ClockStep) | server_restarts
+type Events = List<Event> where it.size <= 12
+
+test "a new charge goes at the end of every list, whatever the server's clock does" (
+  events: Events,
+) {
+  set_time_limit(120s)
+  with_server(() => {
+    readers = [
+      issuer_with_cards("laad", ["LAAD"]),
+      issuer_with_cards("laadpas", ["LAADPAS"]),
+      operator(),
+    ]
+    stations = Town.all.map(town => new_station(town.name))
+    var expected = List.filled(readers.size, List<Text>())
+    for number, event in events {
+      match event {
+        :arrives(owner, town) => {
+          id = "{events.size - number}"  // so that the ids' own order is no help
+          expect charge(stations[Int(town)], id, owner.name.upper_ascii(), Clock.now()).status()
+            == 201
+          for i, reader in readers {
+            if reader.name == owner.name or reader.name == "operator" { expected[i].push(id) }
+          }
+        }
+        :clock_steps(step) => move_clock(step.by)
+        :server_restarts => {
+          kill()
+          start([])
+        }
+      }
+    }
+
+    for i, reader in readers {
+      expect ids_in(reader.get("/charges")) == expected[i].join(" ")
+    }
+  })
 }
