@@ -131,7 +131,7 @@ fn settle(state: State, new: NewCharge, now: Moment) -> Charge {
     card: new.card,
     issuer: card?.issuer,
     started_at: new.started_at,
-    received_at: now,
+    received_at: state.arrival_time(now),
     cents: new.cents,
     reason: liability.decide(history, new.started_at),
   }

@@ -177,6 +177,15 @@ test "a charge that arrives between two pages is on the second, even in the same
     == ["gouda", "zwolle", "delft"]
 }
 
+test "a charge is received at the clock's time, unless that isn't after the last one's" {
+  var state = State {}
+  now = Moment.from_seconds(1_800_000_000)
+  for i, (clock, received) in [(0s, 0s), (0s, 1us), (-1h, 2us), (1ms, 1ms)] {
+    new = NewCharge { id: "{i}", card: "A", started_at: now, cents: 1250 }
+    expect record(edit state, "delft", new, now + clock).1.received_at == now + received
+  }
+}
+
 table ClockStep | by: Duration {
   slightly_back | -30s
   far_back      | -2h

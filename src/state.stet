@@ -116,6 +116,15 @@ pub spec fn State.is_withdrawn(self, card: Str) -> Bool {
   }
 }
 
+// The `received_at` of a charge that arrives now. It's later than every other's, even if the clock
+// has stood still or gone back, or it could be listed behind the place that a reader has reached.
+pub fn State.arrival_time(self, now: Moment) -> Moment {
+  claim result >= now
+
+  [latest] = @charges.all_by(it => it.received_at).reversed().limit(1).values() else return now
+  max(now, latest.received_at + 1us)
+}
+
 pub const database = saved_state.Database<State>.new()
 
 pub State is saved_state.Stored {
@@ -214,7 +223,7 @@ pub State is saved_state.Stored {
     proved require charges_stand
 
     own_charges = charges.all_changes(before.charges, ((station, _), _, charge) => {
-      station == tx.user_id and charge?.received_at == some(tx.now)
+      station == tx.user_id and charge?.received_at == some(before.arrival_time(tx.now))
     })
 
     kept_own_charges =

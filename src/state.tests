@@ -36,7 +36,7 @@ fn example() -> State {
   state.cards.insert("STOLEN", stolen())
   state.cards.insert("WITHDRAWN", Card { ..card_of("laadpas", "WITHDRAWN"), blocked_at: start })
   state.lists.insert("delft", confirmed("STOLEN", 2, 2))
-  state.charges.insert(("delft", "1"), charge)
+  state.charges.insert(("delft", "1"), Charge { ..charge, received_at: start - 1h })
   state
 }
 
