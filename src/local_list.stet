@@ -59,7 +59,7 @@ pub fn LocalList.next_batch(
   scope: Scope = :everything,
 ) -> Batch? {
   claim @follows(old self) and @confirmed_version == old @confirmed_version
-  claim @might_hold.has_all(old @might_hold)
+  claim @might_hold.has_all(old @might_hold) and (old @surely_holds).has_all(@surely_holds)
   claim every card in @might_hold { (old @might_hold).has(card) or ranking.has(card) }
   claim match result {
     none => not @might_hold.has_any(blocked) and identical(self, old self)
@@ -70,7 +70,10 @@ pub fn LocalList.next_batch(
       }
   }
 
-  claim if result is some(batch) { batch.changes.size > 0 and @is_safe_to_send(batch.changes) }
+  claim if result is some(batch) {
+    batch.changes.size > 0 and @is_safe_to_send(batch.changes) and @doubts_removed(batch.changes)
+  }
+
   claim if result is none
       and scope is :everything
       and every card in ranking { not blocked.has(card) } {
@@ -154,7 +157,9 @@ pub fn LocalList.report_version(edit self, version: Int, scope: Scope = :everyth
   claim (old @might_hold).has_all(@might_hold)
   claim succeeds == (old self).knows(version)
   claim if version == blank_version {
-    @confirmed_version == old @confirmed_version and @unconfirmed is none
+    @confirmed_version == old @confirmed_version
+      and @unconfirmed is none
+      and @surely_holds.is_empty()
   } else if succeeds {
     @confirmed_version == version
   }

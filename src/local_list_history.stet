@@ -17,6 +17,9 @@ pub spec fn Station.held(self) -> SpecSet<Text> {
   if 0 <= @done <= batch.changes.size { applied(@start, batch.changes[..@done]) } else { @start }
 }
 
+// The service may not have heard yet that its cards have gone.
+spec fn Station.may_be_wiped(self) -> Bool { @version == blank_version and @pending is none }
+
 spec fn Station.stopped(self) -> Station {
   Station { ..self, start: @held(), pending: none, done: 0 }
 }
@@ -92,6 +95,11 @@ pub proof fn every_history_is_safe(new: LocalList, steps: [Step]) {
     if now.station.held().has(card) { now.list.might_hold.has(card) }
   }
 
+  // A station that's told of no changes really has every card that the service is sure of.
+  claim if now.station.pending is some(reply) and reply.changes.is_empty() {
+    has_sure_cards(now.station.held(), now.list)
+  }
+
   // The station's own version is never refused.
   claim now.list.knows(now.station.version)
 
@@ -102,13 +110,17 @@ pub proof fn every_history_is_safe(new: LocalList, steps: [Step]) {
 spec fn Both.is_in_step(self) -> Bool {
   Both { list, station } = self
   list.allows(station.held())
+    and (station.may_be_wiped() or has_sure_cards(station.held(), list))
     and blank_version <= list.confirmed_version <= station.highest <= list.last_sent_version
     and (station.version == blank_version or station.version == station.highest)
     and (if list.unconfirmed is some(sent) {
       list.confirmed_version < sent.version
         and station.highest <= sent.version <= list.last_sent_version
-        // Once a request could confirm this batch, its removals are real, and stay so.
-        and if sent.version == station.highest { has_removed(station.held(), sent.changes) }
+        // Once a request could confirm this batch, its changes are real, and stay so.
+        and if sent.version == station.highest {
+          has_removed(station.held(), sent.changes)
+            and (station.may_be_wiped() or has_added(station.held(), sent.changes))
+        }
     })
     and if station.pending is some(batch) {
       0 <= station.done <= batch.changes.size
@@ -122,6 +134,7 @@ spec fn Both.is_in_step(self) -> Bool {
             and (every done in 0..=batch.changes.size {
               list.allows(applied(station.start, batch.changes[..done]))
             })
+            and list.doubts_removed(batch.changes)
             and has_removed(applied(station.start, batch.changes), batch.changes)
         }
     }
@@ -131,6 +144,16 @@ spec fn has_removed(held: SpecSet<Text>, changes: [Change]) -> Bool {
   every card: Text {
     if changes.has(:remove(card)) { not held.has(card) }
   }
+}
+
+spec fn has_added(held: SpecSet<Text>, changes: [Change]) -> Bool {
+  every card: Text {
+    if changes.has(:add(card)) { held.has(card) }
+  }
+}
+
+spec fn has_sure_cards(held: SpecSet<Text>, list: LocalList) -> Bool {
+  every card in list.surely_holds { held.has(card) }
 }
 
 proof fn stays_in_step(both: Both, step: Step) {

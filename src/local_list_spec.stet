@@ -10,6 +10,12 @@ spec fn applied(held: SpecSet<Text>, changes: [Change]) -> SpecSet<Text> {
     }
   }
 
+  claim every card: Text {
+    if (held.has(card) or changes.has(:add(card))) and not changes.has(:remove(card)) {
+      result.has(card)
+    }
+  }
+
   last = changes.last() else return held
   before = applied(held, changes[..changes.size - 1])
   match last {
@@ -32,7 +38,8 @@ pub spec fn LocalList.is_new(self) -> Bool {
 }
 
 // How any one change may alter what the service knows of a list. A card stops counting as held only
-// as the batch that removes it is confirmed, and a version never stands for two batches.
+// as the batch that removes it is confirmed, and becomes sure only as the one that adds it is. A
+// version never stands for two batches.
 pub spec fn LocalList.follows(self, was: LocalList) -> Bool {
   confirms = @confirmed_version != was.confirmed_version
   @capacity == was.capacity
@@ -45,6 +52,13 @@ pub spec fn LocalList.follows(self, was: LocalList) -> Bool {
           and confirms
           and sent.version == @confirmed_version
           and sent.changes.has(:remove(card)))
+    })
+    and (every card in @surely_holds {
+      was.surely_holds.has(card)
+        or (was.unconfirmed is some(sent)
+          and confirms
+          and sent.version == @confirmed_version
+          and sent.changes.has(:add(card)))
     })
     and match @unconfirmed {
       none => true
@@ -78,18 +92,27 @@ pub spec fn LocalList.is_safe_to_send(self, changes: [Change]) -> Bool {
   }
 }
 
+// No card that these changes remove counts as sure, or would once they were confirmed.
+pub spec fn LocalList.doubts_removed(self, changes: [Change]) -> Bool {
+  every card: Text {
+    if changes.has(:remove(card)) { not @surely_holds.has(card) and not changes.has(:add(card)) }
+  }
+}
+
 // How a sync's request, its reply and the list that it saves go together.
 pub spec fn LocalList.answers(self, was: LocalList, version: Int, reply: Batch) -> Bool {
   is_blank = version == blank_version
   @follows(was)
     and @confirmed_version == (if is_blank { was.confirmed_version } else { version })
+    and (not is_blank or @surely_holds.is_empty())
     and if reply.changes.is_empty() {
-      reply.version == version
+      reply.version == version and (not is_blank or @unconfirmed is none)
     } else {
       @unconfirmed == some(reply)
         and (not is_blank or reply.version > was.last_sent_version)
         and reply.changes.size <= @batch_limit
         and @is_safe_to_send(reply.changes)
+        and @doubts_removed(reply.changes)
     }
 }
 

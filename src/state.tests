@@ -205,3 +205,10 @@ test "a version never stands for two batches" {
   _ = other.next_batch(["B", "C"], Set())
   expect is_next_list(was, same) and not is_next_list(was, other)
 }
+
+test "a card is sure only once its addition is confirmed" {
+  sure = confirmed("A", 2, 2)
+  var wiped = copy sure
+  wiped.report_version(0)
+  expect is_next_list(sure, wiped) and not is_next_list(wiped, sure)
+}

@@ -17,16 +17,17 @@ fn is_next_list(was: LocalList, list: LocalList) -> Bool {
   claim result == list.follows(was)
 
   confirms = list.confirmed_version != was.confirmed_version
-  var removals = Set<Change>()
+  var confirmed = Set<Change>()
   if was.unconfirmed is some(sent) and confirms and sent.version == list.confirmed_version {
-    removals = Set.of(sent.changes)
+    confirmed = Set.of(sent.changes)
   }
 
   list.capacity == was.capacity
     and list.batch_limit == was.batch_limit
     and was.last_sent_version <= list.last_sent_version
     and (not confirms or was.confirmed_version < list.confirmed_version <= was.last_sent_version)
-    and was.might_hold.all(card => list.might_hold.has(card) or removals.has(:remove(card)))
+    and was.might_hold.all(card => list.might_hold.has(card) or confirmed.has(:remove(card)))
+    and list.surely_holds.all(card => was.surely_holds.has(card) or confirmed.has(:add(card)))
     and match list.unconfirmed {
       none => true
       some(batch) => (list.unconfirmed == was.unconfirmed and not confirms)
