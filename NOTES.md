@@ -13,7 +13,17 @@
   `GET /cards/:id/stations`. That tells it that other cards visit there more, but not whose or which.
 - **What should happen after a restore from an older backup?** Nothing does now. The service forgets
   later batches and blocks, and may use their versions again, so rules 1 and 3 can break until every
-  station has wiped its list.
+  station has wiped its list, and issuers have to send their blocks again. The alternative is a step
+  for the operator that makes every station wipe, and counts nothing as withdrawn until all have.
+- **Should an issuer pay for an offline charge at a station that never had its card?** Here it does.
+  So with one station's token, anyone can bill any card's issuer up to €100,000 a charge, for good. The
+  alternative is to keep each list's history, and hold such charges for review.
+- **Can one station have over 220 visits a day?** Here its reports are refused at 20,000 in 90 days,
+  so at 300 a day its list misses 24 days of visits in every 90. Dropping the oldest instead would keep
+  the list fresh, but a card that's stuck on the reader could then push out everyone else's history.
+- **How many cards may an issuer have?** Here any number, so one issuer can fill memory, at about
+  400,000 cards for each 64 MB. Everyone's new cards, replacements and visits are then refused. A quota
+  would stop that, but it has to fit the largest issuer.
 
 ## Rules that must always hold
 1. A station's list never exceeds its capacity, even partway through an update.
@@ -48,4 +58,11 @@
   changes nothing. It may be a delayed request, so a withdrawn card stays withdrawn.
 - A charge is 0 to 10,000,000 euro cents, and is accepted whether or not its card was on the list.
   Sending it again returns the first decision. Other details under the same id get 409.
+- A charge's `received_at` is the server's time, or a microsecond after the last charge's if that's
+  later. So if the clock was once ahead, it stays ahead until the clock catches up.
+- A list's `from` that can't be read gets the first page.
+- A block and a sync ignore `idempotency-key`. Other writes, including a replacement, get 429 once
+  their caller has used 100,000 keys in a day. A replacement that's refused blocks nothing.
+- If the store has no room for a sync, a station that might hold blocked cards is sent their removals
+  one at a time, and then no changes. Any other station gets 507. Additions are sent again later.
 - A charge is taken however wrong the station's clock is, if its time is in the years 0 to 9999 UTC.

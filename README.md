@@ -30,7 +30,8 @@ production, put it behind a TLS proxy, and set `HOSTS` to its names.
 ## The API
 Each call has a bearer token. Bodies are JSON, and times are RFC 3339. An error is
 `{"error": code, "message": …}`. A list takes `?limit=` (up to 500) and `?from=`, which is the `next`
-of the page before.
+of the page before. To follow new charges, read to the last page, and later ask again with `?since=`
+set to the last `received_at`. That repeats the last charge, and misses none.
 
 | Caller | Route | Body | What it does |
 |-|-|-|-|
@@ -53,7 +54,8 @@ A visit scores the time that's left of 90 days, so one today is worth three of 6
 gets the unblocked cards with the highest totals there.
 
 ### What a station has to do
-1. Send `/sync` the version of the last batch that it applied in full. That starts at 0.
+1. Send `/sync` the version of the last batch that it applied in full. A new station has an empty
+   list, and version 0.
 2. Apply the reply's `changes` in order. Adding a card that it has, or removing one that it lacks,
    does nothing. Use only the reply to the latest request.
 3. After the last change, store the reply's `version`, and sync again until there are no changes.
@@ -79,7 +81,8 @@ gets the unblocked cards with the highest totals there.
   batch's version and changes. No other route confirms a version.
 - A batch keeps to the station's limit, and adds no card that's blocked when it's sent. If the station
   might hold blocked cards, it begins by removing one, and adds nothing until it has removed them all.
-- A sync has changes until the station has confirmed the top of its ranking, and holds nothing else.
+- Unless the store has refused its update, a station that's told of no changes really holds the top
+  of its ranking, and nothing else.
 - A card's status is `withdrawn` exactly when it's blocked and no station might hold it.
 - A card stops counting as held only when its station confirms the latest batch, and that removes it.
   No route drops or resets a list, or changes another station's. A withdrawn card stays withdrawn.
@@ -91,7 +94,8 @@ gets the unblocked cards with the highest totals there.
 - Every charge that any route saves has that payer and its card's issuer, and is never changed or
   removed. Reporting one saves the card, time and amount that were sent, once, and shows what's saved.
 - No route changes another issuer's card, removes a card or an account, or changes an account's role.
-  None undoes a block, backdates it or moves its time. An issuer may always block its own card.
+  None undoes a block, backdates it or moves its time. Only the store can refuse an issuer's block
+  of its own card, and no block depends on an idempotency key.
 
 **Proved of what an issuer can learn**
 - With the stations' lists as they are, no reply or refusal under `/cards` depends on another issuer's
@@ -106,9 +110,11 @@ gets the unblocked cards with the highest totals there.
   older backup, a station may hold cards that the service doesn't count.
 - They're of the functions that the handlers call. Apart from `/sync`'s version and reply, that each
   handler passes on its real caller and inputs, and sends the answer, is only tested.
-- A charge's date is the station's word.
+- A charge's date is the station's word, and a block's time is the server's clock.
 - Cards compete for places, so an issuer can tell that others' cards pushed its own off a list, though
-  not which. A station's own ids for charges may show how many it has had. Timing isn't covered.
+  not which. A station's own ids for charges may show how many it has had. Timing isn't covered: the
+  microseconds of `received_at` can show how many other charges came in the same millisecond, or since
+  the server's clock was set back.
 
 **Checked as it runs**
 - On every change: only the operator changes accounts, and so only it creates a list. The proved rules
@@ -122,6 +128,9 @@ gets the unblocked cards with the highest totals there.
   index finds an issuer's charges, so that others' charges never affect which are found is tested too.
 - Which role may call each route, and the limits on ids and sizes.
 - That retries, races, crashes and disk faults lose or double nothing.
-- The largest sizes. With 2,000 cards and 20,000 visits at one station, a sync took about 20 ms.
+- That cards are still blocked and withdrawn when memory is full, while the store's reserve lasts. The
+  same code handles a full disk, but no test reaches the disk's reserve.
+- That a sync with no news saves nothing.
+- The largest sizes. With 2,000 cards and 20,000 visits at one station, a sync took 20 to 50 ms.
 
 NOTES.md has the open questions and the smaller rules.
