@@ -94,8 +94,8 @@ gets the unblocked cards with the highest totals there.
 - Every charge that any route saves has that payer and its card's issuer, and is never changed or
   removed. Reporting one saves the card, time and amount that were sent, once, and shows what's saved.
 - No route changes another issuer's card, removes a card or an account, or changes an account's role.
-  None undoes a block, backdates it or moves its time. Only the store can refuse an issuer's block
-  of its own card, and no block depends on an idempotency key.
+  None undoes a block, backdates it or moves its time. An issuer is always allowed to block its own
+  card, and no block depends on an idempotency key.
 
 **Proved of what an issuer can learn**
 - With the stations' lists as they are, no reply or refusal under `/cards` depends on another issuer's
