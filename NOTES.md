@@ -1,29 +1,13 @@
 # Notes
 
 ## Open questions for the owner
-- **When does a blocked card's cost pass to the network?** The spec doesn't say. Here it passes at
-  the moment that the service saves the block, with no grace period, since from then on only the
-  network can get the card off the lists. Do the contracts with issuers agree?
-- **May a station's clock decide who pays?** Nothing else says when an offline charge began, so it
-  does. A clock that runs slow can move a charge from after a block to before it.
-- **What about a station that never comes back?** The spec asks for every station's confirmation, so
-  its cards stay blocked and never count as withdrawn. There's no way to write a station off.
-- **Should a replaced card work until the new one arrives in the post?** Here it's blocked at once.
-- **May an issuer see that its card lost its place at a station?** Here it may, in
-  `GET /cards/:id/stations`. That tells it that other cards visit there more, but not whose or which.
 - **What should happen after a restore from an older backup?** Nothing does now. The service forgets
   later batches and blocks, and may use their versions again, so rules 1 and 3 can break until every
   station has wiped its list, and issuers have to send their blocks again. The alternative is a step
   for the operator that makes every station wipe, and counts nothing as withdrawn until all have.
-- **Should an issuer pay for an offline charge at a station that never had its card?** Here it does.
-  So with one station's token, anyone can bill any card's issuer up to €100,000 a charge, for good. The
-  alternative is to keep each list's history, and hold such charges for review.
 - **Can one station have over 220 visits a day?** Here its reports are refused at 20,000 in 90 days,
   so at 300 a day its list misses 24 days of visits in every 90. Dropping the oldest instead would keep
   the list fresh, but a card that's stuck on the reader could then push out everyone else's history.
-- **How many cards may an issuer have?** Here any number, so one issuer can fill memory, at about
-  400,000 cards for each 64 MB. Everyone's new cards, replacements and visits are then refused. A quota
-  would stop that, but it has to fit the largest issuer.
 
 ## Rules that must always hold
 1. A station's list never exceeds its capacity, even partway through an update.
@@ -37,6 +21,13 @@
 7. Nobody sees or changes another issuer's cards and charges, or speaks for another station.
 
 ## Other rules
+- A blocked card's cost passes to the network at the block, with no grace period. The station's clock
+  dates a charge.
+- A replaced card is blocked at once.
+- An issuer may see that its card lost a place at a station.
+- Stations are trusted, so who pays doesn't depend on whether the card was listed.
+- Cards and charges have no quota.
+- Silence is never a confirmation, however long it lasts.
 - Issuers and stations share one set of ids. Those, and a charge's id, have 1 to 48 letters, digits,
   hyphens or underscores.
 - A station's capacity and batch limit are fixed when it's added.
@@ -49,7 +40,7 @@
 - A tie in the ranking goes to the later visitor, and then to the lower id of the original card.
 - A card leaves a list after 90 days with no visit, even if there's room for it.
 - A station's expired visits are deleted when it next reports any. A report that would leave it with
-  over 20,000 is refused whole, with 409 `too_many_visits`. Cards and charges have no quota.
+  over 20,000 is refused whole, with 409 `too_many_visits`.
 - An unconfirmed batch is sent again under the same version while it's still right, except that a
   sync from version 0 always gets a new one. So versions may skip numbers.
 - If a station confirms a batch that has since been replaced, its changes may be sent again.
