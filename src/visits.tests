@@ -1,5 +1,5 @@
 import server/scenarios
-import ./scene { issuer_with_cards, new_station, visit, with_server }
+import ./scene { charge, issuer_with_cards, new_station, sync_from, visit, with_server }
 import ./state { Card }
 
 const now = Moment.from_seconds(1_800_000_000)
@@ -71,5 +71,36 @@ test "only stations report visits" with scenarios {
     issuer = issuer_with_cards("laadpas", ["A"])
     expect visit(new_station("delft"), ["A", "B"]).body == `{"recorded":1,"repeated":0,"ignored":1}`
     expect visit(issuer, ["A"]).status() == 403
+  })
+}
+
+// Each card and time is given as JSON.
+fn report_body(visits: [(Str, Str)]) -> Text {
+  items = visits.map(((card, at)) => "\{\"card\":{card},\"at\":{at}}").join(",")
+  "\{\"visits\":[{items}]}"
+}
+
+test "a misread card is ignored, and anything else that's malformed refuses the report"
+    with scenarios {
+  with_server(() => {
+    issuer = issuer_with_cards("laadpas", ["A", "B"])
+    delft = new_station("delft")
+    at = json.quote("{Clock.now()}")
+    expect delft.post("/visits", report_body([(`"A"`, at), (`"04a1ff"`, at), (`""`, at)])).body
+      == `{"recorded":1,"repeated":0,"ignored":2}`
+
+    malformed: List<(Str, Str)> = [
+      ("7", at),
+      ("null", at),
+      (`"A"`, `"yesterday"`),
+      (`"04a1ff"`, `"yesterday"`),
+    ]
+    for other in malformed {
+      expect delft.post("/visits", report_body([(`"B"`, at), other])).status() == 400
+    }
+
+    expect sync_from(delft, 0).json_at("changes") == `[{"add":"A"}]`
+    expect issuer.post("/cards", `{"id":"04a1ff"}`).status() == 400
+    expect charge(delft, "1", "04a1ff", Clock.now()).status() == 400
   })
 }
