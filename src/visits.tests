@@ -104,3 +104,18 @@ test "a misread card is ignored, and anything else that's malformed refuses the 
     expect charge(delft, "1", "04a1ff", Clock.now()).status() == 400
   })
 }
+
+test "whatever text a reader gives for a card, the other visits count" (reading: Text)
+    with scenarios {
+  with_server(() => {
+    _ = issuer_with_cards("laadpas", ["A"])
+
+    // The last is too long to be one of the store's keys.
+    cards: List<Text> = ["A", reading, "A{Char(u8(0))}{reading}", reading + "A".repeat(10_000)]
+    receipt = visit(new_station("delft"), cards.map(card => card[..]))
+    expect receipt.status() == 200
+    known = cards.count(card => card == "A")
+    expect json.decode<Receipt>(receipt.body)
+      == Receipt { recorded: known, ignored: cards.size - known }
+  })
+}
