@@ -36,6 +36,8 @@
 - Blocking a card again changes nothing. A card can be replaced once, whether or not it's blocked.
 - A visit is ignored if its card is unknown or was blocked by then, if it's 90 days old, or if it's
   over 5 minutes in the future. The same card, station and time count once.
+- A visit whose `card` is text, but no valid id, is ignored too. Anything else that's malformed gets
+  400 for the whole report.
 - A charge isn't a visit. A station reports both.
 - A tie in the ranking goes to the later visitor, and then to the lower id of the original card.
 - A card leaves a list after 90 days with no visit, even if there's room for it.

@@ -16,7 +16,8 @@ const clock_tolerance = 5m
 
 pub fn add_routes(edit router: http.Router<Text>) { router.write("POST /visits", report) }
 
-data ReportedVisit { card: CardId, at: Moment }
+// Readers see all sorts of cards, so `card` needn't be a valid id.
+data ReportedVisit { card: Text, at: Moment }
 type ReportedVisits = List<ReportedVisit> where it.size <= 500
 data Report is Json { visits: ReportedVisits }
 data Receipt is Json { recorded: Int = 0, repeated: Int = 0, ignored: Int = 0 }
@@ -34,7 +35,9 @@ fn record(edit state: State, station: Str, visits: [ReportedVisit], now: Moment)
   var receipt = Receipt {}
   for visit in visits {
     key = (station, visit.at, visit.card)
-    if state.visits.has(key) {
+    if CardId.of(visit.card) is none {
+      receipt.ignored += 1
+    } else if state.visits.has(key) {
       receipt.repeated += 1
     } else if oldest < visit.at <= now + clock_tolerance
         and state.cards.get(visit.card) is some(card)

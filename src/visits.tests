@@ -14,7 +14,7 @@ fn with_cards() -> State {
   state
 }
 
-fn ago(card: CardId, age: Duration) -> ReportedVisit { ReportedVisit { card, at: now - age } }
+fn ago(card: Text, age: Duration) -> ReportedVisit { ReportedVisit { card, at: now - age } }
 
 test "a visit counts once, and only at its own station" {
   var state = with_cards()
