@@ -34,9 +34,9 @@ pub fn issuer_with_cards(id: Str, cards: [Str]) -> TestClient {
 data Visit is json.Json { card: Text, at: Moment }
 
 // Reports a visit by each of these cards. The first is the most recent.
-pub fn visit(station: TestClient, cards: [Str]) -> Reply {
-  now = Clock.now()
-  visits = List.filled_by(cards.size, i => Visit { card: cards[i], at: now - 1s * i })
+pub fn visit(station: TestClient, cards: [Str], latest: Moment? = none) -> Reply {
+  at = latest else Clock.now()
+  visits = List.filled_by(cards.size, i => Visit { card: cards[i], at: at - 1s * i })
   station.post("/visits", json.object().put("visits", visits).finish())
 }
 

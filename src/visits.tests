@@ -48,6 +48,27 @@ test "a station at its quota gets room again as its own visits expire" {
   expect state.visits.count_under("delft") == 1 and state.visits.count_under("breda") == 1
 }
 
+test "a new visitor at a busy station takes the place of the oldest" with scenarios {
+  with_server(() => {
+    _ = issuer_with_cards("laadpas", ["A", "B", "C"])
+    delft = new_station("delft", capacity: 3)
+    began = Clock.now()
+    _ = visit(delft, ["C"], began - 48h)
+    for i, cards in List.filled<Str>(19_999, "A").chunks(500).list() {
+      expect visit(delft, cards, began - 24h - 500s * i).int_at("recorded") == cards.size
+    }
+
+    expect sync_from(delft, 0).json_at("changes") == `[{"add":"A"},{"add":"C"}]`
+    expect sync_from(delft, 1).json_at("changes") == "[]"
+
+    expect visit(delft, ["B"]).body == `{"recorded":1,"repeated":0,"ignored":0}`
+    expect sync_from(delft, 1).json_at("changes") == `[{"remove":"C"},{"add":"B"}]`
+    expect sync_from(delft, 2).json_at("changes") == "[]"
+    expect visit(delft, ["C"], began - 48h).int_at("recorded") == 1
+    expect sync_from(delft, 2).json_at("changes") == "[]"
+  })
+}
+
 test "a report deletes a visit only once it has expired" {
   var state = with_cards()
   _ = record(edit state, "delft", [ago("A", 24h * 90 - 1s)], now)
