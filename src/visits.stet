@@ -29,6 +29,9 @@ fn report(caller: AsStation, request: Request, body: Report) -> Response {
 }
 
 fn record(edit state: State, station: Str, visits: [ReportedVisit], now: Moment) -> Receipt {
+  // No report is refused, however many visits the station has had.
+  claim succeeds and state.visits.count_in(:under(station)) <= 20_000
+
   oldest = now - ranking.window
   _ = state.visits.remove_range(:between(station, (station, oldest)))
 
