@@ -5,9 +5,6 @@
   later batches and blocks, and may use their versions again, so rules 1 and 3 can break until every
   station has wiped its list, and issuers have to send their blocks again. The alternative is a step
   for the operator that makes every station wipe, and counts nothing as withdrawn until all have.
-- **Can one station have over 220 visits a day?** Here its reports are refused at 20,000 in 90 days,
-  so at 300 a day its list misses 24 days of visits in every 90. Dropping the oldest instead would keep
-  the list fresh, but a card that's stuck on the reader could then push out everyone else's history.
 
 ## Rules that must always hold
 1. A station's list never exceeds its capacity, even partway through an update.
@@ -19,6 +16,7 @@
    before the block began before it, whatever its date. For one that arrives later, its date decides.
 6. A charge is counted once, and who pays for it never changes.
 7. Nobody sees or changes another issuer's cards and charges, or speaks for another station.
+8. A station never has over 20,000 visits kept, and none is dropped while an older one stays.
 
 ## Other rules
 - A blocked card's cost passes to the network at the block, with no grace period. The station's clock
@@ -41,8 +39,9 @@
 - A charge isn't a visit. A station reports both.
 - A tie in the ranking goes to the later visitor, and then to the lower id of the original card.
 - A card leaves a list after 90 days with no visit, even if there's room for it.
-- A station's expired visits are deleted when it next reports any. A report that would leave it with
-  over 20,000 is refused whole, with 409 `too_many_visits`.
+- A station's expired visits are deleted when it next reports any. It then keeps the 20,000 with the
+  latest `at`, and at equal times drops the lower card id first. The receipt counts before that, so a
+  dropped visit that's sent again is `recorded` again.
 - An unconfirmed batch is sent again under the same version while it's still right, except that a
   sync from version 0 always gets a new one. So versions may skip numbers.
 - If a station confirms a batch that has since been replaced, its changes may be sent again.

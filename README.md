@@ -53,6 +53,8 @@ set to the last `received_at`. That repeats the last charge, and misses none.
 A visit scores the time that's left of 90 days, so one today is worth three of 60 days ago. A station
 gets the unblocked cards with the highest totals there.
 
+Only a station's latest 20,000 visits are kept, so one card's flood of visits can push out the others'.
+
 ### What a station has to do
 1. Send `/sync` the version of the last batch that it applied in full. A new station has an empty
    list, and version 0.
@@ -86,6 +88,11 @@ gets the unblocked cards with the highest totals there.
 - A card's status is `withdrawn` exactly when it's blocked and no station might hold it.
 - A card stops counting as held only when its station confirms the latest batch, and that removes it.
   No route drops or resets a list, or changes another station's. A withdrawn card stays withdrawn.
+
+**Proved of visits**
+- A report is never refused for the number of visits that its station has had, and leaves it at most
+  20,000. Making room drops no more than it has to, none of another station's, and none while an older
+  one stays. Deleting expired visits is only tested.
 
 **Proved of cards and charges**
 - If a card is blocked when its charge arrives, the issuer pays just when the charge is dated from

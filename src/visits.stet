@@ -1,5 +1,4 @@
 // The visits that stations report, and the ranking that each station gets from its own.
-import error
 import json { Json }
 import server/http { Request, Response }
 import server/verbs { Verbs }
@@ -8,7 +7,7 @@ import ./ids { CardId }
 import ./ranking { Visit }
 import ./state { database, State }
 
-// This bounds the work of ranking. It's over 200 visits a day for the whole window.
+// This bounds the work of ranking. A station that has had more keeps the latest.
 const max_visits_per_station = 20_000
 
 // How far a station's clock may run ahead of ours.
@@ -52,11 +51,36 @@ fn record(edit state: State, station: Str, visits: [ReportedVisit], now: Moment)
     }
   }
 
-  if state.visits.count_under(station) > max_visits_per_station {
-    fail error.conflict("This station has reported too many visits.", code: "too_many_visits")
+  drop_oldest(edit state, station)
+  receipt
+}
+
+// A station's keys are in order of time, and then of card.
+fn drop_oldest(edit state: State, station: Str) {
+  claim state.visits.count_in(:under(station))
+    == min((old state).visits.count_in(:under(station)), 20_000)
+
+  // Only this station loses visits, and none while an older one stays.
+  claim every dropped: (Text, Moment, Text) {
+    if state.visits.row(dropped) != (old state).visits.row(dropped) {
+      dropped.0 == station and every kept: (Text, Moment, Text) {
+        if kept.0 == station and state.visits.row(kept) is not none { dropped < kept }
+      }
+    }
   }
 
-  receipt
+  excess = state.visits.count_under(station) - max_visits_per_station
+  if excess <= 0 { return }
+  keys = state.visits.keys_in(:under(station))
+  for done in 0..excess {
+    invariant state.visits.count_in(:under(station)) == keys.size - done
+    invariant every key: (Text, Moment, Text) {
+      state.visits.row(key)
+        == if keys[..done].has(key) { none } else { (old state).visits.row(key) }
+    }
+
+    state.visits.remove(keys[done])
+  }
 }
 
 // Returns the cards that deserve a place on this station's list, best first. A replacement gets the

@@ -41,11 +41,21 @@ test "a station at its quota gets room again as its own visits expire" {
   var state = with_cards()
   _ = record(edit state, "breda", [ago("A", 1h)], now)
   _ = record(edit state, "delft", List.filled_by(20_000, i => ago("A", 1h + 1s * i)), now)
-  var overfull = copy state
-  expect record(edit overfull, "delft", [ago("A", 0s)], now) fails error.Error { status: 409, .. }
+  expect record(edit state, "delft", [ago("A", 1m + 1s)], now).recorded == 1
+  expect state.visits.count_under("delft") == 20_000
 
   expect record(edit state, "delft", [ago("A", 0s)], now + 24h * 90 - 1m).recorded == 1
   expect state.visits.count_under("delft") == 1 and state.visits.count_under("breda") == 1
+}
+
+test "a report is counted before any visit is dropped, and at equal times the lower id goes first" {
+  var state = with_cards()
+  _ = record(edit state, "delft", List.filled_by(19_999, i => ago("A", 1s * i)), now)
+
+  // NEW and OLD share their credit, so it's their own ids that decide.
+  tied = [ago("OLD", 48h), ago("A", 48h), ago("NEW", 48h), ago("A", 48h)]
+  expect record(edit state, "delft", tied, now) == Receipt { recorded: 3, repeated: 1 }
+  expect state.visits.keys_in(:before(("delft", now - 24h))) == [("delft", now - 48h, "OLD")]
 }
 
 test "a new visitor at a busy station takes the place of the oldest" with scenarios {
