@@ -5,7 +5,8 @@ import server/access_test { Customer }
 import server/request_search
 import server/scenarios { TestClient, count_writes_containing, day, kill, start, wait }
 import ./scene {
-  charge, issuer_with_cards, new_station, operator, station_holding, sync_from, visit, with_server,
+  back_up, charge, issuer_with_cards, new_station, operator, station_holding, sync_from, sync_wiped,
+  visit, with_server,
 }
 
 with scenarios
@@ -59,6 +60,49 @@ test "whatever fails as a block races two syncs, the withdrawal waits for whoeve
         expect not replies[2].body.contains("withdrawn")
         expect issuer.get("/cards/A/stations").contains(station.name)
       }
+    }
+  })
+}
+
+test "after a restore, no card is withdrawn until its station has wiped" {
+  with_server(() => {
+    issuer = issuer_with_cards("laadpas", ["A", "B"])
+    delft = station_holding("delft", ["A"])
+    backup = back_up()
+    _ = issuer.post("/cards/A/block", "")
+    _ = visit(delft, ["B"])
+    expect sync_from(delft, 1).json_at("changes") == `[{"remove":"A"},{"add":"B"}]`
+    expect sync_from(delft, 2).json_at("changes") == "[]"
+
+    backup.restore()
+    restored = operator().post("/restored", "")
+    for card in ["A", "B"] {
+      expect issuer.post("/cards/{card}/block", "").text_at("status") == "blocked"
+      expect issuer.get("/cards/{card}/stations").json_at("stations") == `["delft"]`
+    }
+
+    expect restored.status() == 200 and restored.body == `{"stations":1}`
+    shown = operator().get("/stations/delft")
+    expect shown.json_at("must_wipe") == "true"
+    expect shown.json_at("holds") == "[]" and shown.json_at("in_doubt") == `["A"]`
+
+    code = sync_from(delft, 2).text_at("wipe")
+    for _ in 0..2 {
+      refusals = [2, 1, 0].map(version => sync_from(delft, version))
+        + [sync_wiped(delft, "wrong"), sync_wiped(delft, code, version: 1)]
+      for refusal in refusals {
+        expect refusal.status() == 409 and refusal.text_at("error") == "unknown_version"
+        expect refusal.text_at("wipe") == code
+      }
+
+      kill()
+      start([])
+    }
+
+    expect sync_wiped(delft, code).body == `{"base_version":0,"version":0,"changes":[]}`
+    expect operator().get("/stations/delft").json_at("must_wipe") == "false"
+    for card in ["A", "B"] {
+      expect issuer.get("/cards/{card}").text_at("status") == "withdrawn"
     }
   })
 }

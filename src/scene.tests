@@ -1,6 +1,6 @@
 // Steps for the tests that run the real server on a simulated network, disk and clock.
 import json
-import server/scenarios { Reply, TestClient, as_user }
+import server/scenarios { Reply, TestClient, as_user, kill, main_host, start, wait }
 import ./main
 
 const operator_token = "the-operators-test-token"
@@ -44,6 +44,10 @@ pub fn sync_from(station: TestClient, version: Int) -> Reply {
   station.post("/sync", json.object().put("version", version).finish())
 }
 
+pub fn sync_wiped(station: TestClient, code: Str, version: Int = 0) -> Reply {
+  station.post("/sync", json.object().put("version", version).put("wiped", code).finish())
+}
+
 // Returns a full station that has confirmed these cards, as version 1.
 pub fn station_holding(id: Str, cards: [Str]) -> TestClient {
   station = new_station(id, capacity: cards.size)
@@ -63,4 +67,22 @@ pub fn charge(
   cents: Int = 1250,
 ) -> Reply {
   station.post("/charges", json.encode(Charge { id, card, started_at, cents }))
+}
+
+pub data Backup { files: Map<Text, List<u8>> }
+
+pub fn back_up() -> Backup {
+  kill()
+  files = main_host().edit_disk(disk => copy disk.files)
+  start([])
+  Backup { files }
+}
+
+// This only puts the files back. It's for the caller to tell the server.
+pub fn Backup.restore(self) {
+  kill()
+  wait(1s)
+  for path in main_host().edit_disk(disk => disk.files.keys()) { scenarios.remove_file(path) }
+  for path, contents in @files { scenarios.write_file(path, contents) }
+  start([])
 }
