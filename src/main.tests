@@ -3,10 +3,10 @@ import json { Json }
 import tasks
 import server/access_test { Customer }
 import server/request_search
-import server/scenarios { TestClient, count_writes_containing, day, kill, start, wait }
+import server/scenarios { Reply, TestClient, count_writes_containing, day, kill, start, wait }
 import ./scene {
-  back_up, charge, issuer_with_cards, new_station, operator, station_holding, sync_from, sync_wiped,
-  visit, with_server,
+  back_up, charge, issuer_with_cards, new_station, operator, report_of, station_holding, sync_from,
+  sync_wiped, visit, with_server,
 }
 
 with scenarios
@@ -111,6 +111,17 @@ test "after a restore, no card is withdrawn until its station has wiped" {
 
 type Change = remove(Text) | add(Text)
 data Batch is Json { base_version: Int, version: Int, changes: List<Change> }
+data SyncRequest is Json { version: Int, wiped: Text? }
+
+// A write that its caller sends again if a restore loses it.
+data Write { client: TestClient, path: Text, body: Text = "", status: Int = 200 }
+
+fn Write.send(self) { expect @client.post(@path, @body).status() == @status }
+
+fn send_and_keep(write: Write, edit since_backup: List<Write>) {
+  write.send()
+  since_backup.push(write)
+}
 
 data Station {
   client: TestClient,
@@ -118,7 +129,11 @@ data Station {
   batch_limit: Int,
   held: Set<Text> = Set(),
   version: Int = 0,
-  requests: List<Int> = [],
+  wiped: Text? = none,  // the code that it has wiped for, until a sync succeeds
+  code: Text? = none,   // the one that it has learned since the last restore
+  is_marked: Bool = false,
+  requests: List<SyncRequest> = [],
+  requests_before_wipe: Int = 0,
   visits: List<(Driver, Moment)> = [],
 }
 
@@ -136,14 +151,45 @@ type Event =
   | is_wiped(Town)
   | month_passes
   | server_crashes
+  | is_backed_up
+  | is_restored
 
 type Events = List<Event> where it.size <= 30
 
+fn Station.ask(edit self) -> Reply {
+  request = SyncRequest { version: @version, wiped: @wiped }
+  @requests.push(request)
+  @deliver(request)
+}
+
+// A marked station is refused until it sends a code that it learned since the restore. Any other is
+// refused just a version from before its wipe, or one that it has reported a later one than.
+fn Station.deliver(edit self, request: SyncRequest) -> Reply {
+  if @code is not none and request.wiped == @code { @is_marked = false }
+  since_wipe = @requests[@requests_before_wipe..].map(other => other.version)
+  is_stale = request.version != 0 and since_wipe.max() != some(request.version)
+  reply = @client.post("/sync", json.encode(request))
+  expect reply.status() == if @is_marked or is_stale { 409 } else { 200 }
+  expect reply.body.contains(`"wipe":`) == @is_marked
+  reply
+}
+
 fn Station.sync(edit self, connection: Connection, blocked: Set<Text>) {
-  @requests.push(@version)
-  batch = json.decode<Batch>(sync_from(@client, @version).body)
+  reply = @ask()
+  if @is_marked {
+    if connection is :reply_lost { return }
+    @held.clear()
+    @version = 0
+    @code = reply.text_at("wipe")
+    @wiped = @code
+    @requests_before_wipe = @requests.size
+    return
+  }
+
+  batch = json.decode<Batch>(reply.body)
   expect batch.base_version == @version and batch.changes.size <= @batch_limit
   if connection is :reply_lost { return }
+  @wiped = none
   for change in batch.changes {
     match change {
       :remove(card) => @held.swap_remove(card)
@@ -162,26 +208,29 @@ fn Station.sync(edit self, connection: Connection, blocked: Set<Text>) {
 
 // Except from version 0, asking again gets the same reply, and saves nothing.
 fn Station.ask_twice(edit self) {
-  @requests.push(@version)
-  first = sync_from(@client, @version)
+  first = @ask()
   writes = count_writes_containing(@client.name)
-  again = sync_from(@client, @version)
+  again = @ask()
   if @version != 0 {
     expect again.body == first.body and count_writes_containing(@client.name) == writes
   }
 }
 
-// It's refused just if the station has reported a later version since, and it isn't version 0.
-fn Station.repeat_request(self, pick: u8) {
-  version = @requests[pick % @requests.size]
-  is_stale = version != 0 and @requests.any(other => other > version)
-  expect sync_from(@client, version).status() == if is_stale { 409 } else { 200 }
-}
+fn Station.repeat_request(edit self, pick: u8) { _ = @deliver(@requests[pick % @requests.size]) }
 
-fn Station.welcome(edit self, driver: Driver, card: Str, blocked: Set<Text>) {
+fn Station.welcome(
+  edit self,
+  driver: Driver,
+  card: Str,
+  blocked: Set<Text>,
+  edit since_backup: List<Write>,
+) {
   wait(1m)
-  if not blocked.has(card) { @visits.push((driver, Clock.now())) }
-  expect visit(@client, [card]).status() == 200
+  now = Clock.now()
+  report = Write { client: @client, path: "/visits", body: report_of([card], now) }
+  if blocked.has(card) { return report.send() }
+  @visits.push((driver, now))
+  send_and_keep(report, edit since_backup)
 }
 
 fn Station.score(self, driver: Driver, now: Moment) -> Int {
@@ -214,22 +263,29 @@ test "stations on bad connections keep the rules, and end up with the best cards
       Station { client: new_station("gouda", 3, 3), capacity: 3, batch_limit: 3 },
     ]
 
+    var backup = back_up(), withdrawn_in_backup = Set<Text>(), since_backup = List<Write>()
     for edit station in stations {
-      for driver in Driver.all { station.welcome(driver, cards[Int(driver)], blocked) }
+      for driver in Driver.all {
+        station.welcome(driver, cards[Int(driver)], blocked, edit since_backup)
+      }
+
       station.sync(:good, blocked)
     }
 
     for event in events {
       match event {
-        :visits(driver, town) => stations[Int(town)].welcome(driver, cards[Int(driver)], blocked)
+        :visits(driver, town) =>
+          stations[Int(town)].welcome(driver, cards[Int(driver)], blocked, edit since_backup)
         :loses_card(driver) => {
-          expect issuer.post("/cards/{cards[Int(driver)]}/block", "").status() == 200
+          path = "/cards/{cards[Int(driver)]}/block"
+          send_and_keep(Write { client: issuer, path }, edit since_backup)
           blocked.add(cards[Int(driver)])
         }
         :gets_new_card(driver) => {
           edit card = cards[Int(driver)]
           body = json.object().put("id", "{card}1").finish()
-          expect issuer.post("/cards/{card}/replace", body).status() == 201
+          path = "/cards/{card}/replace"
+          send_and_keep(Write { client: issuer, path, body, status: 201 }, edit since_backup)
           blocked.add(card)
           card.add("1")
         }
@@ -245,6 +301,21 @@ test "stations on bad connections keep the rules, and end up with the best cards
           kill()
           start([])
         }
+        :is_backed_up => {
+          backup = back_up()
+          withdrawn_in_backup = withdrawn
+          since_backup.clear()
+        }
+        :is_restored => {
+          backup.restore()
+          _ = operator().post("/restored", "")
+          for write in since_backup { write.send() }
+          withdrawn = withdrawn_in_backup
+          for edit station in stations {
+            station.is_marked = true
+            station.code = none
+          }
+        }
       }
 
       for card in blocked {
@@ -256,6 +327,7 @@ test "stations on bad connections keep the rules, and end up with the best cards
     }
 
     for edit station in stations {
+      if station.is_marked { station.sync(:good, blocked) }
       for _ in 0..6 { station.sync(:good, blocked) }
       station.expect_best(cards, blocked)
     }

@@ -33,11 +33,14 @@ pub fn issuer_with_cards(id: Str, cards: [Str]) -> TestClient {
 
 data Visit is json.Json { card: Text, at: Moment }
 
-// Reports a visit by each of these cards. The first is the most recent.
+// A report of a visit by each of these cards. The first is the most recent.
+pub fn report_of(cards: [Str], latest: Moment) -> Text {
+  visits = List.filled_by(cards.size, i => Visit { card: cards[i], at: latest - 1s * i })
+  json.object().put("visits", visits).finish()
+}
+
 pub fn visit(station: TestClient, cards: [Str], latest: Moment? = none) -> Reply {
-  at = latest else Clock.now()
-  visits = List.filled_by(cards.size, i => Visit { card: cards[i], at: at - 1s * i })
-  station.post("/visits", json.object().put("visits", visits).finish())
+  station.post("/visits", report_of(cards, latest else Clock.now()))
 }
 
 pub fn sync_from(station: TestClient, version: Int) -> Reply {
