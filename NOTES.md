@@ -1,22 +1,23 @@
 # Notes
 
 ## Open questions for the owner
-- **What should happen after a restore from an older backup?** Nothing does now. The service forgets
-  later batches and blocks, and may use their versions again, so rules 1 and 3 can break until every
-  station has wiped its list, and issuers have to send their blocks again. The alternative is a step
-  for the operator that makes every station wipe, and counts nothing as withdrawn until all have.
+- **May a restore be undone by restoring a later backup?** README.md says not. A card that's withdrawn
+  in the later backup may have been active, and listed, in between. `POST /restored` keeps it
+  withdrawn, as it must, though a station then holds it until it wipes.
 
 ## Rules that must always hold
 1. A station's list never exceeds its capacity, even partway through an update.
 2. Removals of blocked cards always go before additions, and a blocked card is never added.
 3. A card counts as withdrawn everywhere only when every station that might hold it has confirmed.
-   It then stays withdrawn.
+   It then stays withdrawn, even through `POST /restored`.
 4. A station never gets more changes in a batch than it can take.
 5. An issuer never pays for a charge that began after it had blocked the card. One that arrives
    before the block began before it, whatever its date. For one that arrives later, its date decides.
 6. A charge is counted once, and who pays for it never changes.
 7. Nobody sees or changes another issuer's cards and charges, or speaks for another station.
 8. A station never has over 20,000 visits kept, and none is dropped while an older one stays.
+9. After a restore by README.md's steps, no list exceeds its capacity, and no card shows as withdrawn
+   while a station holds it, through lost replies and late or repeated requests.
 
 ## Other rules
 - A blocked card's cost passes to the network at the block, with no grace period. The station's clock
@@ -45,7 +46,12 @@
 - An unconfirmed batch is sent again under the same version while it's still right, except that a
   sync from version 0 always gets a new one. So versions may skip numbers.
 - If a station confirms a batch that has since been replaced, its changes may be sent again.
-- A station that reports version 0 still has to confirm each removal.
+- A station that reports version 0 still has to confirm each removal, unless that lifts its mark.
+- `wiped` is ignored from a station that isn't marked.
+- A marked station shows no `holds` and no unconfirmed batch, and its known cards are `in_doubt`. Its
+  visits and charges are taken as usual.
+- When a mark is lifted, `confirmed_version` jumps to the emptied list's version, so every earlier
+  one but 0 is too old.
 - A version that's older than the confirmed one, or newer than any sent, gets `unknown_version` and
   changes nothing. It may be a delayed request, so a withdrawn card stays withdrawn.
 - A charge is 0 to 10,000,000 euro cents, and is accepted whether or not its card was on the list.
@@ -53,8 +59,9 @@
 - A charge's `received_at` is the server's time, or a microsecond after the last charge's if that's
   later. So if the clock was once ahead, it stays ahead until the clock catches up.
 - A list's `from` that can't be read gets the first page.
-- A block and a sync ignore `idempotency-key`. Other writes, including a replacement, get 429 once
-  their caller has used 100,000 keys in a day. A replacement that's refused blocks nothing.
+- A block, a sync and `POST /restored` ignore `idempotency-key`. Other writes, including a replacement,
+  get 429 once their caller has used 100,000 keys in a day. A replacement that's refused blocks nothing.
 - If the store has no room for a sync, a station that might hold blocked cards is sent their removals
-  one at a time, and then no changes. Any other station gets 507. Additions are sent again later.
+  one at a time, and then no changes. A marked station's code is taken too. Any other station gets
+  507. Additions are sent again later.
 - A charge is taken however wrong the station's clock is, if its time is in the years 0 to 9999 UTC.

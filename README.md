@@ -38,7 +38,8 @@ set to the last `received_at`. That repeats the last charge, and misses none.
 | operator | `POST /issuers` | `id` | Adds an issuer, and shows its token once |
 | operator | `POST /stations` | `id`, `capacity`, `batch_limit` (20 if left out) | The same for a station. Both numbers are 1 to 2,000 |
 | operator | `POST /accounts/:id/token` | | Replaces an issuer's or a station's token |
-| operator | `GET /stations/:id` | | Shows its confirmed cards, those in doubt, and any unconfirmed batch |
+| operator | `GET /stations/:id` | | Shows its confirmed cards, those in doubt, any unconfirmed batch, and whether it `must_wipe` |
+| operator | `POST /restored` | | Marks every station as having to wipe, and says how many `stations` there are |
 | issuer | `POST /cards` | `id` | Adds a card |
 | issuer | `POST /cards/:id/block` | | Blocks it for good |
 | issuer | `POST /cards/:id/replace` | the new `id` | Blocks it, and adds a card that inherits its visits |
@@ -46,7 +47,7 @@ set to the last `received_at`. That repeats the last charge, and misses none.
 | issuer, operator | `GET /cards/:id/stations` | | Lists the stations that might hold it |
 | issuer, operator | `GET /charges` | | Lists charges in order of arrival, from `?since=` if that's given |
 | station | `POST /visits` | `visits`: up to 500 of `card`, `at` | Says how many were `recorded`, `repeated` and `ignored` |
-| station | `POST /sync` | `version` | Confirms that version, and returns the next batch |
+| station | `POST /sync` | `version`, and after a restore `wiped` | Confirms that version, and returns the next batch |
 | station | `POST /charges` | `id`, `card`, `started_at`, `cents` | Saves an offline charge with its `payer` and `reason` |
 
 ### Which cards are listed
@@ -64,6 +65,35 @@ Only a station's latest 20,000 visits are kept, so one card's flood of visits ca
 4. If it's interrupted, keep the old version and sync again. The next batch is safe however far the
    last one got, and takes account of any card that's been blocked since.
 5. If it loses its list or its version, or gets 409 `unknown_version`, wipe the list and go back to 0.
+6. If that 409 has a `wipe` code, first wipe the list and drop any batch that it had begun. Then send
+   `{"version":0,"wiped":code}`, and go on from step 2. If that's lost, send it again.
+
+### After a restore from a backup
+The service has forgotten what it sent since the backup, so every station has to start again. The
+operator's steps are:
+1. Keep all other callers out, from before the restored server starts until step 3 has been answered.
+2. Add the issuers and stations that were lost, each station with its old capacity and batch limit.
+   Replace again any token that was replaced since the backup. Hand out the new tokens.
+3. Call `POST /restored`, and let the others back in. It's safe to call again, but each call marks
+   every station with a new code, and no earlier code works.
+4. Have issuers resend their lost cards, replacements and blocks, and then stations their visits and
+   charges.
+
+Until a marked station sends its code, it counts as possibly holding every card, except those that
+were already withdrawn at the call. So no card becomes withdrawn until every station has wiped.
+
+A card whose block was lost is active until that's resent. Resent cards and blocks get the time of
+the resending, so a resent charge may get another payer than it first did.
+
+These rules assume that:
+- A station sends a code only after it has wiped, and never uses the reply to an earlier request.
+- The backup is from the data's own past, and not from a stretch that an earlier restore threw away,
+  or from between a restore and its `POST /restored`.
+- The server's clock isn't set back, and a station is sent fewer than a million batches a second. At a
+  wipe, its version jumps to the clock's microseconds, which is then beyond any that were lost. If the
+  clock is behind the saved version, or past the year 2112, it jumps by a random 2^32 to 2^33 instead,
+  which makes a clash very unlikely.
+- A station can store any version below 2^53.
 
 ### Who pays
 | When the charge arrives | `reason` | `payer` |
@@ -87,7 +117,11 @@ Only a station's latest 20,000 visits are kept, so one card's flood of visits ca
   of its ranking, and nothing else.
 - A card's status is `withdrawn` exactly when it's blocked and no station might hold it.
 - A card stops counting as held only when its station confirms the latest batch, and that removes it.
-  No route drops or resets a list, or changes another station's. A withdrawn card stays withdrawn.
+  No route drops or resets a list, or changes another station's. The one exception to both is that a
+  marked station's list is emptied when it sends its code.
+- A withdrawn card stays withdrawn, even through `POST /restored`.
+- That call marks every station, and no card becomes withdrawn while any is marked. A marked station's
+  syncs change nothing until it sends its code with version 0, and nothing else lifts its mark.
 
 **Proved of visits**
 - A report is never refused for the number of visits that its station has had, and leaves it at most

@@ -26,6 +26,7 @@ fn status(state: State, id: Str) -> Status {
   claim (result == :withdrawn) == state.is_withdrawn(id)
 
   if not state.is_blocked(id) { return :active }
+  if state.is_held_up(id) { return :blocked }
   if state.lists.count_by(it => it.might_hold, id) == 0 { :withdrawn } else { :blocked }
 }
 
@@ -74,12 +75,25 @@ fn list_stations(
   database.read(request, state => holders(state, caller.only_issuer(), id, wanted))
 }
 
+const cursor_prefix = "after."
+
 // Lists the stations that might hold the card. If it's blocked, those have yet to confirm.
 pub fn holders(state: State, only_issuer: Text?, id: Str, wanted: paging.Wanted) -> Stations {
   _ = access.card(state, only_issuer, id)
-  lists = state.lists.all_with_key(it => it.might_hold, id)
-  page = lists.page(wanted.from, wanted.limit, (station, _) => some(copy station))
-  Stations { stations: page.items, next: page.next }
+
+  // The page is drawn from two tables, so it can't use either one's cursor.
+  last = wanted.from.strip_prefix(cursor_prefix) else ""
+  count = wanted.limit + 1
+  var stations = state.lists.all_with_key(it => it.might_hold, id).after(last).limit(count).keys()
+  if status(state, id) != :withdrawn {
+    stations.append(state.marks.all().after(last).limit(count).keys())
+    stations.sort()
+    stations.dedup()
+  }
+
+  if stations.size <= wanted.limit { return Stations { stations, next: none } }
+  stations.truncate(wanted.limit)
+  Stations { next: "{cursor_prefix}{stations[wanted.limit - 1]}", stations }
 }
 
 fn insert_card(edit state: State, id: Str, card: Card) {
@@ -132,6 +146,7 @@ pub fn block_card(edit state: State, issuer: Str, id: Str, now: Moment) -> CardV
   if card.blocked_at is none {
     card.block(now)
     state.cards.put(id, card)
+    state.hold_up(id)
   }
 
   view(state, id, card)
@@ -161,6 +176,7 @@ pub fn replace_card(edit state: State, issuer: Str, id: Str, new_id: Str, now: M
     fail error.conflict("That card has already been replaced.", code: "already_replaced")
   }
 
+  if card.blocked_at is none { state.hold_up(id) }
   card.block(now)
   card.replaced_by = new_id
   state.cards.put(id, card)

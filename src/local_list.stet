@@ -49,6 +49,20 @@ pub fn LocalList.new(capacity: Capacity, batch_limit: BatchLimit) -> LocalList {
   LocalList { capacity, batch_limit }
 }
 
+// The list of a station that's known to have wiped it. No earlier version is taken from then on.
+pub fn LocalList.emptied(self, version: Int) -> LocalList {
+  claim result.is_empty_at(version)
+    and result.capacity == @capacity
+    and result.batch_limit == @batch_limit
+
+  LocalList {
+    capacity: @capacity,
+    batch_limit: @batch_limit,
+    confirmed_version: version,
+    last_sent_version: version,
+  }
+}
+
 // Returns the batch to send next, or none if the list is up to date. `ranking` has the cards that
 // deserve a place, best first. `blocked` has to have every blocked card that the station might
 // hold.

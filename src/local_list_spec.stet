@@ -37,9 +37,17 @@ pub spec fn LocalList.is_new(self) -> Bool {
     and @unconfirmed is none
 }
 
-// How any one change may alter what the service knows of a list. A card stops counting as held only
-// as the batch that removes it is confirmed, and becomes sure only as the one that adds it is. A
-// version never stands for two batches.
+pub spec fn LocalList.is_empty_at(self, version: Int) -> Bool {
+  @might_hold.is_empty()
+    and @surely_holds.is_empty()
+    and @confirmed_version == version
+    and @last_sent_version == version
+    and @unconfirmed is none
+}
+
+// How any one change, except a wipe after a restore, may alter what the service knows of a list. A
+// card stops counting as held only as the batch that removes it is confirmed, and becomes sure only
+// as the one that adds it is. A version never stands for two batches.
 pub spec fn LocalList.follows(self, was: LocalList) -> Bool {
   confirms = @confirmed_version != was.confirmed_version
   @capacity == was.capacity

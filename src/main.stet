@@ -15,13 +15,16 @@ import ./cards
 import ./charges
 import ./local_list
 import ./privacy
+import ./restores
 import ./state { database }
 import ./stations
 import ./visits
 
-// A version is only ever confirmed by a station's own request to `POST /sync`.
+// A version or a wipe is only ever confirmed by a station's own request to `POST /sync`.
 claim never uses local_list.LocalList.report_version except [stations.confirm_and_plan]
-claim never uses stations.confirm_and_plan except [stations.sync]
+claim never uses stations.confirm_and_plan except [stations.answer]
+claim never uses restores.lift_mark except [stations.answer]
+claim never uses stations.answer except [stations.sync]
 
 // A block and a removal may use the store's reserve, so that a full store doesn't keep a card
 // alive.
@@ -39,6 +42,7 @@ fn add_routes(edit router: http.Router<Text>) {
   visits.add_routes(edit router)
   stations.add_routes(edit router)
   charges.add_routes(edit router)
+  restores.add_routes(edit router)
   router.health("/healthz", () => true)
 }
 

@@ -21,7 +21,7 @@ fn set_up_customer(name: Str) -> Customer {
   Customer {
     people: [issuer, station],
     staff: [operator()],
-    staff_only: ["/issuers", "/stations/*", "/accounts/*"],
+    staff_only: ["/issuers", "/stations/*", "/accounts/*", "/restored"],
     refused: [
       (issuer, "POST /sync /visits /charges"),
       (station, "/cards/*"),

@@ -99,9 +99,24 @@ pub type State {
 
   // By station and the station's id for the charge. These are kept for good, so they're on disk.
   pub charges: store.Table<(Text, Text), Charge, store.OnDisk, ChargeIndexes> = store.Table(),
+
+  // The stations that have yet to wipe after a restore, each with the code that it has to send.
+  pub marks: store.Table<Text, Text> = store.Table(),
+
+  // The number of the latest recovery. One lasts from a restore until no station is marked, so it
+  // may take in further restores.
+  pub recovery: Int = 0,
+
+  // Blocked cards, each with the recovery that its withdrawal has to wait for. A card is entered as
+  // it's blocked, or as a list that has it is wiped, so a restore needn't go through the cards.
+  pub held_up: store.Table<Text, Int> = store.Table(),
 }
 
 pub State is store.Tables
+
+pub fn State.list_of(self, station: Str) -> LocalList {
+  @lists.get(station) else panic("every station's account has a list")
+}
 
 pub fn State.is_blocked(self, card: Str) -> Bool {
   claim result == (@cards.row(card)?.blocked_at is not none)
@@ -109,9 +124,20 @@ pub fn State.is_blocked(self, card: Str) -> Bool {
   @cards.get(card)?.blocked_at is not none
 }
 
+pub fn State.is_recovering(self) -> Bool { @marks.size() > 0 }
+
+// Keeps a blocked card from counting as withdrawn while any station is marked.
+pub fn State.hold_up(edit self, card: Str) {
+  if @is_recovering() and not @is_held_up(card) { @held_up.put(card, @recovery) }
+}
+
+pub fn State.is_held_up(self, card: Str) -> Bool {
+  @is_recovering() and @held_up.get(card) == some(@recovery)
+}
+
 // The card is blocked, and no station might hold it.
 pub spec fn State.is_withdrawn(self, card: Str) -> Bool {
-  @cards.row(card)?.blocked_at is not none and every station: Text {
+  @cards.row(card)?.blocked_at is not none and not @is_held_up(card) and every station: Text {
     if @lists.row(station) is some(list) { not list.might_hold.has(card) }
   }
 }
@@ -138,7 +164,7 @@ pub State is saved_state.Stored {
 
   fn rules(before: State, after: State, edit tx: Tx) {
     // A new table won't compile until it's listed here.
-    State { accounts, cards, lists, visits: _, charges } = after
+    State { accounts, cards, lists, visits: _, charges, marks, recovery: _, held_up: _ } = after
 
     by_operator = accounts.all_changes(before.accounts, (_, _, _) => tx.role == Role.operator.rank)
     tx.guard_rule("only the operator changes accounts", by_operator)
@@ -190,12 +216,29 @@ pub State is saved_state.Stored {
     kept_own_list = tx.keeps_rule("only a station changes its list", own_list)
     proved require kept_own_list
 
-    in_step = lists.all_changes(before.lists, (_, was, saved) => {
-      if was is some(earlier) and saved is some(list) { is_next_list(earlier, list) } else { true }
+    in_step = lists.all_changes(before.lists, (station, was, saved) => {
+      (some(earlier), some(list)) = (was, saved) else return true
+      if before.marks.has(station) { not marks.has(station) } else { is_next_list(earlier, list) }
     })
 
     kept_in_step = tx.keeps_rule("a list follows from its station's confirmations", in_step)
     proved require kept_in_step
+
+    marked_by_operator = marks.all_changes(before.marks, (_, _, code) => {
+      code is none or tx.role == Role.operator.rank
+    })
+
+    tx.guard_rule("only the operator marks a station", marked_by_operator)
+
+    wiped = marks.all_changes(before.marks, (station, _, code) => {
+      code is not none
+        or (before.lists.get(station) is some(earlier)
+          and lists.get(station) is some(list)
+          and starts_afresh(earlier, list))
+    })
+
+    kept_wiped = tx.keeps_rule("a mark is lifted only as its list starts afresh", wiped)
+    proved require kept_wiped
 
     none_return = lists.all_changes(before.lists, (_, was, saved) => {
       list = saved else return true
@@ -238,10 +281,20 @@ pub State is saved_state.Stored {
     kept_settled = tx.keeps_rule("a charge's payer follows from its card", settled)
     proved require kept_settled
 
-    // This follows from the rules on cards and lists, so it needs no test at run time.
+    // These are about every card, so they aren't tested at run time.
     if not tx.skips_proof {
+      proved require if before.is_valid() { after.is_valid() }
       proved require every card: Text {
-        if before.is_withdrawn(card) { after.is_withdrawn(card) }
+        if before.is_valid() and before.is_withdrawn(card) { after.is_withdrawn(card) }
+      }
+
+      // No card becomes withdrawn while any station is marked.
+      proved require every card: Text {
+        every station: Text {
+          if before.is_valid() and marks.row(station) is not none and after.is_withdrawn(card) {
+            before.is_withdrawn(card)
+          }
+        }
       }
     }
   }

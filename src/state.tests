@@ -42,7 +42,10 @@ fn example() -> State {
 
 // Returns the first rule that this change to the example breaks.
 fn broken_rule(user_id: Str, role: Role, make_edit: fn(edit State)) -> Text? {
-  before = example()
+  broken_from(example(), user_id, role, make_edit)
+}
+
+fn broken_from(before: State, user_id: Str, role: Role, make_edit: fn(edit State)) -> Text? {
   var after = copy before, tx = saved_state.fake_tx(user_id, start, role.rank)
   make_edit(edit after)
   saved_state.run_rules(before, after, edit tx)
@@ -166,6 +169,25 @@ test "a list follows from its station's confirmations" {
     _ = list.next_batch([], Set())
     list.report_version(2) catch _ { panic("version 2 was just planned") }
   }) == rule
+}
+
+test "only the operator marks a station" {
+  role = each(Role.all)
+  expect is_allowed("delft", role, state => state.marks.put("delft", "code")) == (role == :operator)
+}
+
+test "a marked station's list changes only by starting afresh, as its mark is lifted" {
+  var marked = example()
+  marked.marks.insert("delft", "code")
+  (lifts, version) = (each(true, false), each<Int?>(none, 1, 2))
+  broken = broken_from(marked, "delft", :station, state => {
+    if lifts { state.marks.remove("delft") }
+    if version is some(first) {
+      state.lists.put("delft", state.list_of("delft").emptied(first))
+    }
+  })
+
+  expect (broken is none) == if lifts { version == some(2) } else { version is none }
 }
 
 test "a charge never changes" {

@@ -35,6 +35,12 @@ fn is_next_list(was: LocalList, list: LocalList) -> Bool {
     }
 }
 
+// Nothing is confirmed, and every version that the old list sent is now too old.
+fn starts_afresh(was: LocalList, list: LocalList) -> Bool {
+  list.confirmed_version > was.last_sent_version
+    and is_next_list(was.emptied(list.confirmed_version), list)
+}
+
 // `card` is the charge's card as it was when the charge arrived, or none if it was unknown.
 fn is_fairly_settled(charge: Charge, card: Card?) -> Bool {
   known = card
@@ -51,4 +57,26 @@ fn is_fairly_settled(charge: Charge, card: Card?) -> Bool {
   }
 
   charge.issuer == some(known.issuer) and charge.reason == reason and charge.reason.payer == payer
+}
+
+// What every change keeps true, for the proofs about withdrawn cards. No card waits for a recovery
+// that has yet to begin. During one, any blocked card on an unmarked station's list is held up.
+spec fn State.is_valid(self) -> Bool {
+  every card: Text {
+    (if @held_up.row(card) is some(recovery) { recovery <= @recovery }) and every station: Text {
+      if @is_recovering()
+          and @marks.row(station) is none
+          and @lists.row(station) is some(list)
+          and list.might_hold.has(card)
+          and @cards.row(card)?.blocked_at is not none {
+        @is_held_up(card)
+      }
+    }
+  }
+}
+
+// This covers a new store, and one from before there were marks.
+pub proof fn is_valid_until_restored(state: State) {
+  require not state.is_recovering() and every card: Text { state.held_up.row(card) is none }
+  claim state.is_valid()
 }

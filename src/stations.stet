@@ -5,7 +5,8 @@ import server/http { Request, Response }
 import server/saved_state
 import server/verbs { Verbs }
 import ./access { AsOperator, AsStation }
-import ./local_list { Batch, Change, LocalList, Scope }
+import ./local_list { blank_version, Batch, Change, Scope }
+import ./restores
 import ./state { database, State }
 import ./visits
 
@@ -14,18 +15,37 @@ pub fn add_routes(edit router: http.Router<Text>) {
   router.read("GET /stations/:id", show)
 }
 
-data SyncRequest is Json { version: Int }
+data SyncRequest is Json { version: Int, wiped: Text? }
 data SyncResponse is Json { base_version: Int, version: Int, changes: List<Change> }
 
-fn sync(caller: AsStation, body: SyncRequest) -> SyncResponse {
+type SyncReply = batch(SyncResponse) | must_wipe(code: Text)
+
+SyncReply is http.Reply {
+  fn respond(take self) -> Response {
+    match self {
+      :batch(batch) => http.json_of(200, batch)
+      :must_wipe(code) => {
+        refusal = json.object()
+          .put("error", "unknown_version")
+          .put("message", "Wipe the list, and report version 0 with this code as `wiped`.")
+          .put("wipe", code)
+        http.json(409, refusal.finish())
+      }
+    }
+  }
+}
+
+fn sync(caller: AsStation, body: SyncRequest) -> SyncReply {
   // `write` would answer a repeated idempotency key with the stored batch, even if a card had been
   // blocked since. A sync is safe to repeat without one.
   claim never uses saved_state.Database.write
 
-  // The version that's confirmed is the request's, and the reply is the one that was planned.
+  // The request that's answered is the station's, the version that's confirmed is the request's,
+  // and the reply is the one that was planned.
+  claim before answer(_, _, request, _, _) { request == body }
   claim before confirm_and_plan(_, _, version, _, _) { version == body.version }
   claim if succeeds {
-    any confirm_and_plan(_, _, _, _, _) returned reply { reply == result }
+    any answer(_, _, _, _, _) returned reply { reply == result }
   }
 
   // A station gets less than its whole update only once the store has refused that.
@@ -34,25 +54,54 @@ fn sync(caller: AsStation, body: SyncRequest) -> SyncResponse {
   }
 
   database.change(caller.user, (state, tx) => {
-    confirm_and_plan(edit state, tx.user_id, body.version, tx.now, :everything)
+    answer(edit state, tx.user_id, body, tx.now, :everything)
   }) catch refusal {
     if refusal.status != 507 { fail refusal }
 
     // The store is full, but blocked cards still have to come off the lists. Its reserve takes only
     // small changes, and is kept for those cards.
     database.change(caller.user, (state, tx) => {
-      if not list_of(state, tx.user_id).might_hold.any(card => state.is_blocked(card)) {
-        fail refusal
-      }
-
+      might_hold_blocked = state.marks.has(tx.user_id)
+        or state.list_of(tx.user_id).might_hold.any(card => state.is_blocked(card))
+      if not might_hold_blocked { fail refusal }
       tx.allow_when_full()
-      confirm_and_plan(edit state, tx.user_id, body.version, tx.now, :next_withdrawal)
+      answer(edit state, tx.user_id, body, tx.now, :next_withdrawal)
     })
   }
 }
 
-fn list_of(state: State, station: Str) -> LocalList {
-  state.lists.get(station) else panic("every station's account has a list")
+fn answer(
+  edit state: State,
+  station: Str,
+  request: SyncRequest,
+  now: Moment,
+  scope: Scope,
+) -> SyncReply {
+  // Until a marked station sends its code with version 0, it's told the code, and nothing changes.
+  claim if (old state).marks.row(station) is some(code) {
+    succeeds
+      and if request.version == 0 and request.wiped == some(code) {
+        result is :batch(_) and state.marks.row(station) is none
+      } else {
+        result == :must_wipe(code) and identical(state, old state)
+      }
+  }
+
+  // From any other, a code is no sign of a wipe, since the request may be a late one.
+  claim if (old state).marks.row(station) is none {
+    restores.lift_mark never called and if succeeds { result is :batch(_) }
+  }
+
+  claim if succeeds and result is :batch(sent) {
+    any confirm_and_plan(_, _, _, _, _) returned planned { planned == sent }
+  }
+
+  if state.marks.get(station) is some(code) {
+    if request.version != blank_version or request.wiped != some(code) { return :must_wipe(code) }
+    restores.lift_mark(edit state, station, now)
+  }
+
+  :batch(confirm_and_plan(edit state, station, request.version, now, scope))
 }
 
 fn confirm_and_plan(
@@ -119,7 +168,7 @@ fn confirm_and_plan(
     }
   }
 
-  known = list_of(state, station)
+  known = state.list_of(station)
   var list = copy known
   list.report_version(version, scope) catch _ {
     fail error.conflict("Wipe the list, and report version 0.", code: "unknown_version")
@@ -142,19 +191,23 @@ data StationView {
   holds: List<Text>,
   in_doubt: List<Text>,
   unconfirmed: Batch?,
+  must_wipe: Bool,
 }
 
 StationView is Json { writes_null = true }
 
 fn show(_: AsOperator, request: Request, id: Str) -> StationView {
-  list = error.found(database.read(request, state => state.lists.get(id)))
+  (list, must_wipe) =
+    database.read(request, state => (error.found(state.lists.get(id)), state.marks.has(id)))
+  sure = if must_wipe { Set<Text>() } else { list.surely_holds }
   StationView {
     id,
     capacity: list.capacity,
     batch_limit: list.batch_limit,
     confirmed_version: list.confirmed_version,
-    holds: list.surely_holds.keys().sorted(),
-    in_doubt: list.might_hold.difference(list.surely_holds).keys().sorted(),
-    unconfirmed: list.unconfirmed,
+    holds: sure.keys().sorted(),
+    in_doubt: list.might_hold.difference(sure).keys().sorted(),
+    unconfirmed: if must_wipe { none } else { list.unconfirmed },
+    must_wipe,
   }
 }

@@ -1,0 +1,180 @@
+import tasks
+import server/scenarios { Reply, TestClient, move_clock }
+import ./cards
+import ./scene {
+  back_up, charge, issuer_with_cards, new_station, operator, station_holding, sync_from, sync_wiped,
+  visit, with_server,
+}
+
+with scenarios
+
+fn call_restored() -> Int { operator().post("/restored", "").int_at("stations") }
+
+fn code_of(station: TestClient) -> Text { sync_from(station, 0).text_at("wipe") }
+
+fn wipe(station: TestClient) -> Reply { sync_wiped(station, code_of(station)) }
+
+test "a request from before a wipe confirms nothing after it, whatever the clock does" {
+  with_server(() => {
+    issuer = issuer_with_cards("laadpas", ["A"])
+    delft = station_holding("delft", ["A"])
+    var backup = back_up()
+    _ = issuer.post("/cards/A/block", "")
+    var versions: List<Int> = [1, sync_from(delft, 1).int_at("version")]
+
+    // Each backup is restored twice. The second is from a time when the clock was wrong.
+    error = each(0s, 24h, -24h, 24h * 365 * 230)  // The last is past 2^53 microseconds.
+    for step in [error, -error] {
+      move_clock(step)
+      for _ in 0..2 {
+        backup.restore()
+        _ = call_restored()
+        _ = visit(delft, ["A"])  // By a wrong clock, its last one may have expired.
+        first = wipe(delft)
+        expect first.json_at("changes") == `[{"add":"A"}]` and first.int_at("version") < 1 << 53
+        for late in versions { expect sync_from(delft, late).status() == 409 }
+        shown = operator().get("/stations/delft")
+        expect shown.json_at("holds") == "[]" and shown.json_at("in_doubt") == `["A"]`
+        versions.push(first.int_at("version"))
+      }
+
+      backup = back_up()
+    }
+  })
+}
+
+test "a marked station might hold any card, except one that was already withdrawn" {
+  with_server(() => {
+    issuer = issuer_with_cards("laadpas", ["W"])
+    (delft, gouda) = (new_station("delft"), new_station("gouda"))
+    _ = issuer.post("/cards/W/block", "")
+    expect call_restored() == 2
+    expect issuer.post("/cards/W/block", "").text_at("status") == "withdrawn"
+    expect issuer.post("/cards/W/replace", `{"id":"W2"}`).status() == 201
+    expect issuer.get("/cards/W").text_at("status") == "withdrawn"
+    expect issuer.get("/cards/W/stations").json_at("stations") == "[]"
+
+    _ = new_station("breda")
+    expect operator().get("/stations/breda").json_at("must_wipe") == "false"
+    _ = issuer.post("/cards", `{"id":"N"}`)
+    expect issuer.post("/cards/N/block", "").text_at("status") == "blocked"
+    expect issuer.get("/cards/N/stations").json_at("stations") == `["delft","gouda"]`
+    _ = wipe(delft)
+    expect issuer.get("/cards/N/stations").json_at("stations") == `["gouda"]`
+    _ = wipe(gouda)
+    expect issuer.get("/cards/N").text_at("status") == "withdrawn"
+
+    expect call_restored() == 3
+    expect issuer.get("/cards/N").text_at("status") == "withdrawn"
+  })
+}
+
+test "a card that was blocked but not withdrawn waits for every station, through a second call" {
+  with_server(() => {
+    issuer = issuer_with_cards("laadpas", ["A"])
+    (delft, gouda) = (station_holding("delft", ["A"]), new_station("gouda"))
+    _ = issuer.post("/cards/A/block", "")
+    _ = sync_from(delft, 1)
+    for _ in 0..2 {
+      _ = call_restored()
+      expect operator().get("/stations/delft").json_at("unconfirmed") == "null"
+      expect wipe(delft).json_at("changes") == "[]"
+      expect issuer.get("/cards/A").text_at("status") == "blocked"
+      expect issuer.get("/cards/A/stations").json_at("stations") == `["gouda"]`
+    }
+
+    _ = wipe(gouda)
+    expect issuer.get("/cards/A").text_at("status") == "withdrawn"
+  })
+}
+
+test "a code that arrives again is no sign of another wipe" {
+  with_server(() => {
+    issuer = issuer_with_cards("laadpas", ["C"])
+    delft = new_station("delft")
+    _ = visit(delft, ["C"])
+    _ = call_restored()
+    code = code_of(delft)
+    first = sync_wiped(delft, code)
+    expect first.json_at("changes") == `[{"add":"C"}]`
+    expect sync_from(delft, first.int_at("version")).json_at("changes") == "[]"
+    _ = issuer.post("/cards/C/block", "")
+    expect sync_wiped(delft, code).json_at("changes") == `[{"remove":"C"}]`
+    expect issuer.get("/cards/C").text_at("status") == "blocked"
+  })
+}
+
+test "each call has a new code, even from the same backup and with the same idempotency key" {
+  with_server(() => {
+    (issuer, delft) = (issuer_with_cards("laadpas", []), new_station("delft"))
+    scripted = operator().with_header("idempotency-key", "restore")
+    _ = scripted.post("/restored", "")
+    var codes: List<Text> = [code_of(delft)]
+    backup = back_up()
+    for _ in 0..2 {
+      backup.restore()
+      _ = scripted.post("/restored", "")
+      for code in codes {
+        refusal = sync_wiped(delft, code)
+        expect refusal.status() == 409 and refusal.text_at("wipe") != code
+      }
+
+      codes.push(code_of(delft))
+    }
+
+    for caller in [issuer, delft] { expect caller.post("/restored", "").status() == 403 }
+  })
+}
+
+test "a marked station's visits and charges are taken" {
+  with_server(() => {
+    _ = issuer_with_cards("laadpas", ["A"])
+    delft = new_station("delft")
+    _ = call_restored()
+    expect visit(delft, ["A"]).int_at("recorded") == 1
+    expect charge(delft, "1", "A", Clock.now()).text_at("payer") == "issuer"
+    expect wipe(delft).json_at("changes") == `[{"add":"A"}]`
+  })
+}
+
+test "a card's pages have its holders and the marked stations, once each and in order" {
+  with_server(() => {
+    issuer = issuer_with_cards("laadpas", ["A"])
+    _ = (new_station("a"), station_holding("c", ["A"]), new_station("e"))
+    unmarked = [station_holding("ab", ["A"]), new_station("d"), station_holding("f", ["A"])]
+    _ = call_restored()
+    for station in unmarked { _ = wipe(station) }
+
+    for limit in 1..=6 {
+      var listed = List<Text>(), from = "unreadable"
+      loop {
+        page = json.decode<cards.Stations>(
+          issuer.get("/cards/A/stations?limit={limit}&from={from}").body
+        )
+        expect page.stations.size == min(limit, 5 - listed.size) and page.stations.size > 0
+        listed.extend(page.stations)
+        from = page.next else break
+      }
+
+      expect listed == ["a", "ab", "c", "e", "f"]
+    }
+  })
+}
+
+test "whatever fails as a wipe races its repeat and a block, the withdrawal waits for the card" {
+  with_server(() => {
+    issuer = issuer_with_cards("laadpas", ["A"])
+    delft = station_holding("delft", ["A"])
+    _ = call_restored()
+    code = code_of(delft)
+    replies = simulate(() => tasks.map_index(3, i => {
+      if i < 2 { sync_wiped(delft, code) } else { issuer.post("/cards/A/block", "") }
+    }))
+
+    if replies.any(reply => reply.body.contains(`{"add":"A"}`)) {
+      expect not replies[2].body.contains("withdrawn")
+      expect issuer.get("/cards/A/stations").json_at("stations") == `["delft"]`
+      expect operator().get("/stations/delft").json_at("must_wipe") == "false"
+    }
+  })
+}
