@@ -108,7 +108,8 @@ These rules assume that:
 **Proved of the lists**
 - Over a station's whole life, its list fits after every single change, and never has a card that the
   service doesn't count it as possibly holding. That holds through lost replies, interrupted batches,
-  wipes, and old requests that arrive late or twice. Its own version is never refused.
+  wipes, restores, and old requests that arrive late or twice. Its own version is refused only while
+  it's marked.
 - `/sync` confirms the version that was sent, saves the list that it planned, and replies with that
   batch's version and changes. No other route confirms a version.
 - A batch keeps to the station's limit, and adds no card that's blocked when it's sent. If the station
@@ -139,7 +140,7 @@ These rules assume that:
   card, and no block depends on an idempotency key.
 
 **Proved of what an issuer can learn**
-- With the stations' lists as they are, no reply or refusal under `/cards` depends on another issuer's
+- With the stations' lists and marks as they are, no reply or refusal under `/cards` depends on another issuer's
   card or on any charge, except that an id is taken.
 - An issuer's list shows charges as they were saved. Its `next` only names the last one shown, and is
   there only if more were found.
@@ -147,9 +148,11 @@ These rules assume that:
 **Where the proofs stop**
 - They trust the store, sign-in and the server's JSON, and that stations follow the steps above. Any
   request can still be refused if the store can't save it.
-- They begin at a new station, and assume that saved data is never set back. After a restore from an
-  older backup, a station may hold cards that the service doesn't count.
-- They're of the functions that the handlers call. Apart from `/sync`'s version and reply, that each
+- They begin at a new station. For a restore, they assume the steps and assumptions above, that the
+  code is new, and that the version after a wipe is beyond every lost one. Those last two are only
+  tested. That no station holds a card which was withdrawn in the backup follows from the claims above,
+  but isn't a claim of its own.
+- They're of the functions that the handlers call. Apart from `/sync`'s request and reply, that each
   handler passes on its real caller and inputs, and sends the answer, is only tested.
 - A charge's date is the station's word, and a block's time is the server's clock.
 - Cards compete for places, so an issuer can tell that others' cards pushed its own off a list, though
@@ -158,8 +161,8 @@ These rules assume that:
   the server's clock was set back.
 
 **Checked as it runs**
-- On every change: only the operator changes accounts, and so only it creates a list. The proved rules
-  in `State.rules` are checked too.
+- On every change: only the operator marks a station or changes accounts, and so only it creates a
+  list. The proved rules in `State.rules` are checked too.
 - On every call: each charge that's found for an issuer's list is its own.
 
 **Only tested**
@@ -171,6 +174,7 @@ These rules assume that:
 - That retries, races, crashes and disk faults lose or double nothing.
 - That cards are still blocked and withdrawn when memory is full, while the store's reserve lasts. The
   same code handles a full disk, but no test reaches the disk's reserve.
+- What `GET /stations/:id` shows.
 - That a sync with no news saves nothing.
 - The largest sizes. With 2,000 cards and 20,000 visits at one station, a sync took 20 to 50 ms.
 

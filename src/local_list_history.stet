@@ -1,6 +1,7 @@
 // Proves that a station's real list fits, and is never undercounted, over its whole life. The
 // station here follows the steps in README.md. The service is only assumed to do what's proved of
-// it elsewhere: `answers` by `stations.confirm_and_plan`, and `follows` by `State.rules`.
+// it elsewhere: `answers` by `stations.confirm_and_plan`, `follows` by `State.rules`, and marks by
+// `stations.answer` and restores.stet. The two exceptions are noted in `Step`.
 part of local_list
 
 pub spec data Station {
@@ -8,7 +9,7 @@ pub spec data Station {
   pending: Batch?,       // the reply that it's applying
   done: Int,             // how many of that reply's changes it has made
   version: Int,          // what it will report next
-  highest: Int,          // the highest version that it has ever stored, even before a wipe
+  highest: Int,          // no request that it has sent, or would send now, has a higher version
 }
 
 // The cards that it would accept right now.
@@ -36,40 +37,69 @@ pub spec type Step =
   | stores_version
   | is_interrupted
   | is_wiped
+  // The saved list is replaced by any other of its capacity, and the station is marked. This
+  // assumes that no earlier request has the new code.
+  | is_restored(LocalList)
+  | wipes_and_sends_code
+  // The code arrives, and the list is emptied. The rest of that request is a `syncs` or a
+  // `stray_request`. This assumes that the clock has passed every version that the station has
+  // used.
+  | mark_is_lifted(LocalList)
 
-pub spec data Both { list: LocalList, station: Station }
+pub spec type Mark = unmarked | marked | code_sent
+
+pub spec data Both { list: LocalList, station: Station, mark: Mark }
 
 spec fn Both.can_take(self, step: Step) -> Bool {
-  Both { list, station } = self
+  Both { list, station, mark } = self
   match step {
-    :syncs(saved, reply) => saved.answers(list, station.version, reply)
+    :syncs(saved, reply) => mark is :unmarked and saved.answers(list, station.version, reply)
     :stray_request(version, saved, reply) =>
-      version <= station.highest and saved.answers(list, version, reply)
-    :list_changes(saved) =>
-      saved.follows(list) and saved.confirmed_version == list.confirmed_version
+      mark is :unmarked and version <= station.highest and saved.answers(list, version, reply)
+    :list_changes(saved) => mark is :unmarked
+      and saved.follows(list)
+      and saved.confirmed_version == list.confirmed_version
     :applies_change => station.pending is some(batch) and station.done < batch.changes.size
     :stores_version => station.pending is some(batch) and station.done == batch.changes.size
     :is_interrupted | :is_wiped => true
+    :is_restored(saved) => saved.capacity == list.capacity
+    :wipes_and_sends_code => mark is :marked
+    :mark_is_lifted(saved) => mark is :code_sent
+      and saved.capacity == list.capacity
+      and saved.is_empty_at(saved.confirmed_version)
+      and station.highest <= saved.confirmed_version
   }
 }
 
 spec fn Both.after(self, step: Step) -> Both {
   if not @can_take(step) { return self }
-  Both { list, station } = self
+  station = @station
   match step {
     :syncs(saved, reply) => Both {
+      ..self,
       list: saved,
       station: Station { ..station.stopped(), pending: reply },
     }
-    :stray_request(_, saved, _) | :list_changes(saved) => Both { list: saved, station }
-    :applies_change => Both { list, station: Station { ..station, done: station.done + 1 } }
+    :stray_request(_, saved, _) | :list_changes(saved) => Both { ..self, list: saved }
+    :applies_change => Both { ..self, station: Station { ..station, done: station.done + 1 } }
     :stores_version => {
       version = station.pending?.version else station.version
       highest = max(station.highest, version)
-      Both { list, station: Station { ..station.stopped(), version, highest } }
+      Both { ..self, station: Station { ..station.stopped(), version, highest } }
     }
-    :is_interrupted => Both { list, station: station.stopped() }
-    :is_wiped => Both { list, station: blank_station(station.highest) }
+    :is_interrupted => Both { ..self, station: station.stopped() }
+    :is_wiped => Both { ..self, station: blank_station(station.highest) }
+    :is_restored(saved) => Both { list: saved, station, mark: :marked }
+    :wipes_and_sends_code => Both {
+      ..self,
+      station: blank_station(station.highest),
+      mark: :code_sent,
+    }
+    :mark_is_lifted(saved) => Both {
+      list: saved,
+      station: Station { ..station, highest: saved.confirmed_version },
+      mark: :unmarked,
+    }
   }
 }
 
@@ -78,7 +108,8 @@ spec fn blank_station(highest: Int) -> Station {
 }
 
 pub spec fn history(new: LocalList, steps: [Step]) -> Both {
-  last = steps.last() else return Both { list: new, station: blank_station(blank_version) }
+  last = steps.last()
+    else return Both { list: new, station: blank_station(blank_version), mark: :unmarked }
   history(new, steps[..steps.size - 1]).after(last)
 }
 
@@ -90,25 +121,45 @@ pub proof fn every_history_is_safe(new: LocalList, steps: [Step]) {
   // The list fits, even partway through a batch.
   claim now.station.held().size() <= new.capacity
 
-  // The service counts every card that the station would accept, so none of those is withdrawn.
+  // The service counts every card that the station would accept, or else has marked it. Either way,
+  // none of those becomes withdrawn.
   claim every card: Text {
-    if now.station.held().has(card) { now.list.might_hold.has(card) }
+    if now.station.held().has(card) { now.list.might_hold.has(card) or now.mark is not :unmarked }
   }
 
   // A station that's told of no changes really has every card that the service is sure of.
-  claim if now.station.pending is some(reply) and reply.changes.is_empty() {
+  claim if now.mark is :unmarked
+      and now.station.pending is some(reply)
+      and reply.changes.is_empty() {
     has_sure_cards(now.station.held(), now.list)
   }
 
-  // The station's own version is never refused.
-  claim now.list.knows(now.station.version)
+  // The station's own version is refused only while it's marked.
+  claim if now.mark is :unmarked { now.list.knows(now.station.version) }
 
   always_in_step(new, steps)
 }
 
 // What carries those claims from each step to the next.
 spec fn Both.is_in_step(self) -> Bool {
-  Both { list, station } = self
+  blank_version <= @station.highest and match @mark {
+    :unmarked => is_accounted_for(@station, @list)
+    :marked => goes_on_fitting(@station, @list.capacity)
+    :code_sent => @station.may_be_wiped() and @station.start == SpecSet<Text>()
+  }
+}
+
+// A marked station gets no new batch, but may finish one from before the restore.
+spec fn goes_on_fitting(station: Station, capacity: Int) -> Bool {
+  station.held().size() <= capacity
+    and if station.pending is some(batch) {
+      0 <= station.done and every done in 0..=batch.changes.size {
+        applied(station.start, batch.changes[..done]).size() <= capacity
+      }
+    }
+}
+
+spec fn is_accounted_for(station: Station, list: LocalList) -> Bool {
   list.allows(station.held())
     and (station.may_be_wiped() or has_sure_cards(station.held(), list))
     and blank_version <= list.confirmed_version <= station.highest <= list.last_sent_version

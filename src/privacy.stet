@@ -32,8 +32,8 @@ fn outcome_of(state: State, issuer: Str, call: Call, now: Moment) -> Outcome {
   reply_to(edit draft, issuer, call, now) catch refusal { :refused(refusal) }
 }
 
-// Adding, changing or removing another issuer's card makes no difference to a reply or a refusal.
-// The one exception is that an issuer who asks for an id learns whether it's taken.
+// Adding, changing, holding up or removing another issuer's card makes no difference to a reply or
+// a refusal. The one exception is that an issuer who asks for an id learns whether it's taken.
 pub fn hidden_card_changes_no_reply(
   edit state: State,
   issuer: Str,
@@ -41,6 +41,7 @@ pub fn hidden_card_changes_no_reply(
   now: Moment,
   id: Str,
   other: Card?,
+  held_up_by: Int?,
 ) -> ProofOnly<Bool> fails nothing {
   claim result
 
@@ -52,6 +53,7 @@ pub fn hidden_card_changes_no_reply(
 
   before = outcome_of(state, issuer, call, now)
   if other is some(card) { state.cards.put(id, card) } else { state.cards.remove(id) }
+  if held_up_by is some(recovery) { state.held_up.put(id, recovery) }
   after = outcome_of(state, issuer, call, now)
   proof_only(identical(before, after))
 }

@@ -41,7 +41,9 @@ fn mark_every_station(edit state: State, code: Str) -> Marked {
 // Takes a marked station's word that it has wiped its list.
 pub fn lift_mark(edit state: State, station: Str, now: Moment) {
   claim state.marks.row(station) is none
-  claim state.lists.row(station) is some(list) and list.is_empty_at(list.confirmed_version)
+  claim state.lists.row(station) is some(list)
+    and list.is_empty_at(list.confirmed_version)
+    and if now.micros() < 1 << 52 { list.confirmed_version >= now.micros() }
 
   state.marks.remove(station)
   known = state.list_of(station)
