@@ -71,11 +71,12 @@ Only a station's latest 20,000 visits are kept, so one card's flood of visits ca
 ### After a restore from a backup
 The service has forgotten what it sent since the backup, so every station has to start again. The
 operator's steps are:
-1. Keep all other callers out, from before the restored server starts until step 3 has been answered.
+1. Keep all other callers out, from before the restored server starts until step 3 has got 200.
 2. Add the issuers and stations that were lost, each station with its old capacity and batch limit.
    Replace again any token that was replaced since the backup. Hand out the new tokens.
 3. Call `POST /restored`, and let the others back in. It's safe to call again, but each call marks
-   every station with a new code, and no earlier code works.
+   every station with a new code, and no earlier code works. If it gets 507, the store is full, so
+   give it more disk or memory (`STET_MEMORY`) and call again.
 4. Have issuers resend their lost cards, replacements and blocks, and then stations their visits and
    charges.
 
@@ -172,10 +173,11 @@ These rules assume that:
   index finds an issuer's charges, so that others' charges never affect which are found is tested too.
 - Which role may call each route, and the limits on ids and sizes.
 - That retries, races, crashes and disk faults lose or double nothing.
-- That cards are still blocked and withdrawn when memory is full, while the store's reserve lasts. The
-  same code handles a full disk, but no test reaches the disk's reserve.
+- That cards are still blocked and withdrawn when memory is full, even while stations are marked, as
+  long as the store's reserve lasts. The same code handles a full disk, but no test reaches its reserve.
 - What `GET /stations/:id` shows.
 - That a sync with no news saves nothing.
 - The largest sizes. With 2,000 cards and 20,000 visits at one station, a sync took 20 to 50 ms.
+  Tried by hand, `POST /restored` took half a second for 200,000 stations.
 
 NOTES.md has the open questions and the smaller rules.

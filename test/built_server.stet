@@ -1,4 +1,5 @@
 // What the scripts share to start the built server and call it.
+import error
 import exec
 import json { Json }
 import settings
@@ -10,6 +11,8 @@ pub data Visit is Json { card: Text, at: Moment }
 pub data Receipt is Json { recorded: Int }
 pub type Change = remove(Text) | add(Text)
 pub data Batch is Json { version: Int, changes: List<Change> }
+pub data Marked is Json { stations: Int }
+data Refusal is Json { wipe: Text }
 
 // Starts the server, and waits until it says that it's ready.
 pub fn start(operator_token: Str, memory: Str = "1G") -> exec.Child {
@@ -28,6 +31,10 @@ pub fn start(operator_token: Str, memory: Str = "1G") -> exec.Child {
   server
 }
 
+pub fn stop(take server: exec.Child) {
+  if exec.stop(server, :term, 10s) is not :exited(0) { panic("the server didn't stop cleanly") }
+}
+
 pub fn client(token: Text) -> web.Client {
   url = settings.url("URL") else panic("URL isn't set")
   web.Client { site: web.site(url), auth: web.bearer_from_secret(copy token, url) }
@@ -36,3 +43,47 @@ pub fn client(token: Text) -> web.Client {
 pub fn card(number: Int) -> Text { number.zero_pad(36) }
 
 pub fn with_id(id: Str) -> Text { json.object().put("id", id).finish() }
+
+// Has a marked station learn its code and send it. Returns its first batch.
+pub fn wipe(station: web.Client) -> Batch {
+  request = web.Request { method: "POST", body: :json(`{"version":0}`) }
+  :response(refusal) = station.send("/sync", request) else panic("a sync wasn't answered")
+  code = json.decode<Refusal>(refusal.body).wipe
+  station.post_json<Batch>("/sync", json.object().put("version", 0).put("wiped", code).finish())
+}
+
+pub data Station { client: web.Client, version: Int = 0 }
+
+pub fn new_station(operator: web.Client, id: Str, capacity: Int, batch_limit: Int) -> Station {
+  body = json.object().put("id", id).put("capacity", capacity).put("batch_limit", batch_limit)
+  Station { client: client(operator.post_json<Account>("/stations", body.finish()).token) }
+}
+
+pub fn Station.welcome(self, first: Int, count: Int, at: Moment) {
+  visits = List.filled_by(count, i => Visit { card: card(first + i), at })
+  _ = @client.post_json<Receipt>("/visits", json.object().put("visits", visits).finish())
+}
+
+// Returns whether there were any changes.
+pub fn Station.sync(edit self) -> Bool {
+  batch = @client.post_json<Batch>("/sync", json.object().put("version", @version).finish())
+  @version = batch.version
+  not batch.changes.is_empty()
+}
+
+pub fn Station.catch_up(edit self) {
+  while @sync() {}
+}
+
+// Reports visits until there's no room for more. It needs the first 500 cards.
+pub fn fill_memory(operator: web.Client) {
+  fillers = List.filled_by(100, i => new_station(operator, "filler-{i}", 1, 1))
+  now = Clock.now()
+  for filler in fillers {
+    for report in 0..40 {
+      filler.welcome(0, 500, now - 1s * report) catch error.Error { code: "507", .. } { return }
+    }
+  }
+
+  panic("memory never filled")
+}

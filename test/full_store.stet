@@ -1,65 +1,28 @@
 // Fills the built server's memory, and then withdraws cards from lists in every stage of an update.
 // A scene can't do that, since its memory shortage leaves no reserve.
 import error
-import exec
-import json
-import web
-import ./built_server { Account, Batch, Card, Receipt, Visit, card, client, start, with_id }
+import ./built_server {
+  Account, Card, Station, card, client, fill_memory, new_station, start, stop, with_id,
+}
 
 const capacity = 300
 const stolen_cards = 50  // These have the lowest numbers, and every list has them.
 
 type Stage = up_to_date | growing | awaiting_confirmation | swapping | wiped
 
-data Station { client: web.Client, version: Int = 0 }
-
-fn new_station(operator: web.Client, id: Str, batch_limit: Int) -> Station {
-  body = json.object().put("id", id).put("capacity", capacity).put("batch_limit", batch_limit)
-  Station { client: client(operator.post_json<Account>("/stations", body.finish()).token) }
-}
-
-fn Station.welcome(self, first: Int, count: Int, at: Moment) {
-  visits = List.filled_by(count, i => Visit { card: card(first + i), at })
-  _ = @client.post_json<Receipt>("/visits", json.object().put("visits", visits).finish())
-}
-
-// Returns whether there were any changes.
-fn Station.sync(edit self) -> Bool {
-  batch = @client.post_json<Batch>("/sync", json.object().put("version", @version).finish())
-  @version = batch.version
-  not batch.changes.is_empty()
-}
-
-fn Station.catch_up(edit self) {
-  while @sync() {}
-}
-
-fn Station.reach(edit self, stage: Stage) {
+fn reach(edit station: Station, stage: Stage) {
   now = Clock.now()
-  @welcome(0, stolen_cards, now - 1h)
-  @catch_up()
-  @welcome(stolen_cards, capacity - stolen_cards, now - 1h)
+  station.welcome(0, stolen_cards, now - 1h)
+  station.catch_up()
+  station.welcome(stolen_cards, capacity - stolen_cards, now - 1h)
   match stage {
     :growing => {}
-    :awaiting_confirmation => _ = @sync()
-    :up_to_date | :swapping | :wiped => @catch_up()
+    :awaiting_confirmation => _ = station.sync()
+    :up_to_date | :swapping | :wiped => station.catch_up()
   }
 
-  if stage is :swapping { @welcome(capacity, capacity, now) }
-  if stage is :wiped { @version = 0 }
-}
-
-// Reports visits until there's no room for more.
-fn fill_memory(operator: web.Client) {
-  fillers = List.filled_by(100, i => new_station(operator, "filler-{i}", 1))
-  now = Clock.now()
-  for filler in fillers {
-    for report in 0..40 {
-      filler.welcome(0, 500, now - 1s * report) catch error.Error { code: "507", .. } { return }
-    }
-  }
-
-  panic("memory never filled")
+  if stage is :swapping { station.welcome(capacity, capacity, now) }
+  if stage is :wiped { station.version = 0 }
 }
 
 fn main() {
@@ -72,8 +35,8 @@ fn main() {
   var stations = List<Station>()
   for stage in Stage.all {
     for batch_limit in [1, 20, capacity] {
-      var station = new_station(operator, "{stage}-{batch_limit}", batch_limit)
-      station.reach(stage)
+      var station = new_station(operator, "{stage}-{batch_limit}", capacity, batch_limit)
+      reach(edit station, stage)
       stations.push(station)
     }
   }
@@ -95,5 +58,5 @@ fn main() {
     }
   }
 
-  if exec.stop(server, :term, 10s) is not :exited(0) { panic("the server didn't stop cleanly") }
+  stop(server)
 }

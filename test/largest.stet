@@ -4,11 +4,14 @@ import exec
 import json { Json }
 import tasks
 import web
-import ./built_server { Account, Batch, Card, Change, Receipt, Visit, card, client, start, with_id }
+import ./built_server {
+  Account, Batch, Card, Change, Marked, Receipt, Visit, card, client, new_station, start, stop,
+  wipe, with_id,
+}
 
 const capacity = 2_000
 const visits_per_report = 500
-const reports = 40
+const reports = 41            // one more than is kept
 const keys_per_day = 100_000  // the store's limit on one caller's idempotency keys
 
 data Charge is Json { id: Text, card: Text, started_at: Moment, cents: Int }
@@ -59,6 +62,23 @@ fn charges_by_pages(issuer: web.Client) -> List<Decision> {
   }
 }
 
+// Blocks a whole list, which is then wiped while another station is still marked.
+fn recover(operator: web.Client, issuer: web.Client, station: web.Client) {
+  other = new_station(operator, "gouda", 1, 1).client
+  _ = tasks.map_index(capacity, max_tasks: 64, i => {
+    issuer.post_json<Card>("/cards/{card(i)}/block", "\{}")
+  })
+
+  _ = operator.post_json<Marked>("/restored", "\{}")
+  if wipe(station).changes != List.filled_by(capacity, i => Change.add(card(capacity + i))) {
+    panic("the wiped list wasn't filled again")
+  }
+
+  if issuer.get_json<Card>("/cards/{card(0)}").status != "blocked" { panic("withdrawn too soon") }
+  _ = wipe(other)
+  if issuer.get_json<Card>("/cards/{card(0)}").status != "withdrawn" { panic("never withdrawn") }
+}
+
 fn main() {
   operator_token = "the-operators-test-token"
   var server = start(operator_token)
@@ -98,5 +118,7 @@ fn main() {
   // Many of those arrived in the same millisecond.
   if charges_by_pages(issuer) != page.charges { panic("the pages don't add up to the list") }
 
-  if exec.stop(server, :term, 10s) is not :exited(0) { panic("the server didn't stop cleanly") }
+  recover(operator, issuer, station)
+
+  stop(server)
 }

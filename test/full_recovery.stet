@@ -1,0 +1,37 @@
+// Fills the built server's memory while stations are marked, and then withdraws their cards.
+import ./built_server {
+  Account, Card, Marked, card, client, fill_memory, new_station, start, stop, wipe, with_id,
+}
+
+const capacity = 500
+const stolen_cards = 400
+
+fn main() {
+  operator_token = "the-operators-test-token"
+  server = start(operator_token, memory: "128M")
+  operator = client(operator_token)
+  issuer = client(operator.post_json<Account>("/issuers", with_id("laadpas")).token)
+  for i in 0..capacity { _ = issuer.post_json<Card>("/cards", with_id(card(i))) }
+
+  var stations = List.filled_by(2, i => new_station(operator, "station-{i}", capacity, capacity))
+  for edit station in stations {
+    station.welcome(0, capacity, Clock.now())
+    station.catch_up()
+  }
+
+  // All but one are blocked before the restore.
+  for i in 1..stolen_cards { _ = issuer.post_json<Card>("/cards/{card(i)}/block", "\{}") }
+  _ = operator.post_json<Marked>("/restored", "\{}")
+  fill_memory(operator)
+  _ = issuer.post_json<Card>("/cards/{card(0)}/block", "\{}")
+
+  for number, station in stations {
+    _ = wipe(station.client)
+    expected = if number == stations.size - 1 { "withdrawn" } else { "blocked" }
+    for i in 0..stolen_cards {
+      if issuer.get_json<Card>("/cards/{card(i)}").status != expected { panic("a status is wrong") }
+    }
+  }
+
+  stop(server)
+}
