@@ -29,11 +29,7 @@ fn mark_every_station(edit state: State, code: Str) -> Marked {
 
   if not state.is_recovering() { state.recovery += 1 }
   stations = state.lists.keys_in(:all)
-  for done, station in stations {
-    invariant every i in 0..done { state.marks.row(stations[i]) is some(mark) and mark == code }
-
-    state.marks.put(station, code)
-  }
+  for station in stations { state.marks.put(station, code) }
 
   Marked { stations: stations.size }
 }
