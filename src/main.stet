@@ -23,6 +23,7 @@ import ./visits
 // A version or a wipe is only ever confirmed by a station's own request to `POST /sync`.
 claim never uses local_list.LocalList.report_version except [stations.confirm_and_plan]
 claim never uses stations.confirm_and_plan except [stations.answer]
+claim never uses local_list.LocalList.emptied except [restores.lift_mark, state.starts_afresh]
 claim never uses restores.lift_mark except [stations.answer]
 claim never uses stations.answer except [stations.sync]
 

@@ -132,6 +132,9 @@ pub fn State.hold_up(edit self, card: Str) {
 }
 
 pub fn State.is_held_up(self, card: Str) -> Bool {
+  // Once every station has wiped, a restore holds nothing up.
+  claim if @marks.contents().size() == 0 { not result }
+
   @is_recovering() and @held_up.get(card) == some(@recovery)
 }
 
