@@ -47,7 +47,7 @@
   sync from version 0 always gets a new one. So versions may skip numbers.
 - If a station confirms a batch that has since been replaced, its changes may be sent again.
 - A station that reports version 0 still has to confirm each removal, unless that lifts its mark.
-- `wiped` is ignored from a station that isn't marked.
+- `wiped` has to be text, and is ignored from a station that isn't marked.
 - A marked station shows no `holds` and no unconfirmed batch, and its known cards are `in_doubt`. Its
   visits and charges are taken as usual.
 - When a mark is lifted, `confirmed_version` jumps to the emptied list's version, so every earlier

@@ -118,9 +118,9 @@ These rules assume that:
 - Unless the store has refused its update, a station that's told of no changes really holds the top
   of its ranking, and nothing else.
 - A card's status is `withdrawn` exactly when it's blocked and no station might hold it.
-- A card stops counting as held only when its station confirms the latest batch, and that removes it.
-  No route drops or resets a list, or changes another station's. The one exception to both is that a
-  marked station's list is emptied when it sends its code.
+- A card stops counting as held only when its station confirms the latest batch, and that removes it,
+  or when its station is marked and sends its code. Nothing else drops or resets a list, and no station
+  changes another's.
 - A withdrawn card stays withdrawn, even through `POST /restored`.
 - That call marks every station, and no card becomes withdrawn while any is marked. A marked station's
   syncs change nothing until it sends its code with version 0, and nothing else lifts its mark.
@@ -141,8 +141,8 @@ These rules assume that:
   card, and no block depends on an idempotency key.
 
 **Proved of what an issuer can learn**
-- With the stations' lists and marks as they are, no reply or refusal under `/cards` depends on another issuer's
-  card or on any charge, except that an id is taken.
+- With the stations' lists and marks as they are, no reply or refusal under `/cards` depends on
+  another issuer's card or on any charge, except that an id is taken.
 - An issuer's list shows charges as they were saved. Its `next` only names the last one shown, and is
   there only if more were found.
 
@@ -151,8 +151,8 @@ These rules assume that:
   request can still be refused if the store can't save it.
 - They begin at a new station. For a restore, they assume the steps and assumptions above, that the
   code is new, and that the version after a wipe is beyond every lost one. Those last two are only
-  tested. That no station holds a card which was withdrawn in the backup follows from the claims above,
-  but isn't a claim of its own.
+  tested. That no station holds a card which was withdrawn in the backup isn't a claim of its own.
+  It's argued from those above, and tested.
 - They're of the functions that the handlers call. Apart from `/sync`'s request and reply, that each
   handler passes on its real caller and inputs, and sends the answer, is only tested.
 - A charge's date is the station's word, and a block's time is the server's clock.
@@ -163,7 +163,7 @@ These rules assume that:
 
 **Checked as it runs**
 - On every change: only the operator marks a station or changes accounts, and so only it creates a
-  list. The proved rules in `State.rules` are checked too.
+  list. The proved rules on changed rows in `State.rules` are checked too.
 - On every call: each charge that's found for an issuer's list is its own.
 
 **Only tested**
