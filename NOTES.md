@@ -1,15 +1,13 @@
 # Notes
 
 ## Open questions for the owner
-- **May a restore be undone by restoring a later backup?** README.md says not. A card that's withdrawn
-  in the later backup may have been active, and listed, in between. `POST /restored` keeps it
-  withdrawn, as it must, though a station then holds it until it wipes.
+None.
 
 ## Rules that must always hold
 1. A station's list never exceeds its capacity, even partway through an update.
 2. Removals of blocked cards always go before additions, and a blocked card is never added.
-3. A card counts as withdrawn everywhere only when every station that might hold it has confirmed.
-   It then stays withdrawn, even through `POST /restored`.
+3. A card counts as withdrawn everywhere only when every station that might hold it has confirmed,
+   or has been retired. It then stays withdrawn, even through `POST /restored`.
 4. A station never gets more changes in a batch than it can take.
 5. An issuer never pays for a charge that began after it had blocked the card. One that arrives
    before the block began before it, whatever its date. For one that arrives later, its date decides.
@@ -17,7 +15,12 @@
 7. Nobody sees or changes another issuer's cards and charges, or speaks for another station.
 8. A station never has over 20,000 visits kept, and none is dropped while an older one stays.
 9. After a restore by README.md's steps, no list exceeds its capacity, and no card shows as withdrawn
-   while a station holds it, through lost replies and late or repeated requests.
+   while a station in service holds it, through lost replies and late or repeated requests.
+10. A retired station stays retired, is never sent a change, and holds up no withdrawal.
+11. Retiring or replacing a station never makes a card withdrawn while a station in service might hold
+    it.
+12. A station's replacement happens whole or not at all, and loses or doubles no visit, even with
+    20,000 of them.
 
 ## Other rules
 - A blocked card's cost passes to the network at the block, with no grace period. The station's clock
@@ -27,6 +30,7 @@
 - Stations are trusted, so who pays doesn't depend on whether the card was listed.
 - Cards and charges have no quota.
 - Silence is never a confirmation, however long it lasts.
+- A restore may not be undone by restoring a later backup.
 - Issuers and stations share one set of ids. Those, and a charge's id, have 1 to 48 letters, digits,
   hyphens or underscores.
 - A station's capacity and batch limit are fixed when it's added.
@@ -59,8 +63,15 @@
 - A charge's `received_at` is the server's time, or a microsecond after the last charge's if that's
   later. So if the clock was once ahead, it stays ahead until the clock catches up.
 - A list's `from` that can't be read gets the first page.
-- A block, a sync and `POST /restored` ignore `idempotency-key`. Other writes, including a replacement,
-  get 429 once their caller has used 100,000 keys in a day. A replacement that's refused blocks nothing.
+- An empty `behind_since` gets 400.
+- A retired station still shows its capacity, its batch limit and its last `confirmed_version`.
+- A retired station's report of visits gets 410 even if it repeats the `idempotency-key` of one that
+  was taken. Its visits are kept until it's replaced.
+- A station's replacement is refused for a bad body (400) ahead of an unknown `:id` (404).
+- A block, a sync, a retirement and `POST /restored` ignore `idempotency-key`. Other writes, including
+  a replacement, get 429 once their caller has used 100,000 keys in a day. A card's replacement that's
+  refused blocks nothing.
+- A full store still takes a retirement. A station's replacement may get 507.
 - If the store has no room for a sync, a station that might hold blocked cards is sent their removals
   one at a time, and then no changes. A marked station's code is taken too. Any other station gets
   507. Additions are sent again later.
