@@ -75,14 +75,11 @@ fn list_stations(
   database.read(request, state => holders(state, caller.only_issuer(), id, wanted))
 }
 
-const cursor_prefix = "after."
-
 // Lists the stations that might hold the card. If it's blocked, those have yet to confirm.
 pub fn holders(state: State, only_issuer: Text?, id: Str, wanted: paging.Wanted) -> Stations {
   _ = access.card(state, only_issuer, id)
 
-  // The page is drawn from two tables, so it can't use either one's cursor.
-  last = wanted.from.strip_prefix(cursor_prefix) else ""
+  last = wanted.last_id()
   count = wanted.limit + 1
   var stations = state.lists.all_with_key(it => it.might_hold, id).after(last).limit(count).keys()
   if status(state, id) != :withdrawn {
@@ -91,9 +88,8 @@ pub fn holders(state: State, only_issuer: Text?, id: Str, wanted: paging.Wanted)
     stations.dedup()
   }
 
-  if stations.size <= wanted.limit { return Stations { stations, next: none } }
-  stations.truncate(wanted.limit)
-  Stations { next: "{cursor_prefix}{stations[wanted.limit - 1]}", stations }
+  (page, next) = wanted.page_of(stations)
+  Stations { stations: page, next }
 }
 
 fn insert_card(edit state: State, id: Str, card: Card) {
