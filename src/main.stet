@@ -13,6 +13,7 @@ import ./access
 import ./accounts
 import ./cards
 import ./charges
+import ./fleet
 import ./local_list
 import ./privacy
 import ./restores
@@ -42,6 +43,7 @@ fn add_routes(edit router: http.Router<Text>) {
   cards.add_routes(edit router)
   visits.add_routes(edit router)
   stations.add_routes(edit router)
+  fleet.add_routes(edit router)
   charges.add_routes(edit router)
   restores.add_routes(edit router)
   router.health("/healthz", () => true)

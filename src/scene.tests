@@ -60,6 +60,14 @@ pub fn station_holding(id: Str, cards: [Str]) -> TestClient {
   station
 }
 
+data Listed { id: Text }
+data Listing is json.Json { stations: List<Listed> }
+
+pub fn stations_behind(since: Moment) -> List<Text> {
+  reply = operator().get("/stations?behind_since={since}")
+  json.decode<Listing>(reply.body).stations.map(station => station.id)
+}
+
 data Charge is json.Json { id: Text, card: Text, started_at: Moment, cents: Int }
 
 pub fn charge(

@@ -40,11 +40,14 @@ pub fn Card.was_blocked_by(self, time: Moment) -> Bool {
 }
 
 // Each line of replacements has at most one card that isn't blocked.
-pub data CardIndexes { active_by_original: store.Index<Text> }
+pub data CardIndexes { active_by_original: store.Index<Text>, blocked_at: store.Index<Moment> }
 
 CardIndexes is store.Indexes<Text, Card> {
   fn add_keys(edit self, _id: Text, card: Card) {
-    if card.blocked_at is none { @active_by_original.add_unique(card.original) }
+    match card.blocked_at {
+      none => @active_by_original.add_unique(card.original)
+      some(time) => @blocked_at.add(time)
+    }
   }
 }
 
