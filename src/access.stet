@@ -58,6 +58,16 @@ pub AsStation is verbs.Caller<Text> {
   }
 }
 
+// A retired station may only report charges. Call this inside the change, since the station may
+// have been retired after its request was let in.
+pub fn require_in_service(state: State, station: Str) {
+  claim fails == (state.retired.row(station) is not none)
+
+  if state.retired.has(station) {
+    fail error.new(410, "Wipe the list, and send only charges.", code: "station_retired")
+  }
+}
+
 // An issuer, who sees what concerns its own cards, or the operator, who sees everything.
 pub check AsBackOffice { pub readonly user: SignedIn<Text> }
 

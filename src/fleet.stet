@@ -11,7 +11,14 @@ pub fn add_routes(edit router: http.Router<Text>) { router.read("GET /stations",
 data Filter { behind_since: Moment? }
 Filter is http.Query { null_is_none = false }
 
-data Entry { id: Text, must_wipe: Bool, blocked_cards: Int, blocked_since: Moment? }
+data Entry {
+  id: Text,
+  must_wipe: Bool,
+  retired_at: Moment?,
+  blocked_cards: Int,
+  blocked_since: Moment?,
+}
+
 Entry is Json { writes_null = true }
 
 data Page { stations: List<Entry>, next: Text? }
@@ -49,6 +56,7 @@ fn entry(state: State, id: Str) -> Entry {
   Entry {
     id,
     must_wipe: state.marks.has(id),
+    retired_at: state.retired.get(id)?.at,
     blocked_cards: blocks.size,
     blocked_since: blocks.min(),
   }

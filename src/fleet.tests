@@ -22,7 +22,7 @@ test "a station is behind until it has confirmed a blocked card's removal" with 
       == [("s", 2, some(at)), ("t", 0, none), ("u", 1, some(at))]
     expect all.json_at("next") == "null"
     expect all.json_at("stations.1")
-      == `{"id":"t","must_wipe":false,"blocked_cards":0,"blocked_since":null}`
+      == `{"id":"t","must_wipe":false,"retired_at":null,"blocked_cards":0,"blocked_since":null}`
 
     first = operator().get("/stations?behind_since={at}&limit=1")
     expect json.decode<Page>(first.body).stations == [entries[0]]
@@ -78,6 +78,7 @@ test "the pages are full, and add up to the stations that are behind" (units: Un
     entries.push(Entry {
       id,
       must_wipe: unit.is_marked,
+      retired_at: none,
       blocked_cards: times.size,
       blocked_since: times.first(),
     })

@@ -17,6 +17,7 @@ import ./fleet
 import ./local_list
 import ./privacy
 import ./restores
+import ./retirements
 import ./state { database }
 import ./stations
 import ./visits
@@ -24,13 +25,26 @@ import ./visits
 // A version or a wipe is only ever confirmed by a station's own request to `POST /sync`.
 claim never uses local_list.LocalList.report_version except [stations.confirm_and_plan]
 claim never uses stations.confirm_and_plan except [stations.answer]
-claim never uses local_list.LocalList.emptied except [restores.lift_mark, state.starts_afresh]
 claim never uses restores.lift_mark except [stations.answer]
 claim never uses stations.answer except [stations.sync]
 
-// A block and a removal may use the store's reserve, so that a full store doesn't keep a card
-// alive.
+// Nothing else empties a list or ends a mark, except the operator's retiring of its station.
+claim never uses local_list.LocalList.emptied except [
+  restores.lift_mark,
+  retirements.retire_station,
+  state.starts_afresh,
+]
+
+claim never uses restores.end_mark except [restores.lift_mark, retirements.retire_station]
+claim never uses retirements.retire_station except [retirements.retire]
+
+// A block, a retirement and a removal may use the store's reserve, so that a full store doesn't
+// keep a card alive.
 claim before cards.block_card(_, _, _, _) inside cards.block {
+  saved_state.Tx.allow_when_full called
+}
+
+claim before retirements.retire_station(_, _, _) inside retirements.retire {
   saved_state.Tx.allow_when_full called
 }
 
@@ -44,6 +58,7 @@ fn add_routes(edit router: http.Router<Text>) {
   visits.add_routes(edit router)
   stations.add_routes(edit router)
   fleet.add_routes(edit router)
+  retirements.add_routes(edit router)
   charges.add_routes(edit router)
   restores.add_routes(edit router)
   router.health("/healthz", () => true)

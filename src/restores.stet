@@ -1,5 +1,5 @@
 // Recovery from a restore. The service has forgotten the batches that it sent since the backup, so
-// every station is marked, and might hold any card until it says that it has wiped its list.
+// every station in service is marked, and might hold any card until it says that it has wiped.
 import json { Json }
 import server/http
 import server/saved_state
@@ -20,15 +20,15 @@ fn restored(caller: AsOperator) -> Marked {
 }
 
 fn mark_every_station(edit state: State, code: Str) -> Marked {
-  claim result.stations == state.lists.size()
+  claim result.stations == state.lists.keys_in(:all).count(id => state.retired.row(id) is none)
   claim every station: Text {
-    if state.lists.row(station) is not none {
+    if state.lists.row(station) is not none and state.retired.row(station) is none {
       state.marks.row(station) is some(mark) and mark == code
     }
   }
 
   if not state.is_recovering() { state.recovery += 1 }
-  stations = state.lists.keys_in(:all)
+  stations = state.lists.keys_in(:all).filter(station => not state.retired.has(station))
   for station in stations { state.marks.put(station, code) }
 
   Marked { stations: stations.size }
@@ -41,6 +41,13 @@ pub fn lift_mark(edit state: State, station: Str, now: Moment) {
     and list.is_empty_at(list.confirmed_version)
     and if now.micros() < 1 << 52 { list.confirmed_version >= now.micros() }
 
+  end_mark(edit state, station)
+  known = state.list_of(station)
+  state.lists.put(station, known.emptied(version_after_wipe(known.last_sent_version, now)))
+}
+
+// The caller has to empty the station's list next.
+pub fn end_mark(edit state: State, station: Str) {
   state.marks.remove(station)
   known = state.list_of(station)
 
@@ -58,8 +65,6 @@ pub fn lift_mark(edit state: State, station: Str, now: Moment) {
 
     if state.is_blocked(card) { state.hold_up(card) }
   }
-
-  state.lists.put(station, known.emptied(version_after_wipe(known.last_sent_version, now)))
 }
 
 // This is in the year 2112. It leaves room for half a million leaps below 2^53, which is as far as

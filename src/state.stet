@@ -63,6 +63,8 @@ ListIndexes is store.Indexes<Text, LocalList> {
   }
 }
 
+pub data Retirement { at: Moment }
+
 // Euro cents. The limit is far above the price of any one charge.
 pub type Cents = Int where 0 <= it <= 10_000_000
 
@@ -113,6 +115,9 @@ pub type State {
   // Blocked cards, each with the recovery that its withdrawal has to wait for. A card is entered as
   // it's blocked, or as a list that has it is wiped, so a restore needn't go through the cards.
   pub held_up: store.Table<Text, Int> = store.Table(),
+
+  // The stations that are out of service for good. Each keeps its account, and an empty list.
+  pub retired: store.Table<Text, Retirement> = store.Table(),
 }
 
 pub State is store.Tables
@@ -170,7 +175,8 @@ pub State is saved_state.Stored {
 
   fn rules(before: State, after: State, edit tx: Tx) {
     // A new table won't compile until it's listed here.
-    State { accounts, cards, lists, visits: _, charges, marks, recovery: _, held_up: _ } = after
+    State { accounts, cards, lists, visits: _, charges, marks, recovery: _, held_up: _, retired } =
+      after
 
     by_operator = accounts.all_changes(before.accounts, (_, _, _) => tx.role == Role.operator.rank)
     tx.guard_rule("only the operator changes accounts", by_operator)
@@ -217,13 +223,34 @@ pub State is saved_state.Stored {
     kept_lists = tx.keeps_rule("a list starts empty with its station, and stays", one_list_each)
     proved require kept_lists
 
-    own_list =
-      lists.all_changes(before.lists, (station, was, _) => was is none or station == tx.user_id)
+    // The next three rules cover a retired station's list and mark, so those after them needn't.
+    retired_by_operator =
+      retired.all_changes(before.retired, (_, _, _) => tx.role == Role.operator.rank)
+    tx.guard_rule("only the operator retires a station", retired_by_operator)
+
+    retirements_true = retired.all_changes(before.retired, (_, was, saved) => {
+      saved is some(retirement) and retirement.at == (was?.at else tx.now)
+    })
+
+    kept_retirements = tx.keeps_rule("a retirement is final, and its time true", retirements_true)
+    proved require kept_retirements
+
+    hold_nothing = retired.all_changes(before.retired, (id, _, _) => after.holds_nothing(id))
+      and lists.all_changes(before.lists, (id, _, _) => not before.retired.has(id))
+      and marks.all_changes(before.marks, (id, _, _) => not before.retired.has(id))
+    kept_empty = tx.keeps_rule("a retired station holds nothing", hold_nothing)
+    proved require kept_empty
+
+    own_list = lists.all_changes(before.lists, (station, was, _) => {
+      was is none or station == tx.user_id or retired.has(station)
+    })
+
     kept_own_list = tx.keeps_rule("only a station changes its list", own_list)
     proved require kept_own_list
 
     in_step = lists.all_changes(before.lists, (station, was, saved) => {
       (some(earlier), some(list)) = (was, saved) else return true
+      if retired.has(station) { return true }
       if before.marks.has(station) { not marks.has(station) } else { is_next_list(earlier, list) }
     })
 
@@ -238,6 +265,7 @@ pub State is saved_state.Stored {
 
     wiped = marks.all_changes(before.marks, (station, _, code) => {
       code is not none
+        or retired.has(station)
         or (before.lists.get(station) is some(earlier)
           and lists.get(station) is some(list)
           and starts_afresh(earlier, list))

@@ -190,6 +190,43 @@ test "a marked station's list changes only by starting afresh, as its mark is li
   expect (broken is none) == if lifts { version == some(2) } else { version is none }
 }
 
+fn retire_delft(edit state: State, at: Moment = start) {
+  state.lists.put("delft", state.list_of("delft").emptied(1))
+  state.retired.put("delft", Retirement { at })
+}
+
+test "only the operator retires a station" {
+  role = each(Role.all)
+  expect is_allowed("delft", role, state => retire_delft(edit state)) == (role == :operator)
+}
+
+test "a retirement is final, and its time true" {
+  rule = "a retirement is final, and its time true"
+  expect broken_rule("someone", :operator, state => retire_delft(edit state, start - 1s)) == rule
+
+  var retired = example()
+  retire_delft(edit retired, start - 1s)
+  expect broken_from(retired, "someone", :operator, state => retire_delft(edit state)) == rule
+  expect broken_from(retired, "someone", :operator, state => state.retired.remove("delft")) == rule
+}
+
+test "a retired station holds nothing" {
+  rule = "a retired station holds nothing"
+  expect broken_rule("someone", :operator, state => {
+    state.retired.put("delft", Retirement { at: start })
+  }) == rule
+
+  var marked = example(), retired = example()
+  marked.marks.insert("delft", "code")
+  expect broken_from(marked, "someone", :operator, state => retire_delft(edit state)) == rule
+
+  retire_delft(edit retired)
+  expect broken_from(retired, "someone", :operator, state => state.marks.put("delft", "x")) == rule
+  expect broken_from(retired, "delft", :station, state => {
+    _ = state.lists.update("delft", list => { _ = list.next_batch(["A"], Set()) })
+  }) == rule
+}
+
 test "a charge never changes" {
   changed = each(Charge { ..charge, reason: :before_block }, Charge { ..charge, cents: 1 })
   expect is_allowed("delft", :station, state => state.charges.put(("delft", "2"), charge))

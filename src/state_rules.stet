@@ -41,6 +41,15 @@ fn starts_afresh(was: LocalList, list: LocalList) -> Bool {
     and is_next_list(was.emptied(list.confirmed_version), list)
 }
 
+// The station has no mark, no card and no batch.
+fn State.holds_nothing(self, station: Str) -> Bool {
+  list = @lists.get(station) else return false
+  not @marks.has(station)
+    and list.might_hold.is_empty()
+    and list.surely_holds.is_empty()
+    and list.unconfirmed is none
+}
+
 // `card` is the charge's card as it was when the charge arrived, or none if it was unknown.
 fn is_fairly_settled(charge: Charge, card: Card?) -> Bool {
   known = card

@@ -61,6 +61,7 @@ fn sync(caller: AsStation, body: SyncRequest) -> SyncReply {
     // The store is full, but blocked cards still have to come off the lists. Its reserve takes only
     // small changes, and is kept for those cards.
     database.change(caller.user, (state, tx) => {
+      access.require_in_service(state, tx.user_id)
       might_hold_blocked = state.marks.has(tx.user_id)
         or state.list_of(tx.user_id).might_hold.any(card => state.is_blocked(card))
       if not might_hold_blocked { fail refusal }
@@ -77,8 +78,12 @@ fn answer(
   now: Moment,
   scope: Scope,
 ) -> SyncReply {
+  // A retired station is sent nothing, and changes nothing.
+  claim if (old state).retired.row(station) is not none { fails and identical(state, old state) }
+
   // Until a marked station sends its code with version 0, it's told the code, and nothing changes.
-  claim if (old state).marks.row(station) is some(code) {
+  claim if (old state).retired.row(station) is none
+      and (old state).marks.row(station) is some(code) {
     succeeds
       and if request.version == 0 and request.wiped == some(code) {
         result is :batch(_) and state.marks.row(station) is none
@@ -96,6 +101,7 @@ fn answer(
     any confirm_and_plan(_, _, _, _, _) returned planned { planned == sent }
   }
 
+  access.require_in_service(state, station)
   if state.marks.get(station) is some(code) {
     if request.version != blank_version or request.wiped != some(code) { return :must_wipe(code) }
     restores.lift_mark(edit state, station, now)
@@ -183,7 +189,7 @@ fn confirm_and_plan(
   SyncResponse { base_version: version, version: batch.version, changes: batch.changes }
 }
 
-data StationView {
+pub data StationView {
   id: Text,
   capacity: Int,
   batch_limit: Int,
@@ -192,13 +198,17 @@ data StationView {
   in_doubt: List<Text>,
   unconfirmed: Batch?,
   must_wipe: Bool,
+  retired_at: Moment?,
 }
 
 StationView is Json { writes_null = true }
 
 fn show(_: AsOperator, request: Request, id: Str) -> StationView {
-  (list, must_wipe) =
-    database.read(request, state => (error.found(state.lists.get(id)), state.marks.has(id)))
+  database.read(request, state => view(state, id))
+}
+
+pub fn view(state: State, id: Str) -> StationView {
+  (list, must_wipe) = (error.found(state.lists.get(id)), state.marks.has(id))
   sure = if must_wipe { Set<Text>() } else { list.surely_holds }
   StationView {
     id,
@@ -209,5 +219,6 @@ fn show(_: AsOperator, request: Request, id: Str) -> StationView {
     in_doubt: list.might_hold.difference(sure).keys().sorted(),
     unconfirmed: if must_wipe { none } else { list.unconfirmed },
     must_wipe,
+    retired_at: state.retired.get(id)?.at,
   }
 }

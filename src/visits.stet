@@ -22,15 +22,22 @@ data Report is Json { visits: ReportedVisits }
 data Receipt is Json { recorded: Int = 0, repeated: Int = 0, ignored: Int = 0 }
 
 fn report(caller: AsStation, request: Request, body: Report) -> Response {
+  // `write` would answer a repeated idempotency key with a receipt from before the retirement.
+  access.require_in_service(database.state(), caller.user.id)
   database.write(request, caller.user, (state, tx) => {
     http.json_of(200, record(edit state, tx.user_id, body.visits, tx.now))
   })
 }
 
 fn record(edit state: State, station: Str, visits: [ReportedVisit], now: Moment) -> Receipt {
-  // No report is refused, however many visits the station has had.
-  claim succeeds and state.visits.count_in(:under(station)) <= 20_000
+  // Only a retired station's report is refused, however many visits a station has had.
+  claim if (old state).retired.row(station) is none {
+    succeeds and state.visits.count_in(:under(station)) <= 20_000
+  } else {
+    fails and identical(state, old state)
+  }
 
+  access.require_in_service(state, station)
   oldest = now - ranking.window
   _ = state.visits.remove_range(:between(station, (station, oldest)))
 

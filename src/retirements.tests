@@ -1,0 +1,145 @@
+import runtime
+import tasks
+import server/scenarios { Reply, anonymous, kill, start, wait }
+import ./scene {
+  charge, issuer_with_cards, new_station, operator, station_holding, stations_behind, sync_from,
+  sync_wiped, visit, with_server,
+}
+
+with scenarios
+
+fn call_retire(id: Str) -> Reply { operator().post("/stations/{id}/retire", "") }
+
+fn is_turned_away(reply: Reply) -> Bool {
+  reply.status() == 410 and reply.text_at("error") == "station_retired"
+}
+
+// A card's status, and the stations that it lists.
+fn standing(card: Str) -> Text {
+  holders = operator().get("/cards/{card}/stations").json_at("stations")
+  "{operator().get("/cards/{card}").text_at("status")} {holders}"
+}
+
+test "retiring a station withdraws the cards that waited only for it" {
+  with_server(() => {
+    issuer = issuer_with_cards("i", ["A", "B"])
+    (_, t) = (station_holding("s", ["A", "B"]), station_holding("t", ["A"]))
+    for card in ["A", "B"] { _ = issuer.post("/cards/{card}/block", "") }
+    expect operator().get("/stations/s").json_at("retired_at") == "null"
+
+    retired = call_retire("s")
+    expect retired.status() == 200 and retired.is_time_near("retired_at", 0s)
+    expect retired.json_at("holds") == "[]" and retired.json_at("in_doubt") == "[]"
+    expect retired.int_at("capacity") == 2 and retired.int_at("confirmed_version") == 1
+    expect standing("B") == "withdrawn []" and standing("A") == `blocked ["t"]`
+
+    wait(1m)
+    expect call_retire("s").body == retired.body
+    kill()
+    start([])
+    expect operator().get("/stations/s").body == retired.body
+    expect call_retire("s").body == retired.body
+
+    all = operator().get("/stations")
+    expect all.text_at("stations.0.id") == "s" and all.int_at("stations.0.blocked_cards") == 0
+    expect all.json_at("stations.0.retired_at") == retired.json_at("retired_at")
+    expect stations_behind(Clock.now()) == ["t"]
+    _ = sync_from(t, sync_from(t, 1).int_at("version"))
+    expect standing("A") == "withdrawn []"
+  })
+}
+
+test "a retired station can only send charges, and keeps its id" {
+  with_server(() => {
+    (issuer, s) = (issuer_with_cards("i", ["A"]), new_station("s"))
+    _ = visit(s, ["A"])
+    expect sync_from(s, 0).int_at("version") == 1
+    retired = call_retire("s")
+    expect retired.json_at("in_doubt") == "[]" and retired.json_at("unconfirmed") == "null"
+
+    for version in [1, 0, 99] { expect is_turned_away(sync_from(s, version)) }
+    expect is_turned_away(visit(s, ["A"])) and is_turned_away(visit(s, []))
+    expect standing("A") == "active []" and operator().get("/stations/s").body == retired.body
+
+    began = Clock.now()
+    first = charge(s, "1", "A", began)
+    expect first.status() == 201 and first.text_at("payer") == "issuer"
+    expect charge(s, "1", "A", began).status() == 200
+    expect issuer.post("/cards/A/block", "").text_at("status") == "withdrawn"
+    wait(1s)
+    late = charge(s, "2", "A", Clock.now())
+    expect late.text_at("payer") == "network" and late.text_at("reason") == "after_block"
+
+    taken = operator().post("/stations", `{"id":"s","capacity":3}`)
+    expect taken.status() == 409 and taken.text_at("error") == "id_taken"
+    renewed = anonymous().with_login(operator().post("/accounts/s/token", ""))
+    expect charge(renewed, "3", "A", began).status() == 201
+    expect is_turned_away(sync_from(renewed, 0))
+  })
+}
+
+test "only the operator retires a station, and only a station can be retired" {
+  with_server(() => {
+    (issuer, s) = (issuer_with_cards("i", []), new_station("s"))
+    for caller in [issuer, s] {
+      expect caller.get("/stations").status() == 403
+      expect caller.post("/stations/s/retire", "").status() == 403
+    }
+
+    for id in ["i", "nobody", "s".repeat(4_000)] { expect call_retire(id).status() == 404 }
+    expect call_retire("s".repeat(10_000)).status() == 414  // the server's limit on any address
+    expect sync_from(s, 0).status() == 200
+  })
+}
+
+test "retiring a marked station ends its mark, and its cards wait for the others" {
+  with_server(() => {
+    issuer = issuer_with_cards("i", ["A", "B"])
+    (s, _, _) = (station_holding("s", ["A"]), new_station("t"), new_station("u"))
+    _ = call_retire("u")
+    _ = issuer.post("/cards/A/block", "")
+    expect operator().post("/restored", "").body == `{"stations":2}`
+    expect operator().get("/stations/u").json_at("must_wipe") == "false"
+    code = sync_from(s, 1).text_at("wipe")
+    _ = issuer.post("/cards/B/block", "")
+    expect stations_behind(Moment.from_seconds(946_684_800)) == ["s", "t"]  // the year 2000
+
+    expect call_retire("s").json_at("must_wipe") == "false"
+    expect is_turned_away(sync_wiped(s, code))
+    for card in ["A", "B"] { expect standing(card) == `blocked ["t"]` }
+
+    _ = call_retire("t")
+    for card in ["A", "B"] { expect standing(card) == "withdrawn []" }
+  })
+}
+
+test "a request that was on its way gets 410, and so does a repeat of one that was taken" {
+  with_server(() => {
+    (_, s) = (issuer_with_cards("i", ["A"]), new_station("s"))
+    (retrying, at) = (s.with_header("idempotency-key", "key"), Clock.now())
+    expect visit(retrying, ["A"], at).int_at("recorded") == 1
+
+    slow = s.with_slow_body(200ms)
+    replies = tasks.map_index(3, i => {
+      if i == 0 { return sync_from(slow, 0) }
+      if i == 1 { return visit(slow, ["A"]) }
+      wait(100ms)
+      call_retire("s")
+    })
+
+    expect is_turned_away(replies[0]) and is_turned_away(replies[1])
+    expect is_turned_away(visit(retrying, ["A"], at))
+  })
+}
+
+test "a station is retired, and told so, though the store is full" {
+  with_server(() => {
+    issuer = issuer_with_cards("i", ["A"])
+    s = station_holding("s", ["A"])
+    _ = issuer.post("/cards/A/block", "")
+    runtime.simulate_memory_shortage(true)
+    expect call_retire("s").status() == 200 and standing("A") == "withdrawn []"
+    expect is_turned_away(sync_from(s, 1)) and is_turned_away(visit(s, ["A"]))
+    runtime.simulate_memory_shortage(false)
+  })
+}
