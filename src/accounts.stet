@@ -22,14 +22,16 @@ fn add_issuer(caller: AsOperator, request: Request, new: NewIssuer) -> Response 
   database.write(request, caller.user, (state, _) => open_account(edit state, new.id, :issuer))
 }
 
-data NewStation is Json { id: Name, capacity: Capacity, batch_limit: BatchLimit = 20 }
+pub data NewStation is Json { id: Name, capacity: Capacity, batch_limit: BatchLimit = 20 }
 
 fn add_station(caller: AsOperator, request: Request, new: NewStation) -> Response {
-  database.write(request, caller.user, (state, _) => {
-    response = open_account(edit state, new.id, :station)
-    state.lists.insert(new.id, LocalList(new.capacity, new.batch_limit))
-    response
-  })
+  database.write(request, caller.user, (state, _) => open_station(edit state, new))
+}
+
+pub fn open_station(edit state: State, new: NewStation) -> Response {
+  response = open_account(edit state, new.id, :station)
+  state.lists.insert(new.id, LocalList(new.capacity, new.batch_limit))
+  response
 }
 
 // The response has the account's token, which is never shown again.

@@ -46,6 +46,7 @@ test "only its issuer changes a card, and only the operator sees it too" {
     expect rival.post("/cards/A/replace", `{"id":"C"}`).status() == 404
     expect rival.post("/cards", `{"id":"A"}`).status() == 409
     expect new_station("delft").get("/cards/A").status() == 403
+    expect new_station("gouda").post("/cards", `{"id":"Z"}`).status() == 403
     expect operator().post("/cards/A/block", "").status() == 403
     expect operator().get("/cards/A").text_at("status") == "active"
   })

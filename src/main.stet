@@ -36,7 +36,7 @@ claim never uses local_list.LocalList.emptied except [
 ]
 
 claim never uses restores.end_mark except [restores.lift_mark, retirements.retire_station]
-claim never uses retirements.retire_station except [retirements.retire]
+claim never uses retirements.retire_station except [retirements.retire, retirements.replace_by_new]
 
 // A block, a retirement and a removal may use the store's reserve, so that a full store doesn't
 // keep a card alive.

@@ -18,6 +18,10 @@ fn set_up_customer(name: Str) -> Customer {
   station = station_holding("{name}-station", [card, lost])
   _ = charge(station, "{name}-charge", card, Clock.now())
   _ = issuer.post("/cards/{lost}/replace", json.object().put("id", "NEW-{card}").finish())
+  _ = new_station("{name}-broken")
+  _ = operator().post("/stations/{name}-broken/retire", "")
+  spare = json.object().put("id", "{name}-spare").put("capacity", 1)
+  _ = operator().post("/stations/{name}-broken/replace", spare.finish())
   Customer {
     people: [issuer, station],
     staff: [operator()],

@@ -1,16 +1,19 @@
-// The route by which the operator takes a station out of service. Its word that the unit will never
-// accept a card again stands in for the station's confirmation.
+// The routes by which the operator takes a station out of service. Its word that the unit will
+// never accept a card again stands in for the station's confirmation.
 import error
-import server/http
+import server/http { Request, Response }
 import server/saved_state
 import server/verbs { Verbs }
 import ./access { AsOperator }
+import ./accounts { NewStation }
 import ./restores
 import ./state { database, Retirement, State }
 import ./stations { StationView }
+import ./visits
 
 pub fn add_routes(edit router: http.Router<Text>) {
   router.write("POST /stations/:id/retire", retire)
+  router.write("POST /stations/:id/replace", replace_by_new)
 }
 
 fn retire(caller: AsOperator, id: Str) -> StationView {
@@ -30,4 +33,21 @@ fn retire_station(edit state: State, id: Str, now: Moment) {
   if state.marks.has(id) { restores.end_mark(edit state, id) }
   state.lists.put(id, known.emptied(known.confirmed_version))
   state.retired.insert(id, Retirement { at: now })
+}
+
+fn replace_by_new(caller: AsOperator, request: Request, id: Str, new: NewStation) -> Response {
+  database.write(request, caller.user, (state, tx) => replace_station(edit state, id, new, tx.now))
+}
+
+// A failure discards the whole change, so a replacement that's refused retires nothing.
+fn replace_station(edit state: State, id: Str, new: NewStation, now: Moment) -> Response {
+  if state.retired.get(id)?.replaced_by is not none {
+    fail error.conflict("That station has already been replaced.", code: "already_replaced")
+  }
+
+  retire_station(edit state, id, now)
+  response = accounts.open_station(edit state, new)
+  _ = state.retired.update(id, retirement => { retirement.replaced_by = new.id })
+  visits.hand_over(edit state, id, new.id)
+  response
 }

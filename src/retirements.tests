@@ -1,14 +1,24 @@
+import json
 import runtime
 import tasks
-import server/scenarios { Reply, anonymous, kill, start, wait }
+import server/scenarios { Reply, TestClient, anonymous, as_user, kill, start, wait }
 import ./scene {
-  charge, issuer_with_cards, new_station, operator, station_holding, stations_behind, sync_from,
-  sync_wiped, visit, with_server,
+  back_up, charge, issuer_with_cards, new_station, operator, station_holding, stations_behind,
+  sync_from, sync_wiped, visit, with_server,
 }
 
 with scenarios
 
 fn call_retire(id: Str) -> Reply { operator().post("/stations/{id}/retire", "") }
+
+fn call_replace(id: Str, new_id: Str, capacity: Int = 3) -> Reply {
+  body = json.object().put("id", new_id).put("capacity", capacity)
+  operator().post("/stations/{id}/replace", body.finish())
+}
+
+fn successor_of(id: Str, new_id: Str) -> TestClient {
+  as_user(new_id).with_login(call_replace(id, new_id))
+}
 
 fn is_turned_away(reply: Reply) -> Bool {
   reply.status() == 410 and reply.text_at("error") == "station_retired"
@@ -29,6 +39,7 @@ test "retiring a station withdraws the cards that waited only for it" {
 
     retired = call_retire("s")
     expect retired.status() == 200 and retired.is_time_near("retired_at", 0s)
+    expect retired.json_at("replaced_by") == "null"
     expect retired.json_at("holds") == "[]" and retired.json_at("in_doubt") == "[]"
     expect retired.int_at("capacity") == 2 and retired.int_at("confirmed_version") == 1
     expect standing("B") == "withdrawn []" and standing("A") == `blocked ["t"]`
@@ -78,15 +89,19 @@ test "a retired station can only send charges, and keeps its id" {
   })
 }
 
-test "only the operator retires a station, and only a station can be retired" {
+test "only the operator may list, retire or replace stations, and an id has to be a station's" {
   with_server(() => {
     (issuer, s) = (issuer_with_cards("i", []), new_station("s"))
     for caller in [issuer, s] {
       expect caller.get("/stations").status() == 403
       expect caller.post("/stations/s/retire", "").status() == 403
+      expect caller.post("/stations/s/replace", `{"id":"s2","capacity":3}`).status() == 403
     }
 
-    for id in ["i", "nobody", "s".repeat(4_000)] { expect call_retire(id).status() == 404 }
+    for id in ["i", "nobody", "s".repeat(4_000)] {
+      expect call_retire(id).status() == 404 and call_replace(id, "nobody").status() == 404
+    }
+
     expect call_retire("s".repeat(10_000)).status() == 414  // the server's limit on any address
     expect sync_from(s, 0).status() == 200
   })
@@ -108,7 +123,13 @@ test "retiring a marked station ends its mark, and its cards wait for the others
     expect is_turned_away(sync_wiped(s, code))
     for card in ["A", "B"] { expect standing(card) == `blocked ["t"]` }
 
-    _ = call_retire("t")
+    if each(true, false) {
+      _ = call_retire("t")
+    } else {
+      _ = call_replace("t", "t2")
+      expect operator().get("/stations/t2").json_at("must_wipe") == "false"
+    }
+
     for card in ["A", "B"] { expect standing(card) == "withdrawn []" }
   })
 }
@@ -141,5 +162,108 @@ test "a station is retired, and told so, though the store is full" {
     expect call_retire("s").status() == 200 and standing("A") == "withdrawn []"
     expect is_turned_away(sync_from(s, 1)) and is_turned_away(visit(s, ["A"]))
     runtime.simulate_memory_shortage(false)
+  })
+}
+
+test "a new station takes over the old one's visits, but not its list or its charges" {
+  with_server(() => {
+    (issuer, s) = (issuer_with_cards("i", ["A", "B", "C"]), new_station("s"))
+    at = Clock.now() - 1m
+    _ = visit(s, ["B", "C", "A", "A", "A", "B"], at)
+    expect sync_from(s, 0).int_at("changes.size") == 3 and sync_from(s, 1).status() == 200
+    _ = charge(s, "1", "B", at)
+    _ = issuer.post("/cards/A/replace", `{"id":"A2"}`)
+
+    created = call_replace("s", "s2", capacity: 2)
+    expect created.status() == 201 and created.text_at("id") == "s2"
+    expect standing("A") == "withdrawn []"
+    expect operator().get("/stations/s").text_at("replaced_by") == "s2"
+
+    s2 = as_user("s2").with_login(created)
+    expect sync_from(s2, 0).body
+      == `{"base_version":0,"version":1,"changes":[{"add":"A2"},{"add":"B"}]}`
+    expect visit(s2, ["B"], at).body == `{"recorded":0,"repeated":1,"ignored":0}`
+    expect charge(s2, "1", "B", at).status() == 201
+    listed = operator().get("/charges")
+    expect listed.int_at("charges.size") == 2
+    expect listed.text_at("charges.0.station") == "s"
+      and listed.text_at("charges.1.station") == "s2"
+  })
+}
+
+test "a station is replaced once, even after it's retired, and a refusal retires nothing" {
+  with_server(() => {
+    (_, s) = (issuer_with_cards("i", ["A"]), new_station("s"))
+    _ = visit(s, ["A"])
+    for taken in ["i", "s"] {
+      refusal = call_replace("s", taken)
+      expect refusal.status() == 409 and refusal.text_at("error") == "id_taken"
+    }
+
+    expect call_replace("s", "s2", capacity: 0).status() == 400
+    expect sync_from(s, 0).json_at("changes") == `[{"add":"A"}]`
+
+    retired_at = call_retire("s").text_at("retired_at")
+    wait(1h)
+    expect call_replace("s", "s2").status() == 201
+    again = call_retire("s")
+    expect again.text_at("retired_at") == retired_at and again.text_at("replaced_by") == "s2"
+    for other in ["s3", "s2"] {
+      refusal = call_replace("s", other)
+      expect refusal.status() == 409 and refusal.text_at("error") == "already_replaced"
+    }
+
+    expect sync_from(successor_of("s2", "s3"), 0).json_at("changes") == `[{"add":"A"}]`
+  })
+}
+
+test "a replacement that a restore lost is repeated, and the new station then has to wipe" {
+  with_server(() => {
+    issuer = issuer_with_cards("i", ["A"])
+    _ = visit(new_station("s"), ["A"])
+    backup = back_up()
+    lost = successor_of("s", "s2")
+    _ = sync_from(lost, sync_from(lost, 0).int_at("version"))
+    expect operator().get("/stations/s2").json_at("holds") == `["A"]`
+
+    backup.restore()
+    s2 = successor_of("s", "s2")
+    expect operator().post("/restored", "").body == `{"stations":1}`
+    _ = issuer.post("/cards/A/block", "")
+    expect standing("A") == `blocked ["s2"]`
+    _ = sync_wiped(s2, sync_from(s2, 1).text_at("wipe"))
+    expect standing("A") == "withdrawn []"
+  })
+}
+
+test "whatever fails as two replacements race a station's requests, one happens whole or none does" {
+  with_server(() => {
+    (_, s) = (issuer_with_cards("i", ["A", "B"]), new_station("s"))
+    at = Clock.now()
+    _ = visit(s, ["A"], at)
+    replies = simulate(() => tasks.map_index(4, i => match i {
+      0 | 1 => call_replace("s", "s{i}")
+      2 => visit(s, ["B"], at)
+      else => sync_from(s, 0)
+    }))
+
+    shown = operator().get("/stations/s")
+    count = operator().get("/stations").int_at("stations.size")
+    for i in 0..2 {
+      if replies[i].end is :status(201) { expect shown.text_at("replaced_by") == "s{i}" }
+    }
+
+    var heir = s
+    if shown.json_at("replaced_by") == "null" {
+      expect count == 1 and shown.json_at("retired_at") == "null"
+    } else {
+      expect count == 2 and standing("A") == "active []" and is_turned_away(sync_from(s, 0))
+      path = "/accounts/{shown.text_at("replaced_by")}/token"
+      heir = anonymous().with_login(operator().post(path, ""))
+    }
+
+    expect visit(heir, ["A"], at).int_at("repeated") == 1
+    if replies[2].end is :status(200) { expect visit(heir, ["B"], at).int_at("repeated") == 1 }
+    if replies[2].end is :status(410) { expect visit(heir, ["B"], at).int_at("recorded") == 1 }
   })
 }

@@ -63,7 +63,7 @@ ListIndexes is store.Indexes<Text, LocalList> {
   }
 }
 
-pub data Retirement { at: Moment }
+pub data Retirement { at: Moment, replaced_by: Text? = none }
 
 // Euro cents. The limit is far above the price of any one charge.
 pub type Cents = Int where 0 <= it <= 10_000_000
@@ -223,7 +223,6 @@ pub State is saved_state.Stored {
     kept_lists = tx.keeps_rule("a list starts empty with its station, and stays", one_list_each)
     proved require kept_lists
 
-    // The next three rules cover a retired station's list and mark, so those after them needn't.
     retired_by_operator =
       retired.all_changes(before.retired, (_, _, _) => tx.role == Role.operator.rank)
     tx.guard_rule("only the operator retires a station", retired_by_operator)
@@ -235,6 +234,18 @@ pub State is saved_state.Stored {
     kept_retirements = tx.keeps_rule("a retirement is final, and its time true", retirements_true)
     proved require kept_retirements
 
+    replaced_once = retired.all_changes(before.retired, (_, was, saved) => {
+      saved?.replaced_by == was?.replaced_by
+        or (was?.replaced_by is none
+          and saved?.replaced_by is some(new)
+          and lists.has(new)
+          and not before.lists.has(new))
+    })
+
+    kept_replacements = tx.keeps_rule("a station is replaced once, by a new one", replaced_once)
+    proved require kept_replacements
+
+    // This covers a retired station's list and mark, so the rules below needn't.
     hold_nothing = retired.all_changes(before.retired, (id, _, _) => after.holds_nothing(id))
       and lists.all_changes(before.lists, (id, _, _) => not before.retired.has(id))
       and marks.all_changes(before.marks, (id, _, _) => not before.retired.has(id))

@@ -210,6 +210,20 @@ test "a retirement is final, and its time true" {
   expect broken_from(retired, "someone", :operator, state => state.retired.remove("delft")) == rule
 }
 
+test "a station is replaced once, by a new one" {
+  (was, now) = (each<Text?>(none, "breda"), each<Text?>(none, "delft", "gouda", "nobody"))
+  var retired = example()
+  retire_delft(edit retired)
+  retired.retired.put("delft", Retirement { at: start, replaced_by: was })
+  broken = broken_from(retired, "someone", :operator, state => {
+    state.accounts.insert("gouda", Account { role: :station, token_hash: "02" })
+    state.lists.insert("gouda", LocalList(2, 2))
+    state.retired.put("delft", Retirement { at: start, replaced_by: now })
+  })
+
+  expect (broken is none) == (was is none and (now is none or now == "gouda"))
+}
+
 test "a retired station holds nothing" {
   rule = "a retired station holds nothing"
   expect broken_rule("someone", :operator, state => {

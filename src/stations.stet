@@ -199,6 +199,7 @@ pub data StationView {
   unconfirmed: Batch?,
   must_wipe: Bool,
   retired_at: Moment?,
+  replaced_by: Text?,
 }
 
 StationView is Json { writes_null = true }
@@ -209,6 +210,7 @@ fn show(_: AsOperator, request: Request, id: Str) -> StationView {
 
 pub fn view(state: State, id: Str) -> StationView {
   (list, must_wipe) = (error.found(state.lists.get(id)), state.marks.has(id))
+  retirement = state.retired.get(id)
   sure = if must_wipe { Set<Text>() } else { list.surely_holds }
   StationView {
     id,
@@ -219,6 +221,7 @@ pub fn view(state: State, id: Str) -> StationView {
     in_doubt: list.might_hold.difference(sure).keys().sorted(),
     unconfirmed: if must_wipe { none } else { list.unconfirmed },
     must_wipe,
-    retired_at: state.retired.get(id)?.at,
+    retired_at: retirement?.at,
+    replaced_by: retirement?.replaced_by,
   }
 }

@@ -90,6 +90,13 @@ fn drop_oldest(edit state: State, station: Str) {
   }
 }
 
+// Moves all of a station's visits to the one that replaces it.
+pub fn hand_over(edit state: State, station: Str, successor: Str) {
+  kept = state.visits.all().under(station).to_list()
+  _ = state.visits.remove_range(:under(station))
+  for ((_, at, card), original) in kept { state.visits.insert((successor, at, card), original) }
+}
+
 // Returns the cards that deserve a place on this station's list, best first. A replacement gets the
 // visits of the cards that came before it.
 pub fn ranking_at(state: State, station: Str, now: Moment) -> List<Text> {

@@ -79,6 +79,22 @@ test "a new visitor at a busy station takes the place of the oldest" with scenar
   })
 }
 
+test "a successor gets every kept visit, with its credit, and no other station's" {
+  var state = with_cards(), expected = with_cards()
+  kept = [ago("A", 24h * 89), ago("OLD", 48h), ago("NEW", 48h)]
+  successor = each("a", "delft2")
+  _ = record(edit state, "delft", kept, now)
+  _ = record(edit expected, successor, kept, now)
+  for neighbor in ["del", "delft-zuid"] {
+    _ = record(edit state, neighbor, [ago("A", 1h)], now)
+    _ = record(edit expected, neighbor, [ago("A", 1h)], now)
+  }
+
+  hand_over(edit state, "delft", successor)
+  expect state.visits.size() == 5
+    and state.visits.all().to_list() == expected.visits.all().to_list()
+}
+
 test "a report deletes a visit only once it has expired" {
   var state = with_cards()
   _ = record(edit state, "delft", [ago("A", 24h * 90 - 1s)], now)
