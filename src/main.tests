@@ -3,7 +3,9 @@ import json { Json }
 import tasks
 import server/access_test { Customer }
 import server/request_search
-import server/scenarios { Reply, TestClient, count_writes_containing, day, kill, start, wait }
+import server/scenarios {
+  Reply, TestClient, as_user, count_writes_containing, day, kill, start, wait,
+}
 import ./scene {
   back_up, charge, issuer_with_cards, new_station, operator, report_of, station_holding, sync_from,
   sync_wiped, visit, with_server,
@@ -120,10 +122,14 @@ data SyncRequest is Json { version: Int, wiped: Text? }
 // A write that its caller sends again if a restore loses it.
 data Write { client: TestClient, path: Text, body: Text = "", status: Int = 200 }
 
-fn Write.send(self) { expect @client.post(@path, @body).status() == @status }
+fn Write.send(self) -> Reply {
+  reply = @client.post(@path, @body)
+  expect reply.status() == @status
+  reply
+}
 
 fn send_and_keep(write: Write, edit since_backup: List<Write>) {
-  write.send()
+  _ = write.send()
   since_backup.push(write)
 }
 
@@ -139,6 +145,11 @@ data Station {
   requests: List<SyncRequest> = [],
   requests_before_wipe: Int = 0,
   visits: List<(Driver, Moment)> = [],
+  is_retired: Bool = false,
+
+  // What a restore would lose, of this station and of those that it replaced.
+  reports_since_backup: List<Text> = [],
+  retirements_since_backup: List<Write> = [],
 }
 
 type Driver = ann | bo | cas | daan
@@ -153,6 +164,8 @@ type Event =
   | asks_twice(Town)
   | old_request_arrives(Town, u8)
   | is_wiped(Town)
+  | is_retired(Town)
+  | is_replaced(Town)
   | month_passes
   | server_crashes
   | is_backed_up
@@ -166,20 +179,23 @@ fn Station.ask(edit self) -> Reply {
   @deliver(request)
 }
 
-// A marked station is refused until it sends a code that it learned since the restore. Any other is
-// refused just a version from before its wipe, or one that it has reported a later one than.
+// A retired station is always refused, and a marked one until it sends a code that it learned since
+// the restore. Any other is refused just a version from before its wipe, or one that it has
+// reported a later one than.
 fn Station.deliver(edit self, request: SyncRequest) -> Reply {
   if @code is not none and request.wiped == @code { @is_marked = false }
   since_wipe = @requests[@requests_before_wipe..].map(other => other.version)
   is_stale = request.version != 0 and since_wipe.max() != some(request.version)
   reply = @client.post("/sync", json.encode(request))
-  expect reply.status() == if @is_marked or is_stale { 409 } else { 200 }
+  expect reply.status()
+    == if @is_retired { 410 } else if @is_marked or is_stale { 409 } else { 200 }
   expect reply.body.contains(`"wipe":`) == @is_marked
   reply
 }
 
 fn Station.sync(edit self, connection: Connection, blocked: Set<Text>) {
   reply = @ask()
+  if @is_retired { return }
   if @is_marked {
     if connection is :reply_lost { return }
     @held.clear()
@@ -222,19 +238,57 @@ fn Station.ask_twice(edit self) {
 
 fn Station.repeat_request(edit self, pick: u8) { _ = @deliver(@requests[pick % @requests.size]) }
 
-fn Station.welcome(
-  edit self,
-  driver: Driver,
-  card: Str,
-  blocked: Set<Text>,
-  edit since_backup: List<Write>,
-) {
+fn Station.welcome(edit self, driver: Driver, card: Str, blocked: Set<Text>) {
   wait(1m)
   now = Clock.now()
-  report = Write { client: @client, path: "/visits", body: report_of([card], now) }
-  if blocked.has(card) { return report.send() }
+  report = report_of([card], now)
+  @send_report(report)
+  if blocked.has(card) or @is_retired { return }
   @visits.push((driver, now))
-  send_and_keep(report, edit since_backup)
+  @reports_since_backup.push(report)
+}
+
+fn Station.send_report(self, report: Str) {
+  expect @client.post("/visits", report).status() == if @is_retired { 410 } else { 200 }
+}
+
+fn Station.retire(edit self) {
+  path = "/stations/{@client.name}/retire"
+  send_and_keep(Write { client: operator(), path }, edit @retirements_since_backup)
+  @held.clear()
+  @is_marked = false
+  @is_retired = true
+}
+
+fn Station.swap_unit(edit self) {
+  (id, path) = ("{@client.name}2", "/stations/{@client.name}/replace")
+  body = json.object().put("id", id).put("capacity", @capacity).put("batch_limit", @batch_limit)
+  write = Write { client: operator(), path, body: body.finish(), status: 201 }
+  self = Station {
+    client: as_user(id).with_login(write.send()),
+    capacity: @capacity,
+    batch_limit: @batch_limit,
+    visits: @visits,
+    reports_since_backup: @reports_since_backup,
+    retirements_since_backup: @retirements_since_backup + [write],
+  }
+
+  _ = @ask()  // so that it has an old request to repeat
+}
+
+fn Station.repeat_retirements(edit self) {
+  for write in @retirements_since_backup {
+    reply = write.send()
+    if write.status == 201 { @client = as_user(reply.text_at("id")).with_login(reply) }
+  }
+}
+
+// A retired station's lost visits stay lost.
+fn Station.resend_reports(edit self) {
+  for report in @reports_since_backup { @send_report(report) }
+  if not @is_retired { return }
+  @visits.truncate(@visits.size - @reports_since_backup.size)
+  @reports_since_backup.clear()
 }
 
 fn Station.score(self, driver: Driver, now: Moment) -> Int {
@@ -269,17 +323,14 @@ test "stations on bad connections keep the rules, and end up with the best cards
 
     var backup = back_up(), withdrawn_in_backup = Set<Text>(), since_backup = List<Write>()
     for edit station in stations {
-      for driver in Driver.all {
-        station.welcome(driver, cards[Int(driver)], blocked, edit since_backup)
-      }
+      for driver in Driver.all { station.welcome(driver, cards[Int(driver)], blocked) }
 
       station.sync(:good, blocked)
     }
 
     for event in events {
       match event {
-        :visits(driver, town) =>
-          stations[Int(town)].welcome(driver, cards[Int(driver)], blocked, edit since_backup)
+        :visits(driver, town) => stations[Int(town)].welcome(driver, cards[Int(driver)], blocked)
         :loses_card(driver) => {
           path = "/cards/{cards[Int(driver)]}/block"
           send_and_keep(Write { client: issuer, path }, edit since_backup)
@@ -300,6 +351,8 @@ test "stations on bad connections keep the rules, and end up with the best cards
           stations[Int(town)].held.clear()
           stations[Int(town)].version = 0
         }
+        :is_retired(town) => stations[Int(town)].retire()
+        :is_replaced(town) => stations[Int(town)].swap_unit()
         :month_passes => wait(day * 31)
         :server_crashes => {
           kill()
@@ -309,14 +362,20 @@ test "stations on bad connections keep the rules, and end up with the best cards
           backup = back_up()
           withdrawn_in_backup = withdrawn
           since_backup.clear()
+          for edit station in stations {
+            station.reports_since_backup.clear()
+            station.retirements_since_backup.clear()
+          }
         }
         :is_restored => {
           backup.restore()
+          for edit station in stations { station.repeat_retirements() }
           _ = operator().post("/restored", "")
-          for write in since_backup { write.send() }
+          for write in since_backup { _ = write.send() }
           withdrawn = withdrawn_in_backup
           for edit station in stations {
-            station.is_marked = true
+            station.resend_reports()
+            station.is_marked = not station.is_retired
             station.code = none
           }
         }
@@ -333,7 +392,7 @@ test "stations on bad connections keep the rules, and end up with the best cards
     for edit station in stations {
       if station.is_marked { station.sync(:good, blocked) }
       for _ in 0..6 { station.sync(:good, blocked) }
-      station.expect_best(cards, blocked)
+      if not station.is_retired { station.expect_best(cards, blocked) }
     }
 
     for card in blocked {
