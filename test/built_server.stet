@@ -8,7 +8,7 @@ import web
 pub data Account is Json { token: Text }
 pub data Card is Json { status: Text }
 pub data Visit is Json { card: Text, at: Moment }
-pub data Receipt is Json { recorded: Int }
+pub data Receipt is Json { recorded: Int, repeated: Int }
 pub type Change = remove(Text) | add(Text)
 pub data Batch is Json { version: Int, changes: List<Change> }
 pub data Marked is Json { stations: Int }

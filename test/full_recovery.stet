@@ -1,4 +1,6 @@
-// Fills the built server's memory while stations are marked, and then withdraws their cards.
+// Fills the built server's memory while stations are marked, and then withdraws their cards by a
+// retirement and two wipes.
+import json
 import ./built_server {
   Account, Card, Marked, card, client, fill_memory, new_station, start, stop, wipe, with_id,
 }
@@ -13,7 +15,7 @@ fn main() {
   issuer = client(operator.post_json<Account>("/issuers", with_id("laadpas")).token)
   for i in 0..capacity { _ = issuer.post_json<Card>("/cards", with_id(card(i))) }
 
-  var stations = List.filled_by(2, i => new_station(operator, "station-{i}", capacity, capacity))
+  var stations = List.filled_by(3, i => new_station(operator, "station-{i}", capacity, capacity))
   for edit station in stations {
     station.welcome(0, capacity, Clock.now())
     station.catch_up()
@@ -26,7 +28,12 @@ fn main() {
   _ = issuer.post_json<Card>("/cards/{card(0)}/block", "\{}")
 
   for number, station in stations {
-    _ = wipe(station.client)
+    if number == 0 {
+      _ = operator.post_json<json.RawJson>("/stations/station-0/retire", "\{}")
+    } else {
+      _ = wipe(station.client)
+    }
+
     expected = if number == stations.size - 1 { "withdrawn" } else { "blocked" }
     for i in 0..stolen_cards {
       if issuer.get_json<Card>("/cards/{card(i)}").status != expected { panic("a status is wrong") }

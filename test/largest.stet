@@ -3,6 +3,7 @@
 import exec
 import json { Json }
 import tasks
+import time
 import web
 import ./built_server {
   Account, Batch, Card, Change, Marked, Receipt, Visit, card, client, new_station, start, stop,
@@ -17,6 +18,8 @@ const keys_per_day = 100_000  // the store's limit on one caller's idempotency k
 data Charge is Json { id: Text, card: Text, started_at: Moment, cents: Int }
 data Decision is Json { id: Text, payer: Text }
 data Decisions is Json { charges: List<Decision>, next: Text? }
+data Entry { id: Text, blocked_cards: Int, blocked_since: Moment? }
+data Entries is Json { stations: List<Entry> }
 
 fn sync(station: web.Client, version: Int) -> Batch {
   began = Clock.monotonic()
@@ -26,13 +29,16 @@ fn sync(station: web.Client, version: Int) -> Batch {
 }
 
 // Each visit is by another card, and card 0 came last.
-fn report_visits(issuer: web.Client, station: web.Client) {
-  now = Clock.now()
+fn visit_by(number: Int, latest: Moment) -> Visit {
+  Visit { card: card(number), at: latest - 1m * number }
+}
+
+fn report_visits(issuer: web.Client, station: web.Client, latest: Moment) {
   for report in 0..reports {
     visits = tasks.map_index(visits_per_report, max_tasks: 64, i => {
       number = report * visits_per_report + i
       _ = issuer.post_json<Card>("/cards", with_id(card(number)))
-      Visit { card: card(number), at: now - 1m * number }
+      visit_by(number, latest)
     })
 
     receipt = station.post_json<Receipt>("/visits", json.object().put("visits", visits).finish())
@@ -69,6 +75,14 @@ fn recover(operator: web.Client, issuer: web.Client, station: web.Client) {
     issuer.post_json<Card>("/cards/{card(i)}/block", "\{}")
   })
 
+  // The clock has fractions of a second, which have to survive the round trip.
+  entry = operator.get_json<Entries>("/stations?limit=500").stations[0]
+  since = entry.blocked_since else panic("no blocked card was found")
+  behind = operator.get_json<Entries>("/stations?behind_since={time.format(since)}").stations
+  if entry.blocked_cards != capacity - 1 or behind != [entry] {
+    panic("the list of stations is wrong")
+  }
+
   _ = operator.post_json<Marked>("/restored", "\{}")
   if wipe(station).changes != List.filled_by(capacity, i => Change.add(card(capacity + i))) {
     panic("the wiped list wasn't filled again")
@@ -79,6 +93,17 @@ fn recover(operator: web.Client, issuer: web.Client, station: web.Client) {
   if issuer.get_json<Card>("/cards/{card(0)}").status != "withdrawn" { panic("never withdrawn") }
 }
 
+// The successor has each of the 20,000 visits that were kept, and none of the 500 that weren't.
+fn resend_visits(successor: web.Client, latest: Moment) {
+  for report in 0..reports {
+    visits =
+      List.filled_by(visits_per_report, i => visit_by(report * visits_per_report + i, latest))
+    receipt = successor.post_json<Receipt>("/visits", json.object().put("visits", visits).finish())
+    expected = if report == reports - 1 { 0 } else { visits_per_report }
+    if receipt.repeated != expected { panic("the successor has other visits") }
+  }
+}
+
 fn main() {
   operator_token = "the-operators-test-token"
   var server = start(operator_token)
@@ -86,7 +111,8 @@ fn main() {
   issuer = client(operator.post_json<Account>("/issuers", with_id("laadpas")).token)
   sizes = json.object().put("id", "delft").put("capacity", capacity).put("batch_limit", capacity)
   station = client(operator.post_json<Account>("/stations", sizes.finish()).token)
-  report_visits(issuer, station)
+  latest_visit = Clock.now()
+  report_visits(issuer, station, latest_visit)
 
   filled = sync(station, 0)
   if filled.changes != List.filled_by(capacity, i => Change.add(card(i))) {
@@ -119,6 +145,14 @@ fn main() {
   if charges_by_pages(issuer) != page.charges { panic("the pages don't add up to the list") }
 
   recover(operator, issuer, station)
+
+  began = Clock.monotonic()
+  unit = json.object().put("id", "d".repeat(48)).put("capacity", capacity)
+  successor = client(operator.post_json<Account>("/stations/delft/replace", unit.finish()).token)
+  Log.line("a replacement took {Clock.monotonic() - began}")
+  _ = exec.stop(server, :kill, 0s)
+  server = start(operator_token)
+  resend_visits(successor, latest_visit)
 
   stop(server)
 }
