@@ -38,13 +38,9 @@ claim never uses local_list.LocalList.emptied except [
 claim never uses restores.end_mark except [restores.lift_mark, retirements.retire_station]
 claim never uses retirements.retire_station except [retirements.retire, retirements.replace_by_new]
 
-// A block, a retirement and a removal may use the store's reserve, so that a full store doesn't
-// keep a card alive.
+// A block and a removal may use the store's reserve, so that a full store doesn't keep a card
+// alive.
 claim before cards.block_card(_, _, _, _) inside cards.block {
-  saved_state.Tx.allow_when_full called
-}
-
-claim before retirements.retire_station(_, _, _) inside retirements.retire {
   saved_state.Tx.allow_when_full called
 }
 

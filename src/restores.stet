@@ -22,7 +22,9 @@ fn restored(caller: AsOperator) -> Marked {
 fn mark_every_station(edit state: State, code: Str) -> Marked {
   claim result.stations == state.lists.keys_in(:all).count(id => state.retired.row(id) is none)
   claim every station: Text {
-    if state.lists.row(station) is not none and state.retired.row(station) is none {
+    if state.retired.row(station) is not none {
+      state.marks.row(station) == (old state).marks.row(station)
+    } else if state.lists.row(station) is not none {
       state.marks.row(station) is some(mark) and mark == code
     }
   }

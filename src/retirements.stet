@@ -19,6 +19,7 @@ pub fn add_routes(edit router: http.Router<Text>) {
 fn retire(caller: AsOperator, id: Str) -> StationView {
   // Like a block, it's safe to repeat without an idempotency key, and has to work in a full store.
   claim never uses saved_state.Database.write
+  claim before retire_station(_, _, _) { saved_state.Tx.allow_when_full called }
 
   database.change(caller.user, (state, tx) => {
     tx.allow_when_full()

@@ -246,8 +246,11 @@ pub State is saved_state.Stored {
     proved require kept_replacements
 
     // This covers a retired station's list and mark, so the rules below needn't.
-    hold_nothing = retired.all_changes(before.retired, (id, _, _) => after.holds_nothing(id))
-      and lists.all_changes(before.lists, (id, _, _) => not before.retired.has(id))
+    hold_nothing = retired.all_changes(
+      before.retired,
+      (id, was, _) => was is not none or after.holds_nothing(id),
+    )
+      and lists.all_changes(before.lists, (id, was, _) => was is none or not before.retired.has(id))
       and marks.all_changes(before.marks, (id, _, _) => not before.retired.has(id))
     kept_empty = tx.keeps_rule("a retired station holds nothing", hold_nothing)
     proved require kept_empty

@@ -71,7 +71,7 @@ fn is_fairly_settled(charge: Charge, card: Card?) -> Bool {
 // What every change keeps true, for the proofs about withdrawn cards. No card waits for a recovery
 // that has yet to begin. During one, any blocked card on an unmarked station's list is held up.
 spec fn State.is_valid(self) -> Bool {
-  every card: Text {
+  @retired_hold_nothing() and every card: Text {
     (if @held_up.row(card) is some(recovery) { recovery <= @recovery }) and every station: Text {
       if @is_recovering()
           and @marks.row(station) is none
@@ -84,8 +84,16 @@ spec fn State.is_valid(self) -> Bool {
   }
 }
 
+// No retired station is marked or might hold a card, so none holds up a withdrawal.
+spec fn State.retired_hold_nothing(self) -> Bool {
+  every station: Text {
+    if @retired.row(station) is not none { @holds_nothing(station) }
+  }
+}
+
 // This covers a new store, and one from before there were marks.
 pub proof fn is_valid_until_restored(state: State) {
   require not state.is_recovering() and every card: Text { state.held_up.row(card) is none }
+  require every station: Text { state.retired.row(station) is none }
   claim state.is_valid()
 }
