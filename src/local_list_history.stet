@@ -1,7 +1,7 @@
 // Proves that a station's real list fits, and is never undercounted, over its whole life. The
 // station here follows the steps in README.md. The service is only assumed to do what's proved of
 // it elsewhere: `answers` by `stations.confirm_and_plan`, `follows` by `State.rules`, and marks by
-// `stations.answer` and restores.stet. The two exceptions are noted in `Step`.
+// `stations.answer`, restores.stet and retirements.stet. The two exceptions are noted in `Step`.
 part of local_list
 
 pub spec data Station {
@@ -45,8 +45,10 @@ pub spec type Step =
   // `stray_request`. This assumes that the clock has passed every version that the station has
   // used.
   | mark_is_lifted(LocalList)
+  // The list is emptied, and no sync is answered from then on. The unit may still be working.
+  | is_retired(LocalList)
 
-pub spec type Mark = unmarked | marked | code_sent
+pub spec type Mark = unmarked | marked | code_sent | retired
 
 pub spec data Both { list: LocalList, station: Station, mark: Mark }
 
@@ -62,7 +64,7 @@ spec fn Both.can_take(self, step: Step) -> Bool {
     :applies_change => station.pending is some(batch) and station.done < batch.changes.size
     :stores_version => station.pending is some(batch) and station.done == batch.changes.size
     :is_interrupted | :is_wiped => true
-    :is_restored(saved) => saved.capacity == list.capacity
+    :is_restored(saved) | :is_retired(saved) => saved.capacity == list.capacity
     :wipes_and_sends_code => mark is :marked
     :mark_is_lifted(saved) => mark is :code_sent
       and saved.capacity == list.capacity
@@ -100,6 +102,7 @@ spec fn Both.after(self, step: Step) -> Both {
       station: Station { ..station, highest: saved.confirmed_version },
       mark: :unmarked,
     }
+    :is_retired(saved) => Both { list: saved, station, mark: :retired }
   }
 }
 
@@ -122,7 +125,7 @@ pub proof fn every_history_is_safe(new: LocalList, steps: [Step]) {
   claim now.station.held().size() <= new.capacity
 
   // The service counts every card that the station would accept, or else has marked it. Either way,
-  // none of those becomes withdrawn.
+  // none of those becomes withdrawn. Once it's retired, there's only the operator's word for that.
   claim every card: Text {
     if now.station.held().has(card) { now.list.might_hold.has(card) or now.mark is not :unmarked }
   }
@@ -134,7 +137,7 @@ pub proof fn every_history_is_safe(new: LocalList, steps: [Step]) {
     has_sure_cards(now.station.held(), now.list)
   }
 
-  // The station's own version is refused only while it's marked.
+  // The station's own version is refused only while it's marked or retired.
   claim if now.mark is :unmarked { now.list.knows(now.station.version) }
 
   always_in_step(new, steps)
@@ -144,7 +147,7 @@ pub proof fn every_history_is_safe(new: LocalList, steps: [Step]) {
 spec fn Both.is_in_step(self) -> Bool {
   blank_version <= @station.highest and match @mark {
     :unmarked => is_accounted_for(@station, @list)
-    :marked => goes_on_fitting(@station, @list.capacity)
+    :marked | :retired => goes_on_fitting(@station, @list.capacity)
     :code_sent => @station.may_be_wiped() and @station.start == SpecSet<Text>()
   }
 }

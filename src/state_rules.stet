@@ -70,7 +70,7 @@ fn is_fairly_settled(charge: Charge, card: Card?) -> Bool {
 
 // What every change keeps true, for the proofs about withdrawn cards. No card waits for a recovery
 // that has yet to begin. During one, any blocked card on an unmarked station's list is held up.
-spec fn State.is_valid(self) -> Bool {
+pub spec fn State.is_valid(self) -> Bool {
   @retired_hold_nothing() and every card: Text {
     (if @held_up.row(card) is some(recovery) { recovery <= @recovery }) and every station: Text {
       if @is_recovering()

@@ -92,9 +92,40 @@ fn drop_oldest(edit state: State, station: Str) {
 
 // Moves all of a station's visits to the one that replaces it.
 pub fn hand_over(edit state: State, station: Str, successor: Str) {
-  kept = state.visits.all().under(station).to_list()
-  _ = state.visits.remove_range(:under(station))
-  for ((_, at, card), original) in kept { state.visits.insert((successor, at, card), original) }
+  require station != successor
+  claim are_handed_over(old state, state, station, successor)
+
+  keys = state.visits.keys_in(:under(station))
+  for done, moving in keys {
+    invariant every key: (Text, Moment, Text) {
+      source = (station, key.1, key.2)
+      state.visits.row(key)
+        == if keys[..done].has(key) {
+          none
+        } else if key.0 == successor and keys[..done].has(source) {
+          (old state).visits.row(source)
+        } else {
+          (old state).visits.row(key)
+        }
+    }
+
+    original = state.visits.get(moving) else panic("each of these keys has a visit")
+    state.visits.remove(moving)
+    state.visits.insert((successor, moving.1, moving.2), original)
+  }
+}
+
+// The successor has gained just the station's visits, the station has none, and no others changed.
+pub spec fn are_handed_over(before: State, after: State, station: Str, successor: Str) -> Bool {
+  every key: (Text, Moment, Text) {
+    if key.0 == station {
+      after.visits.row(key) is none
+    } else if key.0 == successor and before.visits.row((station, key.1, key.2)) is some(original) {
+      after.visits.row(key) == some(original)
+    } else {
+      after.visits.row(key) == before.visits.row(key)
+    }
+  }
 }
 
 // Returns the cards that deserve a place on this station's list, best first. A replacement gets the
