@@ -38,8 +38,11 @@ set to the last `received_at`. That repeats the last charge, and misses none.
 | operator | `POST /issuers` | `id` | Adds an issuer, and shows its token once |
 | operator | `POST /stations` | `id`, `capacity`, `batch_limit` (20 if left out) | The same for a station. Both numbers are 1 to 2,000 |
 | operator | `POST /accounts/:id/token` | | Replaces an issuer's or a station's token |
-| operator | `GET /stations/:id` | | Shows its confirmed cards, those in doubt, any unconfirmed batch, and whether it `must_wipe` |
-| operator | `POST /restored` | | Marks every station as having to wipe, and says how many `stations` there are |
+| operator | `GET /stations` | | Lists the stations in order of id, or with `?behind_since=` those that hold up withdrawals |
+| operator | `GET /stations/:id` | | Shows its confirmed cards, those in doubt, any unconfirmed batch, `must_wipe`, `retired_at` and `replaced_by` |
+| operator | `POST /stations/:id/retire` | | Takes it out of service for good, and shows the same |
+| operator | `POST /stations/:id/replace` | as for `POST /stations` | Retires it, and adds a station that inherits its visits |
+| operator | `POST /restored` | | Marks every station in service as having to wipe, and says how many `stations` that is |
 | issuer | `POST /cards` | `id` | Adds a card |
 | issuer | `POST /cards/:id/block` | | Blocks it for good |
 | issuer | `POST /cards/:id/replace` | the new `id` | Blocks it, and adds a card that inherits its visits |
@@ -67,21 +70,42 @@ Only a station's latest 20,000 visits are kept, so one card's flood of visits ca
 5. If it loses its list or its version, or gets 409 `unknown_version`, wipe the list and go back to 0.
 6. If that 409 has a `wipe` code, first wipe the list and drop any batch that it had begun. Then send
    `{"version":0,"wiped":code}`, and go on from step 2. If that's lost, send it again.
+7. If it gets 410 `station_retired`, wipe the list, and from then on send only charges.
+
+### When a station breaks
+A blocked card waits for every station that might hold it, however long one is silent.
+
+**Find it.** Each entry of `GET /stations` has `id`, `must_wipe`, `retired_at`, the number of
+`blocked_cards` in its `holds` and `in_doubt`, and `blocked_since`, the earliest of their blocks.
+`?behind_since=` keeps the stations that must wipe, or whose `blocked_since` is that time or earlier.
+
+**Retire it,** once you're sure that the unit will never accept a card again. The service takes your
+word in place of the station's confirmation, and withdraws the cards that waited only for it. **So
+retiring a unit that still works makes `withdrawn` untrue,** and it can't be undone. The station's syncs
+and visits then get 410. Its charges are still taken, its token can be replaced, and its id stays taken.
+
+**Or replace it,** which retires it too, if that isn't done yet. The new station takes over its visits,
+and begins with an empty list and version 0. Old charges stay with the old one. A station can be
+replaced once, and after that gets 409 `already_replaced`. A refused replacement retires nothing. If
+the reply is lost, get the new station's token from `POST /accounts/:id/token`.
 
 ### After a restore from a backup
-The service has forgotten what it sent since the backup, so every station has to start again. The
-operator's steps are:
-1. Keep all other callers out, from before the restored server starts until step 3 has got 200.
+The service has forgotten what it sent since the backup, so every station in service has to start
+again. The operator's steps are:
+1. Keep all other callers out, from before the restored server starts until step 4 has got 200.
 2. Add the issuers and stations that were lost, each station with its old capacity and batch limit.
-   Replace again any token that was replaced since the backup. Hand out the new tokens.
-3. Call `POST /restored`, and let the others back in. It's safe to call again, but each call marks
+   Leave out those that came as replacements.
+3. Repeat the lost retirements and replacements of stations, in their order. Then replace again any
+   token that was replaced since the backup, and hand out the new tokens.
+4. Call `POST /restored`, and let the others back in. It's safe to call again, but each call marks
    every station with a new code, and no earlier code works. If it gets 507, the store is full, so
    give it more disk or memory (`STET_MEMORY`) and call again.
-4. Have issuers resend their lost cards, replacements and blocks, and then stations their visits and
+5. Have issuers resend their lost cards, replacements and blocks, and then stations their visits and
    charges.
 
 Until a marked station sends its code, it counts as possibly holding every card, except those that
-were already withdrawn at the call. So no card becomes withdrawn until every station has wiped.
+were already withdrawn at the call. So no card becomes withdrawn until every marked station has wiped
+or been retired.
 
 A card whose block was lost is active until that's resent. Resent cards and blocks get the time of
 the resending, so a resent charge may get another payer than it first did.
@@ -107,10 +131,10 @@ These rules assume that:
 
 ## What's proved, checked and tested
 **Proved of the lists**
-- Over a station's whole life, its list fits after every single change, and never has a card that the
-  service doesn't count it as possibly holding. That holds through lost replies, interrupted batches,
-  wipes, restores, and old requests that arrive late or twice. Its own version is refused only while
-  it's marked.
+- Over a station's whole life, its list fits after every single change. Until it's retired, it never
+  has a card that the service doesn't count it as possibly holding. That holds through lost replies,
+  interrupted batches, wipes, restores, and old requests that arrive late or twice. Its own version is
+  refused only while it's marked or retired.
 - `/sync` confirms the version that was sent, saves the list that it planned, and replies with that
   batch's version and changes. No other route confirms a version.
 - A batch keeps to the station's limit, and adds no card that's blocked when it's sent. If the station
@@ -119,11 +143,20 @@ These rules assume that:
   of its ranking, and nothing else.
 - A card's status is `withdrawn` exactly when it's blocked and no station might hold it.
 - A card stops counting as held only when its station confirms the latest batch, and that removes it,
-  or when its station is marked and sends its code. Nothing else drops or resets a list, and no station
-  changes another's.
+  when its station is marked and sends its code, or when that's retired. Nothing else drops or resets a
+  list, and apart from a retirement only its own station changes it.
 - A withdrawn card stays withdrawn, even through `POST /restored`.
-- That call marks every station, and no card becomes withdrawn while any is marked. A marked station's
-  syncs change nothing until it sends its code with version 0, and nothing else lifts its mark.
+- That call marks every station in service, and no card becomes withdrawn while any is marked. A marked
+  station's syncs change nothing until it sends its code with version 0. Only that or its retirement
+  ends its mark.
+
+**Proved of retiring and replacing**
+- A retired station stays retired, from the same time. It never counts as holding a card and is never
+  marked, so it holds up no withdrawal. Its syncs and visits are refused, and change nothing.
+- Retiring a station withdraws at once each blocked card that waited only for it. Neither that nor a
+  replacement withdraws a card that another station might hold.
+- A station is replaced at most once, by a new one with an empty list and version 0. That gets each of
+  the old one's visits, the old one keeps none, and no other station's visits change.
 
 **Proved of visits**
 - A report is never refused for the number of visits that its station has had, and leaves it at most
@@ -162,8 +195,8 @@ These rules assume that:
   the server's clock was set back.
 
 **Checked as it runs**
-- On every change: only the operator marks a station or changes accounts, and so only it creates a
-  list. The proved rules on changed rows in `State.rules` are checked too.
+- On every change: only the operator marks or retires a station or changes accounts, and so only it
+  creates a list. The proved rules on changed rows in `State.rules` are checked too.
 - On every call: each charge that's found for an issuer's list is its own.
 
 **Only tested**
@@ -171,13 +204,17 @@ These rules assume that:
   good.
 - That the lists of charges and of a card's stations leave nothing out, and are in order. The store's
   index finds an issuer's charges, so that others' charges never affect which are found is tested too.
+- What `GET /stations` shows, which stations its filter finds, and that its pages are full.
+- That a station's replacement happens whole or not at all. It's one change to the store.
 - Which role may call each route, and the limits on ids and sizes.
 - That retries, races, crashes and disk faults lose or double nothing.
-- That cards are still blocked and withdrawn when memory is full, even while stations are marked, as
-  long as the store's reserve lasts. The same code handles a full disk, but no test reaches its reserve.
+- That cards are still blocked and withdrawn, and stations retired, when memory is full, even while
+  stations are marked, as long as the store's reserve lasts. The same code handles a full disk, but no
+  test reaches its reserve.
 - What `GET /stations/:id` shows.
 - That a sync with no news saves nothing.
-- The largest sizes. With 2,000 cards and 20,000 visits at one station, a sync took 20 to 50 ms.
-  Tried by hand, `POST /restored` took half a second for 200,000 stations.
+- The largest sizes. With 2,000 cards and 20,000 visits at one station, a sync took 20 to 50 ms, and
+  replacing it 0.15 s. Tried by hand, `POST /restored` took half a second for 200,000 stations, and so
+  did a page of 500 full ones. `behind_since` adds 0.1 s for each 100,000 cards blocked by that time.
 
 NOTES.md has the open questions and the smaller rules.

@@ -113,7 +113,7 @@ pub type State {
   pub recovery: Int = 0,
 
   // Blocked cards, each with the recovery that its withdrawal has to wait for. A card is entered as
-  // it's blocked, or as a list that has it is wiped, so a restore needn't go through the cards.
+  // it's blocked, or as a list that has it is emptied, so a restore needn't go through the cards.
   pub held_up: store.Table<Text, Int> = store.Table(),
 
   // The stations that are out of service for good. Each keeps its account, and an empty list.
