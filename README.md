@@ -151,8 +151,9 @@ These rules assume that:
   ends its mark.
 
 **Proved of retiring and replacing**
-- A retired station stays retired, from the same time. It never counts as holding a card and is never
-  marked, so it holds up no withdrawal. Its syncs and visits are refused, and change nothing.
+- No route undoes a retirement or moves its time, though a restore can lose one. A retired station never
+  counts as holding a card and is never marked, so it holds up no withdrawal. Its syncs and visits are
+  refused, and change nothing.
 - Retiring a station withdraws at once each blocked card that waited only for it. Neither that nor a
   replacement withdraws a card that another station might hold.
 - A station is replaced at most once, by a new one with an empty list and version 0. That gets each of

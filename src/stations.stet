@@ -81,6 +81,13 @@ fn answer(
   // A retired station is sent nothing, and changes nothing.
   claim if (old state).retired.row(station) is not none { fails and identical(state, old state) }
 
+  // One in service, and unmarked, is refused just a version that's unknown.
+  claim if (old state).retired.row(station) is none
+      and (old state).marks.row(station) is none
+      and (old state).lists.row(station) is some(list) {
+    succeeds == list.knows(request.version)
+  }
+
   // Until a marked station sends its code with version 0, it's told the code, and nothing changes.
   claim if (old state).retired.row(station) is none
       and (old state).marks.row(station) is some(code) {
