@@ -1,7 +1,11 @@
 # Notes
 
 ## Open questions for the owner
-None.
+- Is it right that a lower capacity waits for the list to fit? A station may hold more cards than the
+  number that the operator sends, so putting that in force at once would break rule 1. The call gets
+  200 and batches work towards the number, but it shows as `pending_capacity`, beside the old
+  `capacity`, until the list is known to fit. Refusing the call would keep the rule too, but then a
+  full station's capacity could never be lowered.
 
 ## Rules that must always hold
 1. A station's list never exceeds its capacity, even partway through an update.
@@ -21,6 +25,9 @@ None.
     it.
 12. A station's replacement happens whole or not at all, and loses or doubles no visit, even with
     20,000 of them.
+13. Once its connection is good, a station ends up with the best cards for the capacity that was last
+    accepted for it.
+14. Changing a station's limits changes no card's status, and no other station.
 
 ## Other rules
 - A blocked card's cost passes to the network at the block, with no grace period. The station's clock
@@ -33,7 +40,11 @@ None.
 - A restore may not be undone by restoring a later backup.
 - Issuers and stations share one set of ids. Those, and a charge's id, have 1 to 48 letters, digits,
   hyphens or underscores.
-- A station's capacity and batch limit are fixed when it's added.
+- A lower capacity is pending while the station is marked, or its `holds` and `in_doubt` together are
+  more than that. A later call's `capacity` takes the place of a pending one.
+- A call for new limits gets 400 if either number is null. It may get 507 if the store is full.
+- A batch that was sent before the batch limit fell can still be confirmed. If it's too long for the
+  new limit, it's never sent again.
 - A card's id has 1 to 36 capital letters, digits or hyphens. It's unique across issuers and is never
   used again, so an issuer can learn that an id is taken. Otherwise another issuer's card is a 404.
 - Blocking a card again changes nothing. A card can be replaced once, whether or not it's blocked.
@@ -64,9 +75,10 @@ None.
   later. So if the clock was once ahead, it stays ahead until the clock catches up.
 - A list's `from` that can't be read gets the first page.
 - An empty `behind_since` gets 400.
-- A retired station still shows its capacity, its batch limit and its last `confirmed_version`.
-- A retired station's report of visits gets 410 even if it repeats the `idempotency-key` of one that
-  was taken. Its visits are kept until it's replaced.
+- A retired station still shows its capacity, any pending one, its batch limit and its last
+  `confirmed_version`.
+- A retired station's report of visits, or a call for its limits, gets 410 even if it repeats the
+  `idempotency-key` of one that was taken. Its visits are kept until it's replaced.
 - A station's replacement is refused for a bad body (400) ahead of an unknown `:id` (404).
 - A block, a sync, a retirement and `POST /restored` ignore `idempotency-key`. Other writes, including
   a replacement, get 429 once their caller has used 100,000 keys in a day. A card's replacement that's
