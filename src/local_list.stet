@@ -29,12 +29,14 @@ pub type LocalList {
   pub readonly confirmed_version: Int = blank_version,
   pub readonly last_sent_version: Int = blank_version,
   pub readonly unconfirmed: Batch? = none,
+
+  // A lower capacity that the operator has set, and that the list isn't yet known to fit.
+  pub readonly pending_capacity: Capacity? = none,
 }
-  claim every method {
-    @capacity == old @capacity
-      and @batch_limit == old @batch_limit
-      and @last_sent_version >= old @last_sent_version
-  }
+  claim if @pending_capacity is some(pending) { pending < @capacity }
+  claim every method { @last_sent_version >= old @last_sent_version }
+  claim every method except [set_limits] { @keeps_limits(old self) }
+  claim every method except [set_limits, settle_capacity] { @capacity == old @capacity }
 
   claim every method except [report_version] { @confirmed_version == old @confirmed_version }
 
@@ -44,6 +46,7 @@ pub fn LocalList.new(capacity: Capacity, batch_limit: BatchLimit) -> LocalList {
   claim result.is_new()
     and result.allows(SpecSet<Text>())
     and result.capacity == capacity
+    and result.pending_capacity is none
     and result.batch_limit == batch_limit
 
   LocalList { capacity, batch_limit }
@@ -53,13 +56,34 @@ pub fn LocalList.new(capacity: Capacity, batch_limit: BatchLimit) -> LocalList {
 pub fn LocalList.emptied(self, version: Int) -> LocalList {
   claim result.is_empty_at(version)
     and result.capacity == @capacity
+    and result.pending_capacity == @pending_capacity
     and result.batch_limit == @batch_limit
 
   LocalList {
     capacity: @capacity,
+    pending_capacity: @pending_capacity,
     batch_limit: @batch_limit,
     confirmed_version: version,
     last_sent_version: version,
+  }
+}
+
+// The capacity that was last set, which batches work towards.
+pub fn LocalList.target_capacity(self) -> Capacity { @pending_capacity else @capacity }
+
+// A higher capacity is in force at once. A lower one is pending until `settle_capacity`.
+pub fn LocalList.set_limits(edit self, capacity: Capacity, batch_limit: BatchLimit) {
+  @pending_capacity = if capacity < @capacity { capacity } else { none }
+  @capacity = max(@capacity, capacity)
+  @batch_limit = batch_limit
+}
+
+// Puts a pending capacity in force, if all the cards that the station might hold fit it. This isn't
+// for a marked station, which might hold others.
+pub fn LocalList.settle_capacity(edit self) {
+  if @pending_capacity is some(pending) and @might_hold.size <= pending {
+    @capacity = pending
+    @pending_capacity = none
   }
 }
 
@@ -91,7 +115,7 @@ pub fn LocalList.next_batch(
   claim if result is none
       and scope is :everything
       and every card in ranking { not blocked.has(card) } {
-    @has_just(ranking.first_items(@capacity))
+    @has_just(ranking.first_items(@target_capacity()))
   }
 
   // Two different batches never have the same version.
@@ -102,7 +126,7 @@ pub fn LocalList.next_batch(
   }
 
   var wanted = ranking.filter(card => not blocked.has(card))
-  wanted.truncate(@capacity)
+  wanted.truncate(@target_capacity())
   changes = @plan(wanted, blocked, scope)
   if changes.is_empty() { return none }
   for change in changes {

@@ -65,6 +65,28 @@ test "a version that's too old or was never sent changes nothing" {
   expect list == full_list()
 }
 
+test "a lower capacity comes into force once enough removals are confirmed" {
+  var list = full_list()
+  list.set_limits(1, 1)
+  for card in ["B", "C"] {
+    batch = list.send(["A", "B", "C"])
+    expect batch.changes == [:remove(card)]
+    list.settle_capacity()
+    expect list.capacity == 3 and list.pending_capacity == 1
+    list.report_version(batch.version)
+  }
+
+  list.settle_capacity()
+  expect list.capacity == 1 and list.pending_capacity is none
+}
+
+test "a lost batch that's too long for a new limit is cut, under a new version" {
+  var list = full_list()
+  expect list.send(["A", "B", "D"]) == Batch { version: 3, changes: [:remove("C"), :add("D")] }
+  list.set_limits(3, 1)
+  expect list.send(["A", "B", "D"]) == Batch { version: 4, changes: [:remove("C")] }
+}
+
 type Card = a | b | c | d | e
 type Small = Int where 1 <= it <= 3
 
@@ -77,6 +99,7 @@ type Event =
   | old_request_arrives(u8)
   | wipe
   | set_scope(Scope)
+  | set_limits(Small, Small)
 
 // A station with a real list, and the service's side of it.
 type World {
@@ -93,7 +116,9 @@ type World {
 fn World.sync(edit self, steps: Int) {
   @requests.push(@version)
   @list.report_version(@version, @scope)
-  batch = @list.next_batch(@ranking, @blocked, @scope) else return
+  planned = @list.next_batch(@ranking, @blocked, @scope)
+  @list.settle_capacity()
+  batch = planned else return
   expect batch.changes.size <= @list.batch_limit
   for change in batch.changes.first_items(steps) {
     match change {
@@ -115,7 +140,7 @@ test "the rules hold on a bad connection, and the list is right once it's good a
   batch_limit: Small,
   events: List<Event>,
 ) {
-  var world = World { list: LocalList(capacity, batch_limit) }
+  var world = World { list: LocalList(capacity, batch_limit) }, last_capacity = capacity
   for event in events {
     match event {
       :rank(cards) => world.ranking = Set.of(cards).map(card => "{card}")
@@ -126,20 +151,28 @@ test "the rules hold on a bad connection, and the list is right once it's good a
       :old_request_arrives(pick) => {
         world.list.report_version(world.requests[pick % world.requests.size]) catch _ { continue }
         _ = world.list.next_batch(world.ranking, world.blocked)
+        world.list.settle_capacity()
       }
       :wipe => {
         world.held.clear()
         world.version = 0
       }
       :set_scope(scope) => world.scope = scope
+      :set_limits(new_capacity, new_batch_limit) => {
+        world.list.set_limits(new_capacity, new_batch_limit)
+        world.list.settle_capacity()
+        last_capacity = new_capacity
+      }
     }
 
-    expect world.list.might_hold.has_all(world.held)
+    expect world.list.might_hold.has_all(world.held) and world.held.size <= world.list.capacity
   }
 
   world.scope = :everything
   for _ in 0..10 { world.sync(9) }
 
-  best = Set.of(world.ranking.filter(card => not world.blocked.has(card)).first_items(capacity))
+  expect world.list.capacity == last_capacity
+  best =
+    Set.of(world.ranking.filter(card => not world.blocked.has(card)).first_items(last_capacity))
   expect world.held == best and world.list.might_hold == best and world.list.surely_holds == best
 }

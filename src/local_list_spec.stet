@@ -45,13 +45,25 @@ pub spec fn LocalList.is_empty_at(self, version: Int) -> Bool {
     and @unconfirmed is none
 }
 
-// How any one change, except a wipe after a restore, may alter what the service knows of a list. A
-// card stops counting as held only as the batch that removes it is confirmed, and becomes sure only
-// as the one that adds it is. A version never stands for two batches.
+// The limits are the same, except that a pending capacity may have come into force if the list
+// fits.
+pub spec fn LocalList.keeps_limits(self, was: LocalList) -> Bool {
+  @batch_limit == was.batch_limit
+    and if @capacity == was.capacity {
+      @pending_capacity == was.pending_capacity
+    } else {
+      was.pending_capacity == some(@capacity)
+        and @pending_capacity is none
+        and @might_hold.size <= @capacity
+    }
+}
+
+// How any one change, except new limits or a wipe after a restore, may alter what the service knows
+// of a list. A card stops counting as held only as the batch that removes it is confirmed, and
+// becomes sure only as the one that adds it is. A version never stands for two batches.
 pub spec fn LocalList.follows(self, was: LocalList) -> Bool {
   confirms = @confirmed_version != was.confirmed_version
-  @capacity == was.capacity
-    and @batch_limit == was.batch_limit
+  @keeps_limits(was)
     and was.last_sent_version <= @last_sent_version
     and (not confirms or was.confirmed_version < @confirmed_version <= was.last_sent_version)
     and (every card in was.might_hold {

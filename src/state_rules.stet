@@ -22,8 +22,7 @@ fn is_next_list(was: LocalList, list: LocalList) -> Bool {
     confirmed = Set.of(sent.changes)
   }
 
-  list.capacity == was.capacity
-    and list.batch_limit == was.batch_limit
+  has_same_limits(was, list)
     and was.last_sent_version <= list.last_sent_version
     and (not confirms or was.confirmed_version < list.confirmed_version <= was.last_sent_version)
     and was.might_hold.all(card => list.might_hold.has(card) or confirmed.has(:remove(card)))
@@ -33,6 +32,15 @@ fn is_next_list(was: LocalList, list: LocalList) -> Bool {
       some(batch) => (list.unconfirmed == was.unconfirmed and not confirms)
         or was.last_sent_version < batch.version <= list.last_sent_version
     }
+}
+
+// A pending capacity may have come into force, if the list fits it.
+fn has_same_limits(was: LocalList, list: LocalList) -> Bool {
+  if list.batch_limit != was.batch_limit { return false }
+  if list.capacity == was.capacity { return list.pending_capacity == was.pending_capacity }
+  was.pending_capacity == some(list.capacity)
+    and list.pending_capacity is none
+    and list.might_hold.size <= list.capacity
 }
 
 // Nothing is confirmed, and every version that the old list sent is now too old.

@@ -166,7 +166,7 @@ fn confirm_and_plan(
       and scope is :everything
       and result.changes.is_empty()
       and state.lists.row(station) is some(saved) {
-    saved.has_just(visits.ranking_at(old state, station, now).first_items(saved.capacity))
+    saved.has_just(visits.ranking_at(old state, station, now).first_items(saved.target_capacity()))
   }
 
   // No blocked card is added, and no other until every blocked card that the station might hold has
@@ -190,6 +190,7 @@ fn confirm_and_plan(
   blocked = list.might_hold.filter(card => state.is_blocked(card))
   batch = list.next_batch(visits.ranking_at(state, station, now), blocked, scope)
     else Batch { version, changes: [] }
+  list.settle_capacity()
 
   // Most syncs bring no news, and `put` writes the whole list even if it's the same.
   if list != known { state.lists.put(station, list) }
