@@ -255,8 +255,9 @@ pub State is saved_state.Stored {
     kept_empty = tx.keeps_rule("a retired station holds nothing", hold_nothing)
     proved require kept_empty
 
-    own_list = lists.all_changes(before.lists, (station, was, _) => {
-      was is none or station == tx.user_id or retired.has(station)
+    own_list = lists.all_changes(before.lists, (station, was, saved) => {
+      (some(earlier), some(list)) = (was, saved) else return true
+      station == tx.user_id or retired.has(station) or differs_only_in_limits(earlier, list)
     })
 
     kept_own_list = tx.keeps_rule("only a station changes its list", own_list)
@@ -264,12 +265,28 @@ pub State is saved_state.Stored {
 
     in_step = lists.all_changes(before.lists, (station, was, saved) => {
       (some(earlier), some(list)) = (was, saved) else return true
-      if retired.has(station) { return true }
+      if retired.has(station) or differs_only_in_limits(earlier, list) { return true }
       if before.marks.has(station) { not marks.has(station) } else { is_next_list(earlier, list) }
     })
 
     kept_in_step = tx.keeps_rule("a list follows from its station's confirmations", in_step)
     proved require kept_in_step
+
+    limits_by_operator = lists.all_changes(before.lists, (station, was, saved) => {
+      (some(earlier), some(list)) = (was, saved) else return true
+      tx.role == Role.operator.rank or (station == tx.user_id and has_same_limits(earlier, list))
+    })
+
+    tx.guard_rule("only the operator sets a station's limits", limits_by_operator)
+
+    still_fits = lists.all_changes(before.lists, (station, was, saved) => {
+      (some(earlier), some(list)) = (was, saved) else return true
+      list.capacity >= earlier.capacity
+        or (not marks.has(station) and list.might_hold.size <= list.capacity)
+    })
+
+    kept_fitting = tx.keeps_rule("a capacity falls only once the list fits it", still_fits)
+    proved require kept_fitting
 
     marked_by_operator = marks.all_changes(before.marks, (_, _, code) => {
       code is none or tx.role == Role.operator.rank

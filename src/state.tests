@@ -160,8 +160,8 @@ test "a list follows from its station's confirmations" {
   rule = "a list follows from its station's confirmations"
   expect broken_by_delft(list => list = LocalList(2, 2)) == rule
 
-  // Each of these has delft's versions, but forgets its card or changes its limits.
-  other = each(confirmed("A", 2, 2), confirmed("STOLEN", 3, 2), confirmed("STOLEN", 2, 3))
+  // Each of these has delft's versions, but forgets its card.
+  other = each(confirmed("A", 2, 2), confirmed("A", 3, 2))
   expect broken_by_delft(list => list = other) == rule
 
   // The station can't have confirmed a batch that hasn't been saved and sent yet.
@@ -169,6 +169,35 @@ test "a list follows from its station's confirmations" {
     _ = list.next_batch([], Set())
     list.report_version(2) catch _ { panic("version 2 was just planned") }
   }) == rule
+}
+
+test "only the operator sets a station's limits, and it changes nothing else" {
+  (id, role) = (each("delft", "someone"), each(Role.all))
+  (capacity, batch_limit) = each<(Capacity, BatchLimit)>((3, 2), (2, 3), (1, 2))
+  broken = broken_rule(id, role, state => {
+    _ = state.lists.update("delft", list => list.set_limits(capacity, batch_limit))
+  })
+
+  rule = "only the operator sets a station's limits"
+  expect broken == if role == :operator { none } else { some(rule) }
+
+  other = confirmed("A", capacity, batch_limit)
+  expect not is_allowed(id, role, state => state.lists.put("delft", other))
+}
+
+test "a capacity falls only once the list fits it" {
+  (is_marked, has_second_card) = (each(true, false), each(true, false))
+  var before = example(), roomy = confirmed("STOLEN", 2, 2), small = confirmed("STOLEN", 1, 2)
+  if has_second_card {
+    _ = (roomy.next_batch(["A"], Set()), small.next_batch(["A"], Set()))
+  }
+
+  if is_marked { before.marks.insert("delft", "code") }
+  before.lists.put("delft", roomy)
+
+  rule = "a capacity falls only once the list fits it"
+  expect broken_from(before, "someone", :operator, state => state.lists.put("delft", small))
+    == if is_marked or has_second_card { some(rule) } else { none }
 }
 
 test "only the operator marks a station" {

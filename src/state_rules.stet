@@ -43,6 +43,14 @@ fn has_same_limits(was: LocalList, list: LocalList) -> Bool {
     and list.might_hold.size <= list.capacity
 }
 
+fn differs_only_in_limits(was: LocalList, list: LocalList) -> Bool {
+  list.confirmed_version == was.confirmed_version
+    and list.last_sent_version == was.last_sent_version
+    and list.unconfirmed == was.unconfirmed
+    and list.surely_holds == was.surely_holds
+    and list.might_hold == was.might_hold
+}
+
 // Nothing is confirmed, and every version that the old list sent is now too old.
 fn starts_afresh(was: LocalList, list: LocalList) -> Bool {
   list.confirmed_version > was.last_sent_version
