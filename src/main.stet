@@ -14,6 +14,7 @@ import ./accounts
 import ./cards
 import ./charges
 import ./fleet
+import ./limits
 import ./local_list
 import ./privacy
 import ./restores
@@ -54,6 +55,7 @@ fn add_routes(edit router: http.Router<Text>) {
   visits.add_routes(edit router)
   stations.add_routes(edit router)
   fleet.add_routes(edit router)
+  limits.add_routes(edit router)
   retirements.add_routes(edit router)
   charges.add_routes(edit router)
   restores.add_routes(edit router)

@@ -18,6 +18,7 @@ fn set_up_customer(name: Str) -> Customer {
   (card, lost) = ("CARD-OF-{name.upper_ascii()}", "LOST-BY-{name.upper_ascii()}")
   issuer = issuer_with_cards("{name}-issuer", [card, lost])
   station = station_holding("{name}-station", [card, lost])
+  _ = operator().post("/stations/{name}-station/limits", `{"capacity":3,"batch_limit":10}`)
   _ = charge(station, "{name}-charge", card, Clock.now())
   _ = issuer.post("/cards/{lost}/replace", json.object().put("id", "NEW-{card}").finish())
   _ = new_station("{name}-broken")

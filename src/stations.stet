@@ -5,7 +5,7 @@ import server/http { Request, Response }
 import server/saved_state
 import server/verbs { Verbs }
 import ./access { AsOperator, AsStation }
-import ./local_list { blank_version, Batch, Change, Scope }
+import ./local_list { blank_version, Batch, Capacity, Change, Scope }
 import ./restores
 import ./state { database, State }
 import ./visits
@@ -200,6 +200,7 @@ fn confirm_and_plan(
 pub data StationView {
   id: Text,
   capacity: Int,
+  pending_capacity: Capacity??,  // left out if there's none
   batch_limit: Int,
   confirmed_version: Int,
   holds: List<Text>,
@@ -223,6 +224,7 @@ pub fn view(state: State, id: Str) -> StationView {
   StationView {
     id,
     capacity: list.capacity,
+    pending_capacity: list.pending_capacity.map(pending => some(pending)),
     batch_limit: list.batch_limit,
     confirmed_version: list.confirmed_version,
     holds: sure.keys().sorted(),
