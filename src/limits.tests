@@ -1,7 +1,7 @@
 import tasks
 import server/scenarios { Reply, TestClient, count_writes_containing, kill, start }
 import ./scene {
-  issuer_with_cards, new_station, operator, sync_from, sync_wiped, visit, with_server,
+  back_up, issuer_with_cards, new_station, operator, sync_from, sync_wiped, visit, with_server,
 }
 
 with scenarios
@@ -162,6 +162,24 @@ test "cards in doubt keep a capacity pending, and a later one takes its place" {
     expect shows(call_limits(`{"capacity":2}`), 3, 20, pending_capacity: 2)
     expect shows(call_limits(`{"capacity":3}`), 3, 20)
     expect batch_from(s, 1) == "1 []"
+  })
+}
+
+test "after a restore, a lower capacity waits for the wipe, though the saved list fits it" {
+  with_server(() => {
+    (_, s) = set_up()
+    backup = back_up()
+    _ = call_limits(`{"capacity":4}`)
+    expect sync_from(s, 0).int_at("changes.size") == 4
+    _ = call_limits(`{"capacity":1}`)
+
+    backup.restore()
+    _ = operator().post("/restored", "")
+    _ = call_limits(`{"capacity":4}`)
+    expect shows(call_limits(`{"capacity":1}`), 4, 20, pending_capacity: 1)
+    code = sync_from(s, 1).text_at("wipe")
+    expect shows(show(), 4, 20, pending_capacity: 1)
+    expect sync_wiped(s, code).json_at("changes") == `[{"add":"A"}]` and shows(show(), 1, 20)
   })
 }
 

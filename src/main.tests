@@ -136,7 +136,7 @@ fn send_and_keep(write: Write, edit since_backup: List<Write>) {
 
 data Station {
   client: TestClient,
-  capacity: Int,
+  capacity: Int,  // the last that was accepted for it
   batch_limit: Int,
   held: Set<Text> = Set(),
   version: Int = 0,
@@ -147,6 +147,7 @@ data Station {
   requests_before_wipe: Int = 0,
   visits: List<(Driver, Moment)> = [],
   is_retired: Bool = false,
+  limits_since_backup: List<Write> = [],
 
   // What a restore would lose, of this station and of those that it replaced.
   reports_since_backup: List<Text> = [],
@@ -155,6 +156,7 @@ data Station {
 
 type Driver = ann | bo | cas | daan
 type Town = delft | gouda
+type Limit = Int where 1 <= it <= 4
 type Connection = good | reply_lost | cut_after_one_change
 
 type Event =
@@ -165,6 +167,7 @@ type Event =
   | asks_twice(Town)
   | old_request_arrives(Town, u8)
   | is_wiped(Town)
+  | gets_limits(Town, capacity: Limit, batch_limit: Limit)
   | is_retired(Town)
   | is_replaced(Town)
   | month_passes
@@ -216,15 +219,26 @@ fn Station.sync(edit self, connection: Connection, blocked: Set<Text>) {
       :remove(card) => @held.swap_remove(card)
       :add(card) => {
         @held.add(card)
-        expect not @held.has_any(blocked)
+        expect not @held.has_any(blocked) and @held.size <= @capacity
       }
     }
 
-    expect @held.size <= @capacity
+    @expect_to_fit()
     if connection is :cut_after_one_change { return }
   }
 
   @version = batch.version
+}
+
+data Capacities is Json { capacity: Int, pending_capacity: Int? }
+
+fn Station.shown(self) -> Capacities {
+  json.decode<Capacities>(operator().get("/stations/{@client.name}").body)
+}
+
+fn Station.expect_to_fit(self) {
+  shown = @shown()
+  expect @held.size <= shown.capacity and (shown.pending_capacity else shown.capacity) == @capacity
 }
 
 // Except from version 0, asking again gets the same reply, and saves nothing.
@@ -253,12 +267,21 @@ fn Station.send_report(self, report: Str) {
   expect @client.post("/visits", report).status() == if @is_retired { 410 } else { 200 }
 }
 
+fn Station.set_limits(edit self, capacity: Int, batch_limit: Int) {
+  path = "/stations/{@client.name}/limits"
+  body = json.object().put("capacity", capacity).put("batch_limit", batch_limit).finish()
+  send_and_keep(Write { client: operator(), path, body }, edit @limits_since_backup)
+  @capacity = capacity
+  @batch_limit = batch_limit
+}
+
 fn Station.retire(edit self) {
   path = "/stations/{@client.name}/retire"
   send_and_keep(Write { client: operator(), path }, edit @retirements_since_backup)
   @held.clear()
   @is_marked = false
   @is_retired = true
+  @limits_since_backup.clear()
 }
 
 fn Station.swap_unit(edit self) {
@@ -302,6 +325,7 @@ fn Station.score(self, driver: Driver, now: Moment) -> Int {
 
 // The list has only active cards that visited, and leaves one out only for better ones.
 fn Station.expect_best(self, cards: [Text], blocked: Set<Text>) {
+  expect @shown() == Capacities { capacity: @capacity, pending_capacity: none }
   now = Clock.now()
   deserving =
     Driver.all.filter(driver => not blocked.has(cards[Int(driver)]) and @score(driver, now) > 0)
@@ -352,6 +376,10 @@ test "stations on bad connections keep the rules, and end up with the best cards
           stations[Int(town)].held.clear()
           stations[Int(town)].version = 0
         }
+        :gets_limits(town, capacity, batch_limit) => {
+          edit station = stations[Int(town)]
+          if not station.is_retired { station.set_limits(capacity, batch_limit) }
+        }
         :is_retired(town) => stations[Int(town)].retire()
         :is_replaced(town) => stations[Int(town)].swap_unit()
         :month_passes => wait(day * 31)
@@ -366,6 +394,7 @@ test "stations on bad connections keep the rules, and end up with the best cards
           for edit station in stations {
             station.reports_since_backup.clear()
             station.retirements_since_backup.clear()
+            station.limits_since_backup.clear()
           }
         }
         :is_restored => {
@@ -375,11 +404,16 @@ test "stations on bad connections keep the rules, and end up with the best cards
           for write in since_backup { _ = write.send() }
           withdrawn = withdrawn_in_backup
           for edit station in stations {
+            for write in station.limits_since_backup { _ = write.send() }
             station.resend_reports()
             station.is_marked = not station.is_retired
             station.code = none
           }
         }
+      }
+
+      for station in stations {
+        if not station.is_retired { station.expect_to_fit() }
       }
 
       for card in blocked {
