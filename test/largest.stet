@@ -20,6 +20,7 @@ data Decision is Json { id: Text, payer: Text }
 data Decisions is Json { charges: List<Decision>, next: Text? }
 data Entry { id: Text, blocked_cards: Int, blocked_since: Moment? }
 data Entries is Json { stations: List<Entry> }
+data StationView is Json { capacity: Int, holds: List<Text> }
 
 fn sync(station: web.Client, version: Int) -> Batch {
   began = Clock.monotonic()
@@ -104,6 +105,24 @@ fn resend_visits(successor: web.Client, latest: Moment) {
   }
 }
 
+// Fills the successor's list in one batch, and then cuts it to a single card in another.
+fn resize(operator: web.Client, id: Str, successor: web.Client) {
+  post_with_key(operator, "/stations/{id}/limits", `{"batch_limit":2000}`, "faster")
+  filled = sync(successor, 0)
+  if filled.changes.size != capacity { panic("the batch limit didn't rise") }
+
+  began = Clock.monotonic()
+  for _ in 0..2 {
+    post_with_key(operator, "/stations/{id}/limits", `{"capacity":1}`, "smaller")
+  }
+
+  Log.line("a lower capacity and its repeat took {Clock.monotonic() - began}")
+
+  _ = sync(successor, sync(successor, filled.version).version)
+  shown = operator.get_json<StationView>("/stations/{id}")
+  if shown.capacity != 1 or shown.holds != [card(capacity)] { panic("the list didn't shrink") }
+}
+
 fn main() {
   operator_token = "the-operators-test-token"
   var server = start(operator_token)
@@ -147,12 +166,14 @@ fn main() {
   recover(operator, issuer, station)
 
   began = Clock.monotonic()
-  unit = json.object().put("id", "d".repeat(48)).put("capacity", capacity)
+  new_id = "d".repeat(48)
+  unit = json.object().put("id", new_id).put("capacity", capacity)
   successor = client(operator.post_json<Account>("/stations/delft/replace", unit.finish()).token)
   Log.line("a replacement took {Clock.monotonic() - began}")
   _ = exec.stop(server, :kill, 0s)
   server = start(operator_token)
   resend_visits(successor, latest_visit)
+  resize(operator, new_id, successor)
 
   stop(server)
 }
