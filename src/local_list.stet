@@ -81,6 +81,10 @@ pub fn LocalList.set_limits(edit self, capacity: Capacity, batch_limit: BatchLim
 // Puts a pending capacity in force, if all the cards that the station might hold fit it. This isn't
 // for a marked station, which might hold others.
 pub fn LocalList.settle_capacity(edit self) {
+  // Whatever the station really holds, it still fits.
+  claim every held: SpecSet<Text> { @allows(held) == (old self).allows(held) }
+
+  proof holds_no_more_than_counted(self)
   if @pending_capacity is some(pending) and @might_hold.size <= pending {
     @capacity = pending
     @pending_capacity = none

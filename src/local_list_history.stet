@@ -1,7 +1,8 @@
 // Proves that a station's real list fits, and is never undercounted, over its whole life. The
 // station here follows the steps in README.md. The service is only assumed to do what's proved of
-// it elsewhere: `answers` by `stations.confirm_and_plan`, `follows` by `State.rules`, and marks by
-// `stations.answer`, restores.stet and retirements.stet. The two exceptions are noted in `Step`.
+// it elsewhere: `answers` by `stations.confirm_and_plan`, `follows` and new limits by
+// `State.rules`, and marks by `stations.answer`, restores.stet and retirements.stet. The exceptions
+// are noted in `Step`.
 part of local_list
 
 pub spec data Station {
@@ -33,12 +34,14 @@ pub spec type Step =
   | stray_request(Int, LocalList, Batch)
   // Some other route changes the saved list.
   | list_changes(LocalList)
+  // The operator sets its capacity or its batch limit, even in the middle of a batch.
+  | gets_limits(LocalList)
   | applies_change
   | stores_version
   | is_interrupted
   | is_wiped
-  // The saved list is replaced by any other of its capacity, and the station is marked. This
-  // assumes that no earlier request has the new code.
+  // The saved list is replaced by any other, and the station is marked. This assumes that no
+  // earlier request has the new code, and that the operator repeats any lost rise in capacity.
   | is_restored(LocalList)
   | wipes_and_sends_code
   // The code arrives, and the list is emptied. The rest of that request is a `syncs` or a
@@ -61,10 +64,14 @@ spec fn Both.can_take(self, step: Step) -> Bool {
     :list_changes(saved) => mark is :unmarked
       and saved.follows(list)
       and saved.confirmed_version == list.confirmed_version
+    :gets_limits(saved) => saved.has_same_contents(list)
+      and (saved.capacity >= list.capacity
+        or (mark is :unmarked and saved.might_hold.size <= saved.capacity))
     :applies_change => station.pending is some(batch) and station.done < batch.changes.size
     :stores_version => station.pending is some(batch) and station.done == batch.changes.size
     :is_interrupted | :is_wiped => true
-    :is_restored(saved) | :is_retired(saved) => saved.capacity == list.capacity
+    :is_restored(saved) => saved.capacity >= list.capacity
+    :is_retired(saved) => saved.capacity == list.capacity
     :wipes_and_sends_code => mark is :marked
     :mark_is_lifted(saved) => mark is :code_sent
       and saved.capacity == list.capacity
@@ -82,7 +89,10 @@ spec fn Both.after(self, step: Step) -> Both {
       list: saved,
       station: Station { ..station.stopped(), pending: reply },
     }
-    :stray_request(_, saved, _) | :list_changes(saved) => Both { ..self, list: saved }
+    :stray_request(_, saved, _) | :list_changes(saved) | :gets_limits(saved) => Both {
+      ..self,
+      list: saved,
+    }
     :applies_change => Both { ..self, station: Station { ..station, done: station.done + 1 } }
     :stores_version => {
       version = station.pending?.version else station.version
@@ -121,8 +131,9 @@ pub proof fn every_history_is_safe(new: LocalList, steps: [Step]) {
 
   spec now = history(new, steps)
 
-  // The list fits, even partway through a batch.
-  claim now.station.held().size() <= new.capacity
+  // The list fits the capacity that's in force, even partway through a batch.
+  claim now.station.held().size() <= now.list.capacity
+  claim if is_never_raised(new, steps) { now.list.capacity <= new.capacity }
 
   // The service counts every card that the station would accept, or else has marked it. Either way,
   // none of those becomes withdrawn. Once it's retired, there's only the operator's word for that.
@@ -141,6 +152,13 @@ pub proof fn every_history_is_safe(new: LocalList, steps: [Step]) {
   claim if now.mark is :unmarked { now.list.knows(now.station.version) }
 
   always_in_step(new, steps)
+}
+
+// The operator never gives the station more room than it began with.
+pub spec fn is_never_raised(new: LocalList, steps: [Step]) -> Bool {
+  every step in steps {
+    if step is :gets_limits(saved) | :is_restored(saved) { saved.capacity <= new.capacity }
+  }
 }
 
 // What carries those claims from each step to the next.
@@ -212,12 +230,15 @@ spec fn has_sure_cards(held: SpecSet<Text>, list: LocalList) -> Bool {
 
 proof fn stays_in_step(both: Both, step: Step) {
   require both.is_in_step()
-  claim both.after(step).is_in_step() and both.after(step).list.capacity == both.list.capacity
+  claim both.after(step).is_in_step()
+
+  holds_no_more_than_counted(both.after(step).list)
 }
 
 proof fn always_in_step(new: LocalList, steps: [Step]) {
   require new.is_new()
-  claim history(new, steps).is_in_step() and history(new, steps).list.capacity == new.capacity
+  claim history(new, steps).is_in_step()
+  claim if is_never_raised(new, steps) { history(new, steps).list.capacity <= new.capacity }
 
   if steps.last() is some(last) {
     earlier = steps[..steps.size - 1]

@@ -31,6 +31,17 @@ spec fn LocalList.allows(self, held: SpecSet<Text>) -> Bool {
   }
 }
 
+// This is why a capacity may fall to the size of `might_hold`.
+proof fn holds_no_more_than_counted(list: LocalList) {
+  claim every held: SpecSet<Text> {
+    if held.keys().all(card => list.might_hold.has(card)) { held.size() <= list.might_hold.size }
+  } by {
+    if held.keys().all(card => list.might_hold.has(card)) {
+      pigeonhole(held.keys(), card => card, list.might_hold.keys())
+    }
+  }
+}
+
 pub spec fn LocalList.is_new(self) -> Bool {
   @confirmed_version == blank_version
     and @last_sent_version == blank_version
@@ -56,6 +67,15 @@ pub spec fn LocalList.keeps_limits(self, was: LocalList) -> Bool {
         and @pending_capacity is none
         and @might_hold.size <= @capacity
     }
+}
+
+// Its cards, its versions and its batch are the same, whatever its limits are.
+pub spec fn LocalList.has_same_contents(self, was: LocalList) -> Bool {
+  @surely_holds == was.surely_holds
+    and @might_hold == was.might_hold
+    and @confirmed_version == was.confirmed_version
+    and @last_sent_version == was.last_sent_version
+    and @unconfirmed == was.unconfirmed
 }
 
 // How any one change, except new limits or a wipe after a restore, may alter what the service knows

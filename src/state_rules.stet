@@ -44,6 +44,8 @@ fn has_same_limits(was: LocalList, list: LocalList) -> Bool {
 }
 
 fn differs_only_in_limits(was: LocalList, list: LocalList) -> Bool {
+  claim result == list.has_same_contents(was)
+
   list.confirmed_version == was.confirmed_version
     and list.last_sent_version == was.last_sent_version
     and list.unconfirmed == was.unconfirmed
