@@ -39,6 +39,9 @@ claim never uses local_list.LocalList.emptied except [
 claim never uses restores.end_mark except [restores.lift_mark, retirements.retire_station]
 claim never uses retirements.retire_station except [retirements.retire, retirements.replace_by_new]
 
+// Only the operator's route sets a station's limits once it has been added.
+claim never uses local_list.LocalList.set_limits except [limits.change]
+
 // A block and a removal may use the store's reserve, so that a full store doesn't keep a card
 // alive.
 claim before cards.block_card(_, _, _, _) inside cards.block {

@@ -169,6 +169,13 @@ fn confirm_and_plan(
     saved.has_just(visits.ranking_at(old state, station, now).first_items(saved.target_capacity()))
   }
 
+  // A lower capacity stays pending only while the station might hold more than that.
+  claim if succeeds
+      and state.lists.row(station) is some(saved)
+      and saved.pending_capacity is some(pending) {
+    saved.might_hold.size > pending
+  }
+
   // No blocked card is added, and no other until every blocked card that the station might hold has
   // been removed.
   claim if succeeds and state.lists.row(station) is some(saved) {
