@@ -39,7 +39,8 @@ set to the last `received_at`. That repeats the last charge, and misses none.
 | operator | `POST /stations` | `id`, `capacity`, `batch_limit` (20 if left out) | The same for a station. Both numbers are 1 to 2,000 |
 | operator | `POST /accounts/:id/token` | | Replaces an issuer's or a station's token |
 | operator | `GET /stations` | | Lists the stations in order of id, or with `?behind_since=` those that hold up withdrawals |
-| operator | `GET /stations/:id` | | Shows its confirmed cards, those in doubt, any unconfirmed batch, `must_wipe`, `retired_at` and `replaced_by` |
+| operator | `GET /stations/:id` | | Shows its limits, its confirmed cards, those in doubt, any unconfirmed batch, `must_wipe`, `retired_at` and `replaced_by` |
+| operator | `POST /stations/:id/limits` | `capacity`, `batch_limit` or both | Changes those, and shows the same |
 | operator | `POST /stations/:id/retire` | | Takes it out of service for good, and shows the same |
 | operator | `POST /stations/:id/replace` | as for `POST /stations` | Retires it, and adds a station that inherits its visits |
 | operator | `POST /restored` | | Marks every station in service as having to wipe, and says how many `stations` that is |
@@ -72,6 +73,18 @@ Only a station's latest 20,000 visits are kept, so one card's flood of visits ca
    `{"version":0,"wiped":code}`, and go on from step 2. If that's lost, send it again.
 7. If it gets 410 `station_retired`, wipe the list, and from then on send only charges.
 
+### Changing a station's limits
+Either number may go up or down, within 1 to 2,000, and one that's left out stays as it was. The station
+keeps its id, token, visits, version and any mark. From its next sync, its batches keep to the new batch
+limit, and work towards the best cards for the new capacity. A body with neither number or a bad one
+gets 400, ahead of a 404 or a retired station's 410 `station_retired`. A refusal changes nothing.
+
+**A lower capacity waits for the list to fit,** since a list may never exceed its capacity. If the
+station might hold more cards than that, or is marked, the call still gets 200, but the number shows as
+`pending_capacity`. It becomes `capacity`, and that field goes, once the station has confirmed enough
+removals, or sent its wipe code. So lower the numbers before a firmware update that shrinks a unit, and
+wait until the station has caught up. Raise them after one that enlarges it.
+
 ### When a station breaks
 A blocked card waits for every station that might hold it, however long one is silent.
 
@@ -92,15 +105,17 @@ the reply is lost, get the new station's token from `POST /accounts/:id/token`.
 ### After a restore from a backup
 The service has forgotten what it sent since the backup, so every station in service has to start
 again. The operator's steps are:
-1. Keep all other callers out, from before the restored server starts until step 4 has got 200.
-2. Add the issuers and stations that were lost, each station with its old capacity and batch limit.
-   Leave out those that came as replacements.
+1. Keep all other callers out, from before the restored server starts until step 5 is done.
+2. Add the issuers and stations that were lost, each station with the capacity and batch limit that
+   it was first given. Leave out those that came as replacements.
 3. Repeat the lost retirements and replacements of stations, in their order. Then replace again any
    token that was replaced since the backup, and hand out the new tokens.
-4. Call `POST /restored`, and let the others back in. It's safe to call again, but each call marks
+4. Call `POST /restored`, which has to get 200. It's safe to call again, but each call marks
    every station with a new code, and no earlier code works. If it gets 507, the store is full, so
    give it more disk or memory (`STET_MEMORY`) and call again.
-5. Have issuers resend their lost cards, replacements and blocks, and then stations their visits and
+5. Repeat the lost changes of limits for stations in service, all of them and in their order. Then let
+   the others back in. Before step 4, a lower capacity would be judged by the backup's stale list.
+6. Have issuers resend their lost cards, replacements and blocks, and then stations their visits and
    charges.
 
 Until a marked station sends its code, it counts as possibly holding every card, except those that
@@ -131,24 +146,33 @@ These rules assume that:
 
 ## What's proved, checked and tested
 **Proved of the lists**
-- Over a station's whole life, its list fits after every single change. Until it's retired, it never
-  has a card that the service doesn't count it as possibly holding. That holds through lost replies,
-  interrupted batches, wipes, restores, and old requests that arrive late or twice. Its own version is
-  refused only while it's marked or retired.
+- Over a station's whole life, its list fits its `capacity` after every single change, though it may be
+  over a `pending_capacity`. Until it's retired, it never has a card that the service doesn't count it
+  as possibly holding. That holds through lost replies, interrupted batches, wipes, restores, new
+  limits, and old requests that arrive late or twice. Its own version is refused only while it's marked
+  or retired.
 - `/sync` confirms the version that was sent, saves the list that it planned, and replies with that
   batch's version and changes. No other route confirms a version.
 - A batch keeps to the station's limit, and adds no card that's blocked when it's sent. If the station
   might hold blocked cards, it begins by removing one, and adds nothing until it has removed them all.
 - Unless the store has refused its update, a station that's told of no changes really holds the top
-  of its ranking, and nothing else.
+  of its ranking for the capacity that was last accepted, and nothing else.
 - A card's status is `withdrawn` exactly when it's blocked and no station might hold it.
 - A card stops counting as held only when its station confirms the latest batch, and that removes it,
   when its station is marked and sends its code, or when that's retired. Nothing else drops or resets a
-  list, and apart from a retirement only its own station changes it.
+  list, and apart from a retirement only its own station changes its cards or versions.
 - A withdrawn card stays withdrawn, even through `POST /restored`.
 - That call marks every station in service, and no card becomes withdrawn while any is marked. A marked
   station's syncs change nothing until it sends its code with version 0. Only that or its retirement
   ends its mark.
+
+**Proved of changing limits**
+- Valid numbers are taken for any station in service, and for no other. They're saved as they were sent,
+  and one that's left out stays.
+- Nothing else changes: not the station's cards, versions, token, visits or mark, no card's status, and
+  no other station.
+- The call leaves a capacity pending just when it's lower, and the station is marked or might hold more
+  than that. A sync that gets a batch, even an empty one, puts it in force once those cards fit.
 
 **Proved of retiring and replacing**
 - No route undoes a retirement or moves its time, though a restore can lose one. A retired station never
@@ -196,8 +220,8 @@ These rules assume that:
   the server's clock was set back.
 
 **Checked as it runs**
-- On every change: only the operator marks or retires a station or changes accounts, and so only it
-  creates a list. The proved rules on changed rows in `State.rules` are checked too.
+- On every change: only the operator marks or retires a station, sets its limits or changes accounts,
+  and so only it creates a list. The proved rules on changed rows in `State.rules` are checked too.
 - On every call: each charge that's found for an issuer's list is its own.
 
 **Only tested**
@@ -213,7 +237,7 @@ These rules assume that:
   stations are marked, as long as the store's reserve lasts. The same code handles a full disk, but no
   test reaches its reserve.
 - What `GET /stations/:id` shows.
-- That a sync with no news saves nothing.
+- That a sync with no news saves nothing, and that the same limits again don't rewrite the list.
 - The largest sizes. With 2,000 cards and 20,000 visits at one station, a sync took 20 to 50 ms, and
   replacing it 0.15 s. Tried by hand, `POST /restored` took half a second for 200,000 stations, and so
   did a page of 500 full ones. `behind_since` adds 0.1 s for each 100,000 cards blocked by that time.
