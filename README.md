@@ -146,38 +146,37 @@ These rules assume that:
 
 ## What's proved, checked and tested
 **Proved of the lists**
-- Over a station's whole life, its list fits its `capacity` after every single change, though it may be
-  over a `pending_capacity`. Until it's retired, it never has a card that the service doesn't count it
-  as possibly holding. That holds through lost replies, interrupted batches, wipes, restores, new
-  limits, and old requests that arrive late or twice. Its own version is refused only while it's marked
-  or retired.
+- Through lost replies, interrupted batches, wipes, restores, new limits, and requests that arrive late
+  or twice:
+  - A station's list fits its `capacity` after every single change. It may be over a `pending_capacity`.
+  - Until a station is retired, the service counts it as possibly holding every card that it has.
+  - A station's true version is refused only while it's marked (told to wipe) or retired.
 - `/sync` confirms the version that was sent, saves the list that it planned, and replies with that
   batch's version and changes. No other route confirms a version.
 - A batch keeps to the station's limit, and adds no card that's blocked when it's sent. If the station
   might hold blocked cards, it begins by removing one, and adds nothing until it has removed them all.
-- Unless the store has refused its update, a station that's told of no changes really holds the top
-  of its ranking for the capacity that was last accepted, and nothing else.
+- A station that's told of no changes holds its top-ranked cards, up to the capacity that was last
+  accepted, and no others. The exception is when the store is full. The ranking itself is only tested.
 - A card's status is `withdrawn` exactly when it's blocked and no station might hold it.
-- A card stops counting as held only when its station confirms the latest batch, and that removes it,
-  when its station is marked and sends its code, or when that's retired. Nothing else drops or resets a
-  list, and apart from a retirement only its own station changes its cards or versions.
-- A withdrawn card stays withdrawn, even through `POST /restored`.
-- That call marks every station in service, and no card becomes withdrawn while any is marked. A marked
-  station's syncs change nothing until it sends its code with version 0. Only that or its retirement
-  ends its mark.
+- A station stops counting as holding a card in just three ways: it confirms its latest batch, which
+  removes the card; it's marked, and sends its wipe code; or it's retired.
+- Only a station's own requests, or its retirement, change its list's cards or versions.
+- No route makes a withdrawn card `blocked` or `active` again, not even `POST /restored`.
+- `POST /restored` marks every station in service, and no card becomes withdrawn while any is marked.
+  A marked station's syncs change nothing until it sends its code with version 0. Only that or its
+  retirement ends its mark.
 
 **Proved of changing limits**
 - Valid numbers are taken for any station in service, and for no other. They're saved as they were sent,
   and one that's left out stays.
 - Nothing else changes: not the station's cards, versions, token, visits or mark, no card's status, and
   no other station.
-- The call leaves a capacity pending just when it's lower, and the station is marked or might hold more
-  than that. A sync that gets a batch, even an empty one, puts it in force once those cards fit.
+- A new capacity is in force at once, unless it's lower and the station is marked or might hold more
+  cards than that. Then it's pending until a successful sync finds that the list fits it.
 
 **Proved of retiring and replacing**
-- No route undoes a retirement or moves its time, though a restore can lose one. A retired station never
-  counts as holding a card and is never marked, so it holds up no withdrawal. Its syncs and visits are
-  refused, and change nothing.
+- No route undoes a retirement or moves its time. A retired station never counts as holding a card and
+  is never marked, so it holds up no withdrawal. Its syncs and visits are refused, and change nothing.
 - Retiring a station withdraws at once each blocked card that waited only for it. Neither that nor a
   replacement withdraws a card that another station might hold.
 - A station is replaced at most once, by a new one with an empty list and version 0. That gets each of
@@ -189,30 +188,33 @@ These rules assume that:
   one stays. Deleting expired visits is only tested.
 
 **Proved of cards and charges**
-- If a card is blocked when its charge arrives, the issuer pays just when the charge is dated from
-  when it added the card until it blocked it. If the card isn't blocked yet, the issuer pays whatever
-  the date, and a later block doesn't change that. The network pays for an unknown card.
-- Every charge that any route saves has that payer and its card's issuer, and is never changed or
-  removed. Reporting one saves the card, time and amount that were sent, once, and shows what's saved.
+- Every saved charge has its card's issuer, and the payer that the table under "Who pays" gives.
+- No route changes or removes a charge, so a later block doesn't change who pays. Reporting a charge
+  saves the card, time and amount that were sent, once, and shows what's saved.
 - No route changes another issuer's card, removes a card or an account, or changes an account's role.
-  None undoes a block, backdates it or moves its time. An issuer is always allowed to block its own
-  card, and no block depends on an idempotency key.
+  None undoes a block, backdates it or moves its time.
+- An issuer is always allowed to block its own card by `POST /cards/:id/block`, whatever idempotency
+  keys it has used. That isn't so of replacing the card, and a refused replacement blocks nothing.
 
 **Proved of what an issuer can learn**
-- With the stations' lists and marks as they are, no reply or refusal under `/cards` depends on
-  another issuer's card or on any charge, except that an id is taken.
-- An issuer's list shows charges as they were saved. Its `next` only names the last one shown, and is
-  there only if more were found.
+- Replies and refusals under `/cards` tell an issuer nothing about any charge. About another issuer's
+  card, they tell only that its id is taken, and what follows from cards competing for places (below).
+- `GET /charges` shows an issuer its charges as they were saved. Its `next` only names the last one
+  shown, and is there only if more were found.
 
 **Where the proofs stop**
 - They trust the store, sign-in and the server's JSON, and that stations follow the steps above. Any
-  request can still be refused if the store can't save it.
-- They begin at a new station. For a restore, they assume the steps and assumptions above, that the
-  code is new, and that the version after a wipe is beyond every lost one. Those last two are only
-  tested. That no station holds a card which was withdrawn in the backup isn't a claim of its own.
-  It's argued from those above, and tested.
-- They're of the functions that the handlers call. Apart from `/sync`'s request and reply, that each
-  handler passes on its real caller and inputs, and sends the answer, is only tested.
+  request, even a block or a sync, can still be refused if memory or the disk is full.
+- **Restoring a backup loses everything since,** including blocks, withdrawals, retirements and charges.
+  So a withdrawn card can become active and be sent to stations again, and a resent charge can get
+  another payer.
+- The rules on a station's real list are proved of a model of a station and the service, starting from a
+  new station. The model was matched by hand to what's proved of the routes.
+- For a restore, the proofs assume the steps and assumptions under "After a restore from a backup".
+  Three more things are only tested: that each wipe code is new, that the version after a wipe is beyond
+  every lost one, and that no station holds a card which was withdrawn in the backup.
+- The proofs cover the functions behind the routes. That each route hands its function the real caller
+  and inputs, and sends back the answer, is only tested, except for `/sync`'s request and reply.
 - A charge's date is the station's word, and a block's time is the server's clock.
 - Cards compete for places, so an issuer can tell that others' cards pushed its own off a list, though
   not which. A station's own ids for charges may show how many it has had. Timing isn't covered: the
@@ -235,7 +237,8 @@ These rules assume that:
 - That retries, races, crashes and disk faults lose or double nothing.
 - That cards are still blocked and withdrawn, and stations retired, when memory is full, even while
   stations are marked, as long as the store's reserve lasts. The same code handles a full disk, but no
-  test reaches its reserve.
+  test reaches its reserve. **This can fail for a station with thousands of visitors,** whose syncs
+  then get 507 instead of its removals (see REVIEWS.md).
 - What `GET /stations/:id` shows.
 - That a sync with no news saves nothing, and that the same limits again don't rewrite the list.
 - The largest sizes. With 2,000 cards and 20,000 visits at one station, a sync took 20 to 50 ms, and
