@@ -1,11 +1,7 @@
 # Notes
 
 ## Open questions for the owner
-- Is it right that a lower capacity waits for the list to fit? A station may hold more cards than the
-  number that the operator sends, so putting that in force at once would break rule 1. The call gets
-  200 and batches work towards the number, but it shows as `pending_capacity`, beside the old
-  `capacity`, until the list is known to fit. Refusing the call would keep the rule too, but then a
-  full station's capacity could never be lowered.
+None.
 
 ## Rules that must always hold
 1. A station's list never exceeds its capacity, even partway through an update.
