@@ -3,6 +3,7 @@ import error
 import exec
 import json { Json }
 import settings
+import tasks
 import web
 
 pub data Account is Json { token: Text }
@@ -42,7 +43,16 @@ pub fn client(token: Text) -> web.Client {
 
 pub fn card(number: Int) -> Text { number.zero_pad(36) }
 
+// An id of the usual length, which is that of a 7-byte chip's number.
+pub fn short_card(number: Int) -> Text { number.hex(14).upper_ascii() }
+
 pub fn with_id(id: Str) -> Text { json.object().put("id", id).finish() }
+
+pub fn issuer_with_cards(operator: web.Client, cards: [Text]) -> web.Client {
+  issuer = client(operator.post_json<Account>("/issuers", with_id("laadpas")).token)
+  _ = tasks.map(cards, max_tasks: 16, id => issuer.post_json<Card>("/cards", with_id(id)))
+  issuer
+}
 
 // Has a marked station learn its code and send it. Returns its first batch.
 pub fn wipe(station: web.Client) -> Batch {
@@ -59,14 +69,29 @@ pub fn new_station(operator: web.Client, id: Str, capacity: Int, batch_limit: In
   Station { client: client(operator.post_json<Account>("/stations", body.finish()).token) }
 }
 
+pub fn Station.report(self, visits: [Visit]) -> Receipt {
+  @client.post_json<Receipt>("/visits", json.object().put("visits", visits).finish())
+}
+
 pub fn Station.welcome(self, first: Int, count: Int, at: Moment) {
-  visits = List.filled_by(count, i => Visit { card: card(first + i), at })
-  _ = @client.post_json<Receipt>("/visits", json.object().put("visits", visits).finish())
+  _ = @report(List.filled_by(count, i => Visit { card: card(first + i), at }))
+}
+
+// Reports as many visits as a station keeps, by these cards in turn. They're a minute apart, and go
+// back from `latest`.
+pub fn Station.become_busy(self, visitors: [Text], latest: Moment) {
+  visits =
+    List.filled_by(20_000, i => Visit { card: visitors[i % visitors.size], at: latest - 1m * i })
+  for report in visits.chunks(500) { _ = @report(report) }
+}
+
+pub fn Station.next_batch(self) -> Batch {
+  @client.post_json<Batch>("/sync", json.object().put("version", @version).finish())
 }
 
 // Returns whether there were any changes.
 pub fn Station.sync(edit self) -> Bool {
-  batch = @client.post_json<Batch>("/sync", json.object().put("version", @version).finish())
+  batch = @next_batch()
   @version = batch.version
   not batch.changes.is_empty()
 }
@@ -75,13 +100,14 @@ pub fn Station.catch_up(edit self) {
   while @sync() {}
 }
 
-// Reports visits until there's no room for more. It needs the first 500 cards.
-pub fn fill_memory(operator: web.Client) {
-  fillers = List.filled_by(100, i => new_station(operator, "filler-{i}", 1, 1))
+// Has new stations report visits by the first 500 of these cards, until there's no room for more.
+pub fn fill_memory(operator: web.Client, cards: [Text]) {
+  fillers = List.filled_by(500, i => new_station(operator, "filler-{i}", 1, 1))
   now = Clock.now()
   for filler in fillers {
     for report in 0..40 {
-      filler.welcome(0, 500, now - 1s * report) catch error.Error { code: "507", .. } { return }
+      visits = cards[..500].map(id => Visit { card: id, at: now - 1s * report })
+      _ = filler.report(visits) catch error.Error { code: "507", .. } { return }
     }
   }
 

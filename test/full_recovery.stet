@@ -2,7 +2,7 @@
 // retirement and two wipes.
 import json
 import ./built_server {
-  Account, Card, Marked, card, client, fill_memory, new_station, start, stop, wipe, with_id,
+  Card, Marked, card, client, fill_memory, issuer_with_cards, new_station, start, stop, wipe,
 }
 
 const capacity = 500
@@ -12,8 +12,8 @@ fn main() {
   operator_token = "the-operators-test-token"
   server = start(operator_token, memory: "128M")
   operator = client(operator_token)
-  issuer = client(operator.post_json<Account>("/issuers", with_id("laadpas")).token)
-  for i in 0..capacity { _ = issuer.post_json<Card>("/cards", with_id(card(i))) }
+  cards = List.filled_by(capacity, card)
+  issuer = issuer_with_cards(operator, cards)
 
   var stations = List.filled_by(3, i => new_station(operator, "station-{i}", capacity, capacity))
   for edit station in stations {
@@ -24,7 +24,7 @@ fn main() {
   // All but one are blocked before the restore.
   for i in 1..stolen_cards { _ = issuer.post_json<Card>("/cards/{card(i)}/block", "\{}") }
   _ = operator.post_json<Marked>("/restored", "\{}")
-  fill_memory(operator)
+  fill_memory(operator, cards)
   _ = issuer.post_json<Card>("/cards/{card(0)}/block", "\{}")
 
   for number, station in stations {

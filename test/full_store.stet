@@ -2,7 +2,7 @@
 // A scene can't do that, since its memory shortage leaves no reserve.
 import error
 import ./built_server {
-  Account, Card, Station, card, client, fill_memory, new_station, start, stop, with_id,
+  Card, Station, card, client, fill_memory, issuer_with_cards, new_station, start, stop,
 }
 
 const capacity = 300
@@ -29,8 +29,8 @@ fn main() {
   operator_token = "the-operators-test-token"
   server = start(operator_token, memory: "128M")
   operator = client(operator_token)
-  issuer = client(operator.post_json<Account>("/issuers", with_id("laadpas")).token)
-  for i in 0..2 * capacity { _ = issuer.post_json<Card>("/cards", with_id(card(i))) }
+  cards = List.filled_by(2 * capacity, card)
+  issuer = issuer_with_cards(operator, cards)
 
   var stations = List<Station>()
   for stage in Stage.all {
@@ -41,7 +41,7 @@ fn main() {
     }
   }
 
-  fill_memory(operator)
+  fill_memory(operator, cards)
 
   // The second round begins from whatever the first left in doubt.
   for (first, end) in [(0, 1), (1, stolen_cards)] {
