@@ -139,6 +139,9 @@ fn confirm_and_plan(
 
   claim state.lists.differs_only_at((old state).lists, station)
 
+  // With memory full, a request may use very little, so a removal can't depend on the visits.
+  claim before visits.ranking_at(_, _, _) { scope is :everything }
+
   // If the station might hold a blocked card, the batch begins by removing one.
   claim if succeeds and state.lists.row(station) is some(saved) {
     every card in saved.might_hold {

@@ -1,8 +1,9 @@
-// Fills the built server's memory while stations are marked, and then withdraws their cards by a
-// retirement and two wipes.
+// Fills the built server's memory while busy stations are marked, and then withdraws their cards by
+// a retirement and two wipes.
 import json
 import ./built_server {
-  Card, Marked, card, client, fill_memory, issuer_with_cards, new_station, start, stop, wipe,
+  Card, Marked, card, client, fill_memory, issuer_with_cards, new_station, short_card, start, stop,
+  wipe,
 }
 
 const capacity = 500
@@ -13,11 +14,13 @@ fn main() {
   server = start(operator_token, memory: "128M")
   operator = client(operator_token)
   cards = List.filled_by(capacity, card)
-  issuer = issuer_with_cards(operator, cards)
+  crowd = List.filled_by(20_000, short_card)
+  issuer = issuer_with_cards(operator, cards + crowd)
 
   var stations = List.filled_by(3, i => new_station(operator, "station-{i}", capacity, capacity))
   for edit station in stations {
     station.welcome(0, capacity, Clock.now())
+    station.become_busy(crowd, Clock.now() - 1h)
     station.catch_up()
   }
 

@@ -1,8 +1,9 @@
-// Fills the built server's memory, and then withdraws cards from lists in every stage of an update.
-// A scene can't do that, since its memory shortage leaves no reserve.
+// Fills the built server's memory, and then withdraws cards from lists in every stage of an update,
+// at quiet stations and at busy ones. A scene can't do that, since its memory shortage leaves no
+// reserve, and stops no request.
 import error
 import ./built_server {
-  Card, Station, card, client, fill_memory, issuer_with_cards, new_station, start, stop,
+  Card, Station, card, client, fill_memory, issuer_with_cards, new_station, short_card, start, stop,
 }
 
 const capacity = 300
@@ -30,14 +31,19 @@ fn main() {
   server = start(operator_token, memory: "128M")
   operator = client(operator_token)
   cards = List.filled_by(2 * capacity, card)
-  issuer = issuer_with_cards(operator, cards)
+  crowd = List.filled_by(20_000, short_card)
+  issuer = issuer_with_cards(operator, cards + crowd)
 
   var stations = List<Station>()
   for stage in Stage.all {
     for batch_limit in [1, 20, capacity] {
-      var station = new_station(operator, "{stage}-{batch_limit}", capacity, batch_limit)
-      reach(edit station, stage)
-      stations.push(station)
+      for visitors in [0, 100, crowd.size] {
+        id = "{stage}-{batch_limit}-{visitors}"
+        var station = new_station(operator, id, capacity, batch_limit)
+        reach(edit station, stage)
+        if visitors > 0 { station.become_busy(crowd[..visitors], Clock.now() - 2h) }
+        stations.push(station)
+      }
     }
   }
 
