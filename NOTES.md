@@ -24,6 +24,8 @@ None.
 13. Once its connection is good, a station ends up with the best cards for the capacity that was last
     accepted for it.
 14. Changing a station's limits changes no card's status, and no other station.
+15. With memory full, and while the reserve lasts, a station that might hold a blocked card is sent its
+    removal, however busy it has been.
 
 ## Other rules
 - A blocked card's cost passes to the network at the block, with no grace period. The station's clock
@@ -80,7 +82,7 @@ None.
   a replacement, get 429 once their caller has used 100,000 keys in a day. A card's replacement that's
   refused blocks nothing.
 - A full store still takes a retirement. A station's replacement may get 507.
-- If the store has no room for a sync, a station that might hold blocked cards is sent their removals
-  one at a time, and then no changes. A marked station's code is taken too. Any other station gets
-  507. Additions are sent again later.
+- If there's no room to plan or save a sync, a station that might hold blocked cards is sent their
+  removals one at a time, and then no changes. A marked station's code is taken too. Any other station
+  gets 507. Additions are sent again later.
 - A charge is taken however wrong the station's clock is, if its time is in the years 0 to 9999 UTC.

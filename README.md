@@ -236,9 +236,8 @@ These rules assume that:
 - Which role may call each route, and the limits on ids and sizes.
 - That retries, races, crashes and disk faults lose or double nothing.
 - That cards are still blocked and withdrawn, and stations retired, when memory is full, even while
-  stations are marked, as long as the store's reserve lasts. The same code handles a full disk, but no
-  test reaches its reserve. **This can fail for a station with thousands of visitors,** whose syncs
-  then get 507 instead of its removals (see REVIEWS.md).
+  stations are marked and however busy they've been, as long as the store's reserve lasts. The same code
+  handles a full disk, but no test reaches its reserve.
 - What `GET /stations/:id` shows.
 - That a sync with no news saves nothing, and that the same limits again don't rewrite the list.
 - The largest sizes. With 2,000 cards and 20,000 visits at one station, a sync took 20 to 50 ms, and

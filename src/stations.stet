@@ -1,6 +1,7 @@
 // The route by which a station confirms one batch and gets the next, and the operator's view of it.
 import error
 import json { Json }
+import tasks
 import server/http { Request, Response }
 import server/saved_state
 import server/verbs { Verbs }
@@ -48,14 +49,12 @@ fn sync(caller: AsStation, body: SyncRequest) -> SyncReply {
     any answer(_, _, _, _, _) returned reply { reply == result }
   }
 
-  // A station gets less than its whole update only once the store has refused that.
+  // A station gets less than its whole update only once there has been no room for that.
   claim before confirm_and_plan(_, _, _, _, scope) {
-    scope is :everything or saved_state.Database.change failed _
+    scope is :everything or answer_in_full failed error.Error { status: 507, .. }
   }
 
-  database.change(caller.user, (state, tx) => {
-    answer(edit state, tx.user_id, body, tx.now, :everything)
-  }) catch refusal {
+  answer_in_full(caller, body) catch refusal {
     if refusal.status != 507 { fail refusal }
 
     // The store is full, but blocked cards still have to come off the lists. Its reserve takes only
@@ -68,6 +67,20 @@ fn sync(caller: AsStation, body: SyncRequest) -> SyncReply {
       tx.allow_when_full()
       answer(edit state, tx.user_id, body, tx.now, :next_withdrawal)
     })
+  }
+}
+
+// When memory is short, the runtime stops a task that needs much of it, as ranking a busy station's
+// visits does. That would skip the caller's `catch`, so this has a task of its own.
+fn answer_in_full(caller: AsStation, body: SyncRequest) -> SyncReply {
+  tasks.isolated(() => database.change(caller.user, (state, tx) => {
+    answer(edit state, tx.user_id, body, tx.now, :everything)
+  })) catch tasks.StopReport(stop) {
+    fail match stop.reason {
+      :memory => error.new_with_cause(507, "a sync ran out of memory", :no_memory, code: "memory")
+      :panic | :cpu => error.outcome_unknown("a sync was stopped", :other, :app)
+      :canceled | :shutdown => error.outcome_unknown("a sync was cut short", :unknown, :app)
+    }
   }
 }
 
@@ -198,8 +211,8 @@ fn confirm_and_plan(
   }
 
   blocked = list.might_hold.filter(card => state.is_blocked(card))
-  batch = list.next_batch(visits.ranking_at(state, station, now), blocked, scope)
-    else Batch { version, changes: [] }
+  ranking = if scope is :everything { visits.ranking_at(state, station, now) } else { List<Text>() }
+  batch = list.next_batch(ranking, blocked, scope) else Batch { version, changes: [] }
   list.settle_capacity()
 
   // Most syncs bring no news, and `put` writes the whole list even if it's the same.
