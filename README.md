@@ -12,6 +12,10 @@ blocked cards out of those small lists first.
 It listens on `HOST:PORT` (127.0.0.1:8080), and keeps its data in the folder `DATA` (data/). In
 production, put it behind a TLS proxy, and set `HOSTS` to its names.
 
+`STET_MEMORY` limits its memory. Once three quarters of that is full, writes that add data get 507, but
+blocked cards are still taken off the lists. For that, 128M is enough with lists of 300 cards, however
+busy their stations are. **The largest lists, of 2,000 cards, need 256M.**
+
     call() { curl -s "127.0.0.1:8080$2" -H "authorization: Bearer $1" ${3:+--json "$3"}; echo; }
     token() { sed 's/.*"token":"\([^"]*\)".*/\1/'; }
     now() { date -u +%FT%TZ; }

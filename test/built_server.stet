@@ -73,16 +73,20 @@ pub fn Station.report(self, visits: [Visit]) -> Receipt {
   @client.post_json<Receipt>("/visits", json.object().put("visits", visits).finish())
 }
 
+fn Station.report_all(self, visits: [Visit]) {
+  for report in visits.chunks(500) { _ = @report(report) }
+}
+
 pub fn Station.welcome(self, first: Int, count: Int, at: Moment) {
-  _ = @report(List.filled_by(count, i => Visit { card: card(first + i), at }))
+  @report_all(List.filled_by(count, i => Visit { card: card(first + i), at }))
 }
 
 // Reports as many visits as a station keeps, by these cards in turn. They're a minute apart, and go
 // back from `latest`.
 pub fn Station.become_busy(self, visitors: [Text], latest: Moment) {
-  visits =
-    List.filled_by(20_000, i => Visit { card: visitors[i % visitors.size], at: latest - 1m * i })
-  for report in visits.chunks(500) { _ = @report(report) }
+  @report_all(List.filled_by(20_000, i => {
+    Visit { card: visitors[i % visitors.size], at: latest - 1m * i }
+  }))
 }
 
 pub fn Station.next_batch(self) -> Batch {

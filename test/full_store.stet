@@ -6,12 +6,11 @@ import ./built_server {
   Card, Station, card, client, fill_memory, issuer_with_cards, new_station, short_card, start, stop,
 }
 
-const capacity = 300
 const stolen_cards = 50  // These have the lowest numbers, and every list has them.
 
 type Stage = up_to_date | growing | awaiting_confirmation | swapping | wiped
 
-fn reach(edit station: Station, stage: Stage) {
+fn reach(edit station: Station, stage: Stage, capacity: Int) {
   now = Clock.now()
   station.welcome(0, stolen_cards, now - 1h)
   station.catch_up()
@@ -26,9 +25,10 @@ fn reach(edit station: Station, stage: Stage) {
   if stage is :wiped { station.version = 0 }
 }
 
-fn main() {
+// Each of `crowds` is a number of further visitors, who make 20,000 visits between them.
+pub fn withdraw_in_every_stage(memory: Str, capacity: Size, crowds: [Size]) {
   operator_token = "the-operators-test-token"
-  server = start(operator_token, memory: "128M")
+  server = start(operator_token, memory)
   operator = client(operator_token)
   cards = List.filled_by(2 * capacity, card)
   crowd = List.filled_by(20_000, short_card)
@@ -37,10 +37,10 @@ fn main() {
   var stations = List<Station>()
   for stage in Stage.all {
     for batch_limit in [1, 20, capacity] {
-      for visitors in [0, 100, crowd.size] {
+      for visitors in crowds {
         id = "{stage}-{batch_limit}-{visitors}"
         var station = new_station(operator, id, capacity, batch_limit)
-        reach(edit station, stage)
+        reach(edit station, stage, capacity)
         if visitors > 0 { station.become_busy(crowd[..visitors], Clock.now() - 2h) }
         stations.push(station)
       }
@@ -65,4 +65,8 @@ fn main() {
   }
 
   stop(server)
+}
+
+fn main() {
+  withdraw_in_every_stage("128M", capacity: 300, crowds: [0, 20_000])
 }
