@@ -1,4 +1,5 @@
-import server/scenarios
+import runtime
+import server/scenarios { TestClient, move_clock }
 import ./scene { charge, issuer_with_cards, new_station, sync_from, visit, with_server }
 import ./state { Card }
 
@@ -102,6 +103,54 @@ test "a report deletes a visit only once it has expired" {
   expect ranking_at(state, "delft", now + 1s - 1us) == ["A"]
   _ = record(edit state, "delft", [], now + 1s + 1us)
   expect state.visits.count_under("delft") == 0
+}
+
+// Reports `count` visits by A, a second apart and going back from `latest`. Returns how many of
+// them the service already had.
+fn count_repeated(station: TestClient, count: Size, latest: Moment) -> Int {
+  var repeated = 0
+  for i, cards in List.filled<Str>(count, "A").chunks(500).list() {
+    repeated += visit(station, cards, latest - 500s * i).int_at("repeated")
+  }
+
+  repeated
+}
+
+type Key = no_key | new_key | repeated_key | reused_key
+
+test "any report deletes just its station's expired visits, whatever the reply is" with scenarios {
+  set_time_limit(120s)
+  with_server(() => {
+    (expired, reported) = (each<Size>(1, 1_001), each<Size>(0, 500))
+    (key, is_full) = (each(Key.all), each(false, true))
+    _ = issuer_with_cards("laadpas", ["A"])
+    (delft, neighbor) = (new_station("delft"), new_station("delft-zuid"))
+    began = Clock.now()
+    (stale, aging) = (began - 24h * 90 + 1h, began - 24h * 89)
+    _ = (count_repeated(delft, expired, stale), count_repeated(delft, 1, aging))
+    _ = count_repeated(neighbor, 1, stale)
+
+    sender = if key is :no_key { delft } else { delft.with_header("idempotency-key", "key") }
+    cards = List.filled<Str>(reported, "A")
+    if key is :repeated_key { _ = visit(sender, cards, began) }
+    if key is :reused_key { _ = visit(sender, ["OTHER"], began) }
+
+    move_clock(2h)
+    runtime.simulate_memory_shortage(is_full)
+    status = visit(sender, cards, began).status()
+    expect status == match key {
+      :reused_key => 409
+      :repeated_key => 200
+      :no_key | :new_key => if is_full and reported > 0 { 507 } else { 200 }
+    }
+
+    // With the clock put back, a visit that wasn't deleted would count as repeated.
+    runtime.simulate_memory_shortage(false)
+    move_clock(-2h)
+    expect count_repeated(delft, expired, stale) == 0
+    expect count_repeated(delft, 1, aging) == 1 and count_repeated(neighbor, 1, stale) == 1
+    expect count_repeated(delft, reported, began) == if status == 200 { reported } else { 0 }
+  })
 }
 
 test "a report has up to 500 visits" with scenarios {
