@@ -53,9 +53,10 @@ None.
 - A charge isn't a visit. A station reports both.
 - A tie in the ranking goes to the later visitor, and then to the lower id of the original card.
 - A card leaves a list after 90 days with no visit, even if there's room for it.
-- A station's expired visits are deleted when it next reports any. It then keeps the 20,000 with the
-  latest `at`, and at equal times drops the lower card id first. The receipt counts before that, so a
-  dropped visit that's sent again is `recorded` again.
+- Any well-formed report from a station in service first deletes its visits that are 90 days old, even
+  if it's empty, repeats an `idempotency-key` or is then refused. One that gets 507 records nothing.
+- A station keeps the 20,000 visits with the latest `at`, and at equal times drops the lower card id
+  first. The receipt counts before that, so a dropped visit that's sent again is `recorded` again.
 - An unconfirmed batch is sent again under the same version while it's still right, except that a
   sync from version 0 always gets a new one. So versions may skip numbers.
 - If a station confirms a batch that has since been replaced, its changes may be sent again.

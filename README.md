@@ -63,6 +63,7 @@ A visit scores the time that's left of 90 days, so one today is worth three of 6
 gets the unblocked cards with the highest totals there.
 
 Only a station's latest 20,000 visits are kept, so one card's flood of visits can push out the others'.
+Its expired visits are deleted by its next report, even an empty one, and even when memory is full.
 
 ### What a station has to do
 1. Send `/sync` the version of the last batch that it applied in full. A new station has an empty
@@ -189,7 +190,9 @@ These rules assume that:
 **Proved of visits**
 - A report is never refused for the number of visits that its station has had, and leaves it at most
   20,000. Making room drops no more than it has to, none of another station's, and none while an older
-  one stays. Deleting expired visits is only tested.
+  one stays.
+- Deleting a station's expired visits takes none that's under 90 days old, and none of another station's.
+  That each report deletes them all, even with memory full, is only tested.
 
 **Proved of cards and charges**
 - Every saved charge has its card's issuer, and the payer that the table under "Who pays" gives.

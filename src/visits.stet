@@ -1,6 +1,7 @@
 // The visits that stations report, and the ranking that each station gets from its own.
 import json { Json }
 import server/http { Request, Response }
+import server/saved_state
 import server/verbs { Verbs }
 import ./access { AsStation }
 import ./ids { CardId }
@@ -13,6 +14,9 @@ const max_visits_per_station = 20_000
 // How far a station's clock may run ahead of ours.
 const clock_tolerance = 5m
 
+// With memory full, a request may use too little of it to delete all of a station's visits at once.
+const max_deleted_per_change = 500
+
 pub fn add_routes(edit router: http.Router<Text>) { router.write("POST /visits", report) }
 
 // Readers see all sorts of cards, so `card` needn't be a valid id.
@@ -24,9 +28,50 @@ data Receipt is Json { recorded: Int = 0, repeated: Int = 0, ignored: Int = 0 }
 fn report(caller: AsStation, request: Request, body: Report) -> Response {
   // `write` would answer a repeated idempotency key with a receipt from before the retirement.
   access.require_in_service(database.state(), caller.user.id)
+  delete_expired(caller)
   database.write(request, caller.user, (state, tx) => {
     http.json_of(200, record(edit state, tx.user_id, body.visits, tx.now))
   })
+}
+
+// This isn't part of the report's own change, which may be refused or skipped.
+fn delete_expired(caller: AsStation) {
+  claim before delete_some_expired(_, _, _) { saved_state.Tx.allow_when_full called }
+
+  var is_done = oldest_expired(database.state(), caller.user.id, Clock.now(), 1).is_empty()
+  while not is_done {
+    is_done = database.change(caller.user, (state, tx) => {
+      tx.allow_when_full()
+      delete_some_expired(edit state, tx.user_id, tx.now)
+    })
+  }
+}
+
+// Returns true once there are none left.
+fn delete_some_expired(edit state: State, station: Str, now: Moment) -> Bool {
+  claim fails == ((old state).retired.row(station) is not none)
+
+  // Only this station's visits go, and only once they're 90 days old.
+  claim every key: (Text, Moment, Text) {
+    if state.visits.row(key) != (old state).visits.row(key) {
+      key.0 == station and key.1 <= now - 24h * 90
+    }
+  }
+
+  access.require_in_service(state, station)
+  keys = oldest_expired(state, station, now, max_deleted_per_change)
+  for key in keys { state.visits.remove(key) }
+  keys.size < max_deleted_per_change
+}
+
+fn oldest_expired(
+  state: State,
+  station: Str,
+  now: Moment,
+  count: Int,
+) -> List<(Text, Moment, Text)> {
+  oldest = state.visits.all().under(station).limit(count).keys()
+  oldest.filter(((_, at, _)) => at <= now - ranking.window)
 }
 
 fn record(edit state: State, station: Str, visits: [ReportedVisit], now: Moment) -> Receipt {
@@ -39,8 +84,6 @@ fn record(edit state: State, station: Str, visits: [ReportedVisit], now: Moment)
 
   access.require_in_service(state, station)
   oldest = now - ranking.window
-  _ = state.visits.remove_range(:between(station, (station, oldest)))
-
   var receipt = Receipt {}
   for visit in visits {
     key = (station, visit.at, visit.card)

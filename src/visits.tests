@@ -45,7 +45,9 @@ test "a station at its quota gets room again as its own visits expire" {
   expect record(edit state, "delft", [ago("A", 1m + 1s)], now).recorded == 1
   expect state.visits.count_under("delft") == 20_000
 
-  expect record(edit state, "delft", [ago("A", 0s)], now + 24h * 90 - 1m).recorded == 1
+  later = now + 24h * 90 - 1m
+  while not delete_some_expired(edit state, "delft", later) {}
+  expect record(edit state, "delft", [ago("A", 0s)], later).recorded == 1
   expect state.visits.count_under("delft") == 1 and state.visits.count_under("breda") == 1
 }
 
@@ -99,9 +101,9 @@ test "a successor gets every kept visit, with its credit, and no other station's
 test "a report deletes a visit only once it has expired" {
   var state = with_cards()
   _ = record(edit state, "delft", [ago("A", 24h * 90 - 1s)], now)
-  _ = record(edit state, "delft", [], now + 1s - 1us)
+  expect delete_some_expired(edit state, "delft", now + 1s - 1us)
   expect ranking_at(state, "delft", now + 1s - 1us) == ["A"]
-  _ = record(edit state, "delft", [], now + 1s + 1us)
+  expect delete_some_expired(edit state, "delft", now + 1s + each(0us, 1us))
   expect state.visits.count_under("delft") == 0
 }
 
