@@ -1,9 +1,9 @@
 import tasks
-import server/scenarios { Reply, TestClient, move_clock }
+import server/scenarios { Reply, TestClient, kill, move_clock, start, wait }
 import ./cards
 import ./scene {
-  back_up, charge, issuer_with_cards, new_station, operator, station_holding, sync_from, sync_wiped,
-  visit, with_server,
+  back_up, block_time, charge, dated, issuer_with_cards, new_station, operator, station_holding,
+  sync_from, sync_wiped, visit, with_server,
 }
 
 with scenarios
@@ -176,5 +176,35 @@ test "whatever fails as a wipe races its repeat and a block, the withdrawal wait
       expect issuer.get("/cards/A/stations").json_at("stations") == `["delft"]`
       expect operator().get("/stations/delft").json_at("must_wipe") == "false"
     }
+  })
+}
+
+test "after a restore, a resent block keeps its time, and resent charges their payers" {
+  with_server(() => {
+    issuer = issuer_with_cards("i", ["A", "B"])
+    s = new_station("s")
+    _ = visit(s, ["A", "A", "B"])
+    _ = (sync_from(s, 0), sync_from(s, 1))
+    backup = back_up()
+    wait(1s)
+    began = Clock.now()
+    expect charge(s, "1", "A", began).text_at("payer") == "issuer"
+    wait(1s)
+    blocked_at = block_time(issuer.post("/cards/A/block", ""))
+    expect charge(s, "2", "A", blocked_at).text_at("payer") == "network"
+
+    backup.restore()
+    _ = call_restored()
+    kill()
+    start([])
+    resent = issuer.post("/cards/A/block", dated(blocked_at))
+    expect resent.status() == 200 and resent.text_at("status") == "blocked"
+    expect issuer.post("/cards/A/replace", `{"id":"A2"}`).status() == 201
+    expect wipe(s).json_at("changes") == `[{"add":"A2"},{"add":"B"}]`
+
+    (first, second) = (charge(s, "1", "A", began), charge(s, "2", "A", blocked_at))
+    expect first.text_at("payer") == "issuer" and first.text_at("reason") == "before_block"
+    expect second.text_at("payer") == "network" and second.text_at("reason") == "after_block"
+    expect block_time(resent) == blocked_at and block_time(issuer.get("/cards/A")) == blocked_at
   })
 }

@@ -60,6 +60,11 @@ pub fn station_holding(id: Str, cards: [Str]) -> TestClient {
   station
 }
 
+pub fn block_time(card: Reply) -> Moment { json.decode<Moment>(card.json_at("blocked_at")) }
+
+// The body of a block that's resent after a restore.
+pub fn dated(blocked_at: Moment) -> Text { json.object().put("blocked_at", blocked_at).finish() }
+
 data Listed { id: Text }
 data Listing is json.Json { stations: List<Listed> }
 
