@@ -7,8 +7,8 @@ import server/scenarios {
   Reply, TestClient, as_user, count_writes_containing, day, kill, start, wait,
 }
 import ./scene {
-  back_up, charge, issuer_with_cards, new_station, operator, report_of, station_holding, sync_from,
-  sync_wiped, visit, with_server,
+  back_up, block_time, charge, dated, issuer_with_cards, new_station, operator, report_of,
+  station_holding, sync_from, sync_wiped, visit, with_server,
 }
 
 with scenarios
@@ -134,6 +134,30 @@ fn send_and_keep(write: Write, edit since_backup: List<Write>) {
   since_backup.push(write)
 }
 
+// The block that an issuer resends for a card that it has blocked or replaced.
+fn dated_block(issuer: TestClient, card: Str) -> Write {
+  body = dated(block_time(issuer.get("/cards/{card}")))
+  Write { client: issuer, path: "/cards/{card}/block", body }
+}
+
+data Charge { town: Town, card: Text, started_at: Moment, payer: Text }
+
+// Returns the payer that the server gives it.
+fn Charge.report(self, stations: [Station]) -> Text {
+  id = "{@started_at.micros()}"
+  charge(stations[Int(@town)].client, id, @card, @started_at).text_at("payer")
+}
+
+fn charge_all(cards: [Text], blocked: Set<Text>, stations: [Station], town: Town) -> List<Charge> {
+  blocked.union(Set.of(cards)).keys().map(card => {
+    payer = if blocked.has(card) { "network" } else { "issuer" }
+    made = Charge { town, card, started_at: Clock.now(), payer }
+    wait(1s)
+    expect made.report(stations) == payer
+    made
+  })
+}
+
 data Station {
   client: TestClient,
   capacity: Int,  // the last that was accepted for it
@@ -161,6 +185,7 @@ type Connection = good | reply_lost | cut_after_one_change
 
 type Event =
   | visits(Driver, Town)
+  | every_card_charges(Town)
   | loses_card(Driver)
   | gets_new_card(Driver)
   | syncs(Town, Connection)
@@ -347,6 +372,7 @@ test "stations on bad connections keep the rules, and end up with the best cards
     ]
 
     var backup = back_up(), withdrawn_in_backup = Set<Text>(), since_backup = List<Write>()
+    var cards_in_backup = Set.of(cards), charges_since_backup = List<Charge>()
     for edit station in stations {
       for driver in Driver.all { station.welcome(driver, cards[Int(driver)], blocked) }
 
@@ -356,16 +382,20 @@ test "stations on bad connections keep the rules, and end up with the best cards
     for event in events {
       match event {
         :visits(driver, town) => stations[Int(town)].welcome(driver, cards[Int(driver)], blocked)
+        :every_card_charges(town) =>
+          charges_since_backup.append(charge_all(cards, blocked, stations, town))
         :loses_card(driver) => {
-          path = "/cards/{cards[Int(driver)]}/block"
-          send_and_keep(Write { client: issuer, path }, edit since_backup)
+          expect issuer.post("/cards/{cards[Int(driver)]}/block", "").status() == 200
+          since_backup.push(dated_block(issuer, cards[Int(driver)]))
           blocked.add(cards[Int(driver)])
         }
         :gets_new_card(driver) => {
           edit card = cards[Int(driver)]
           body = json.object().put("id", "{card}1").finish()
           path = "/cards/{card}/replace"
-          send_and_keep(Write { client: issuer, path, body, status: 201 }, edit since_backup)
+          replacement = Write { client: issuer, path, body, status: 201 }
+          _ = replacement.send()
+          since_backup.extend([dated_block(issuer, card), replacement])
           blocked.add(card)
           card.add("1")
         }
@@ -391,6 +421,8 @@ test "stations on bad connections keep the rules, and end up with the best cards
           backup = back_up()
           withdrawn_in_backup = withdrawn
           since_backup.clear()
+          cards_in_backup = blocked.union(Set.of(cards))
+          charges_since_backup.clear()
           for edit station in stations {
             station.reports_since_backup.clear()
             station.retirements_since_backup.clear()
@@ -398,9 +430,12 @@ test "stations on bad connections keep the rules, and end up with the best cards
           }
         }
         :is_restored => {
+          charges_since_backup.append(charge_all(cards, blocked, stations, :delft))
           backup.restore()
           for edit station in stations { station.repeat_retirements() }
           _ = operator().post("/restored", "")
+
+          // Stations are kept out until the issuer is done.
           for write in since_backup { _ = write.send() }
           withdrawn = withdrawn_in_backup
           for edit station in stations {
@@ -408,6 +443,14 @@ test "stations on bad connections keep the rules, and end up with the best cards
             station.resend_reports()
             station.is_marked = not station.is_retired
             station.code = none
+          }
+
+          // A card that was itself lost now seems to be newer than its charges.
+          for lost in charges_since_backup {
+            payer = lost.report(stations)
+            if cards_in_backup.has(lost.card) or lost.payer == "network" {
+              expect payer == lost.payer
+            }
           }
         }
       }
