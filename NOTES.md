@@ -1,7 +1,9 @@
 # Notes
 
 ## Open questions for the owner
-None.
+- Should a block be taken even if its body is over 128 KiB? The server refuses any such request with
+  413 before a route sees it, as it always has. I took rule 16 to be about what a body holds, since
+  with no limit, one caller could fill memory.
 
 ## Rules that must always hold
 1. A station's list never exceeds its capacity, even partway through an update.
@@ -26,6 +28,8 @@ None.
 14. Changing a station's limits changes no card's status, and no other station.
 15. With memory full, and while the reserve lasts, a station that might hold a blocked card is sent its
     removal, however busy it has been.
+16. A block is backdated only while some station is marked, and none has wiped since the latest
+    `POST /restored`. None is ever moved, or refused for its body.
 
 ## Other rules
 - A blocked card's cost passes to the network at the block, with no grace period. The station's clock
@@ -46,6 +50,10 @@ None.
 - A card's id has 1 to 36 capital letters, digits or hyphens. It's unique across issuers and is never
   used again, so an issuer can learn that an id is taken. Otherwise another issuer's card is a 404.
 - Blocking a card again changes nothing. A card can be replaced once, whether or not it's blocked.
+- A block's body is read as JSON whatever its content type, and its other fields are skipped.
+- Retiring a marked station isn't a wipe, so blocks are still backdated while another is marked.
+- If the latest `POST /restored` was made by a version without dated blocks, none is backdated until
+  it's called again.
 - A visit is ignored if its card is unknown or was blocked by then, if it's 90 days old, or if it's
   over 5 minutes in the future. The same card, station and time count once.
 - A visit whose `card` is text, but no valid id, is ignored too. Anything else that's malformed gets

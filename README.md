@@ -49,7 +49,7 @@ set to the last `received_at`. That repeats the last charge, and misses none.
 | operator | `POST /stations/:id/replace` | as for `POST /stations` | Retires it, and adds a station that inherits its visits |
 | operator | `POST /restored` | | Marks every station in service as having to wipe, and says how many `stations` that is |
 | issuer | `POST /cards` | `id` | Adds a card |
-| issuer | `POST /cards/:id/block` | | Blocks it for good |
+| issuer | `POST /cards/:id/block` | none, or after a restore `blocked_at` | Blocks it for good |
 | issuer | `POST /cards/:id/replace` | the new `id` | Blocks it, and adds a card that inherits its visits |
 | issuer, operator | `GET /cards/:id` | | Shows whether it's `active`, `blocked` or `withdrawn` everywhere |
 | issuer, operator | `GET /cards/:id/stations` | | Lists the stations that might hold it |
@@ -127,8 +127,21 @@ Until a marked station sends its code, it counts as possibly holding every card,
 were already withdrawn at the call. So no card becomes withdrawn until every marked station has wiped
 or been retired.
 
-A card whose block was lost is active until that's resent. Resent cards and blocks get the time of
-the resending, so a resent charge may get another payer than it first did.
+**A card whose block was lost is active until that's resent.** The issuer resends it with the body
+`{"blocked_at": time}`, the time that the lost block showed, so that it doesn't pay for resent charges
+from then on. For a lost replacement, it sends that dated block first. The time becomes the card's
+`blocked_at` only if all of these hold:
+- The card isn't blocked yet.
+- Some station is marked, and none has wiped since the latest `POST /restored`.
+- The time is neither before the card was added nor after now.
+
+Otherwise the body is ignored, even if it can't be read, and a new block gets the time of the call. The
+reply shows which time the card has. Saved charges keep their payer. There are limits to this:
+- The issuer's word is taken for that time.
+- A block that's resent too late, or a card that was itself lost, gets the time of the resending. Either
+  can still change a resent charge's payer.
+- Resent charges get a new `received_at`, so they look new to a reader that follows `since`. It has to
+  compare `station` and `id`, or it will bill them twice.
 
 These rules assume that:
 - A station sends a code only after it has wiped, and never uses the reply to an earlier request.
@@ -199,7 +212,10 @@ These rules assume that:
 - No route changes or removes a charge, so a later block doesn't change who pays. Reporting a charge
   saves the card, time and amount that were sent, once, and shows what's saved.
 - No route changes another issuer's card, removes a card or an account, or changes an account's role.
-  None undoes a block, backdates it or moves its time.
+  None undoes a block or moves its time.
+- A new block gets the issuer's time if the conditions under "After a restore from a backup" hold, and
+  no route backdates one otherwise. That stretch begins only as every station in service is marked, and
+  any wipe ends it. That nothing else ends it early, and reading the time from the body, are only tested.
 - An issuer is always allowed to block its own card by `POST /cards/:id/block`, whatever idempotency
   keys it has used. That isn't so of replacing the card, and a refused replacement blocks nothing.
 
@@ -241,6 +257,7 @@ These rules assume that:
 - What `GET /stations` shows, which stations its filter finds, and that its pages are full.
 - That a station's replacement happens whole or not at all. It's one change to the store.
 - Which role may call each route, and the limits on ids and sizes.
+- That a block isn't refused for what its body holds.
 - That retries, races, crashes and disk faults lose or double nothing.
 - That cards are still blocked and withdrawn, and stations retired, when memory is full, even while
   stations are marked and however busy they've been, as long as the store's reserve lasts. The same code

@@ -118,18 +118,34 @@ pub fn add_card(edit state: State, issuer: Str, id: Str, now: Moment) -> CardVie
   view(state, id, card)
 }
 
-fn block(caller: AsIssuer, id: Str) -> CardView {
+// A block that a restore lost, as its issuer resends it.
+data LostBlock is Json { blocked_at: Moment }
+
+// A block is never refused for its body, so the route leaves that to be read here.
+fn time_in(body: http.Body) -> Moment? fails nothing {
+  json.try_decode<LostBlock>(try body.bytes.utf8())?.blocked_at
+}
+
+fn block(caller: AsIssuer, id: Str, body: http.Body) -> CardView {
   // `write` refuses a caller that has used its day's idempotency keys. A block is safe to repeat
   // without one.
   claim never uses saved_state.Database.write
 
+  stated_time = time_in(body)
   database.change(caller.user, (state, tx) => {
     tx.allow_when_full()
-    block_card(edit state, tx.user_id, id, tx.now)
+    block_card(edit state, tx.user_id, id, stated_time, tx.now)
   })
 }
 
-pub fn block_card(edit state: State, issuer: Str, id: Str, now: Moment) -> CardView {
+// `stated_time` is when the issuer says that it first blocked the card.
+pub fn block_card(
+  edit state: State,
+  issuer: Str,
+  id: Str,
+  stated_time: Moment?,
+  now: Moment,
+) -> CardView {
   claim succeeds == ((old state).cards.row(id) is some(known) and known.issuer == issuer)
   claim if succeeds {
     state.cards.row(id)?.blocked_at is not none and result.status != :active
@@ -138,9 +154,25 @@ pub fn block_card(edit state: State, issuer: Str, id: Str, now: Moment) -> CardV
   claim if succeeds { (result.status == :withdrawn) == state.is_withdrawn(id) }
   claim state.cards.differs_only_at((old state).cards, id)
 
+  // The issuer's time is taken just when a restore may have lost a block at that time.
+  claim if succeeds and (old state).cards.row(id) is some(known) and known.blocked_at is none {
+    is_in_time = (old state).marks.contents().size() > 0 and (old state).awaits_first_wipe
+    result.blocked_at == state.cards.row(id)?.blocked_at
+      and result.blocked_at
+        == if is_in_time and stated_time is some(at) and known.added_at <= at <= now {
+          stated_time
+        } else {
+          some(now)
+        }
+  }
+
   var card = access.card(state, issuer, id)
   if card.blocked_at is none {
-    card.block(now)
+    card.block(match stated_time {
+      some(at) if state.takes_lost_blocks() and card.added_at <= at <= now => at
+      else => now
+    })
+
     state.cards.put(id, card)
     state.hold_up(id)
   }

@@ -23,6 +23,20 @@ test "a block is final, and blocking again doesn't move its time" {
   })
 }
 
+test "a block is never refused for its body" (text: Text, body_type: scenarios.BodyType) {
+  with_server(() => {
+    issuer = issuer_with_cards("laadpas", ["0", "1", "2"])
+    bodies: List<Text> = [
+      text,
+      "\{\"blocked_at\":{text}}",
+      json.object().put("blocked_at", text).finish(),
+    ]
+    for card, body in bodies {
+      expect issuer.post("/cards/{card}/block", body, body_type).text_at("status") == "withdrawn"
+    }
+  })
+}
+
 test "a card is replaced once, by a new one, and that blocks it" {
   with_server(() => {
     issuer = issuer_with_cards("laadpas", ["A", "B"])

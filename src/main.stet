@@ -44,7 +44,7 @@ claim never uses local_list.LocalList.set_limits except [limits.change]
 
 // A block and a removal may use the store's reserve, so that a full store doesn't keep a card
 // alive.
-claim before cards.block_card(_, _, _, _) inside cards.block {
+claim before cards.block_card(_, _, _, _, _) inside cards.block {
   saved_state.Tx.allow_when_full called
 }
 

@@ -10,7 +10,7 @@ pub type Call =
   | show(Text)
   | list_stations(Text, paging.Wanted)
   | add(Text)
-  | block(Text)
+  | block(Text, stated_time: Moment?)
   | replace(id: Text, new_id: Text)
 
 type Outcome = card(CardView) | stations(Stations) | refused(error.Error)
@@ -20,7 +20,7 @@ fn reply_to(edit state: State, issuer: Str, call: Call, now: Moment) -> Outcome 
     :show(id) => :card(cards.show_card(state, issuer, id))
     :list_stations(id, wanted) => :stations(cards.holders(state, issuer, id, wanted))
     :add(id) => :card(cards.add_card(edit state, issuer, id, now))
-    :block(id) => :card(cards.block_card(edit state, issuer, id, now))
+    :block(id, stated_time) => :card(cards.block_card(edit state, issuer, id, stated_time, now))
     :replace(id, new_id) => :card(cards.replace_card(edit state, issuer, id, new_id, now))
   }
 }

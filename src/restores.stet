@@ -29,7 +29,10 @@ fn mark_every_station(edit state: State, code: Str) -> Marked {
     }
   }
 
+  claim state.awaits_first_wipe
+
   if not state.is_recovering() { state.recovery += 1 }
+  state.awaits_first_wipe = true
   stations = state.lists.keys_in(:all).filter(station => not state.retired.has(station))
   for station in stations { state.marks.put(station, code) }
 
@@ -44,6 +47,7 @@ pub fn lift_mark(edit state: State, station: Str, now: Moment) {
     and if now.micros() < 1 << 52 { list.confirmed_version >= now.micros() }
 
   end_mark(edit state, station)
+  state.awaits_first_wipe = false
   known = state.list_of(station)
   state.lists.put(station, known.emptied(version_after_wipe(known.last_sent_version, now)))
 }

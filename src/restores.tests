@@ -208,3 +208,100 @@ test "after a restore, a resent block keeps its time, and resent charges their p
     expect block_time(resent) == blocked_at and block_time(issuer.get("/cards/A")) == blocked_at
   })
 }
+
+fn blocks_at_time_of_call(issuer: TestClient, card: Str, body: Str) -> Bool {
+  called = Clock.now()
+  reply = issuer.post("/cards/{card}/block", body)
+  reply.status() == 200 and called - 1ms < block_time(reply) <= Clock.now()
+}
+
+test "a block is backdated only to a time that it could have had, and only until the first wipe" {
+  with_server(() => {
+    began = Clock.now()
+    issuer = issuer_with_cards("i", ["A", "B", "C", "D", "E", "F", "G"])
+    (s, _) = (new_station("s"), new_station("t"))
+    past = Clock.now()
+    wait(1s)
+    expect blocks_at_time_of_call(issuer, "A", dated(past))
+    first = block_time(issuer.get("/cards/A"))
+
+    _ = call_restored()
+    expect block_time(issuer.post("/cards/A/block", dated(past))) == first
+    expect blocks_at_time_of_call(issuer, "B", dated(Clock.now() + 1h))
+    expect blocks_at_time_of_call(issuer, "C", dated(began - 1h))
+    expect blocks_at_time_of_call(issuer, "D", `{"blocked_at":"x"}`)
+    expect blocks_at_time_of_call(issuer, "E", "oops")
+    code = code_of(s)
+    expect block_time(issuer.post("/cards/F/block", dated(past))) == past
+    _ = sync_wiped(s, code)
+    expect operator().get("/stations/t").json_at("must_wipe") == "true"
+    expect blocks_at_time_of_call(issuer, "G", dated(past))
+  })
+}
+
+type Town = delft | gouda
+type Event = is_restored | wipes(Town) | repeats_old_code(Town) | is_retired(Town) | server_restarts
+type Events = List<Event> where it.size <= 10
+
+test "in any history, blocks are backdated just while stations are marked and none has wiped" (
+  events: Events,
+) {
+  with_server(() => {
+    issuer = issuer_with_cards("laadpas", [])
+    stations = Town.all.map(town => new_station(town.name))
+    var in_service = Set.of(Town.all), is_open = false, codes: List<Text> = ["old", "old"]
+    for number, event in events {
+      match event {
+        :is_restored => is_open = call_restored() > 0
+        :wipes(town) => if sync_from(stations[Int(town)], 0).status() == 409 {
+          codes[Int(town)] = code_of(stations[Int(town)])
+          expect wipe(stations[Int(town)]).status() == 200
+          is_open = false
+        }
+        :repeats_old_code(town) => _ = sync_wiped(stations[Int(town)], codes[Int(town)])
+        :is_retired(town) => {
+          _ = operator().post("/stations/{town}/retire", "")
+          in_service.swap_remove(town)
+          if in_service.is_empty() { is_open = false }
+        }
+        :server_restarts => {
+          kill()
+          start([])
+        }
+      }
+
+      _ = issuer.post("/cards", json.object().put("id", "{number}").finish())
+      past = Clock.now()
+      wait(1s)
+      expect (block_time(issuer.post("/cards/{number}/block", dated(past))) == past) == is_open
+    }
+  })
+}
+
+test "a backdated block leaves a saved charge's payer as it was" {
+  with_server(() => {
+    (issuer, delft) = (issuer_with_cards("laadpas", ["A"]), new_station("delft"))
+    _ = call_restored()
+    past = Clock.now()
+    wait(1s)
+    saved = charge(delft, "1", "A", past)
+    expect block_time(issuer.post("/cards/A/block", dated(past))) == past
+    expect saved.text_at("payer") == "issuer" and charge(delft, "1", "A", past).body == saved.body
+  })
+}
+
+test "a dated block that races the first wipe is backdated just if it kept the card off the list" {
+  with_server(() => {
+    issuer = issuer_with_cards("laadpas", ["A"])
+    delft = station_holding("delft", ["A"])
+    past = Clock.now()
+    wait(1s)
+    _ = call_restored()
+    code = code_of(delft)
+    replies = simulate(only: [], () => tasks.map_index(2, i => {
+      if i == 0 { issuer.post("/cards/A/block", dated(past)) } else { sync_wiped(delft, code) }
+    }))
+
+    expect (block_time(replies[0]) == past) == (replies[1].json_at("changes") == "[]")
+  })
+}

@@ -31,8 +31,8 @@ pub data Card {
 }
 
 // The time of the first block stands, since it decides who pays.
-pub fn Card.block(edit self, now: Moment) {
-  if @blocked_at is none { @blocked_at = now }
+pub fn Card.block(edit self, at: Moment) {
+  if @blocked_at is none { @blocked_at = at }
 }
 
 pub fn Card.was_blocked_by(self, time: Moment) -> Bool {
@@ -118,6 +118,9 @@ pub type State {
 
   // The stations that are out of service for good. Each keeps its account, and an empty list.
   pub retired: store.Table<Text, Retirement> = store.Table(),
+
+  // `POST /restored` has been called, and no station has wiped since its latest call.
+  pub awaits_first_wipe: Bool = false,
 }
 
 pub State is store.Tables
@@ -133,6 +136,10 @@ pub fn State.is_blocked(self, card: Str) -> Bool {
 }
 
 pub fn State.is_recovering(self) -> Bool { @marks.size() > 0 }
+
+// Issuers resend their lost blocks before stations are let back in, so a wipe shows that they're
+// done.
+pub fn State.takes_lost_blocks(self) -> Bool { @is_recovering() and @awaits_first_wipe }
 
 // Keeps a blocked card from counting as withdrawn while any station is marked.
 pub fn State.hold_up(edit self, card: Str) {
@@ -175,8 +182,18 @@ pub State is saved_state.Stored {
 
   fn rules(before: State, after: State, edit tx: Tx) {
     // A new table won't compile until it's listed here.
-    State { accounts, cards, lists, visits: _, charges, marks, recovery: _, held_up: _, retired } =
-      after
+    State {
+      accounts,
+      cards,
+      lists,
+      visits: _,
+      charges,
+      marks,
+      recovery: _,
+      held_up: _,
+      retired,
+      awaits_first_wipe,
+    } = after
 
     by_operator = accounts.all_changes(before.accounts, (_, _, _) => tx.role == Role.operator.rank)
     tx.guard_rule("only the operator changes accounts", by_operator)
@@ -201,8 +218,9 @@ pub State is saved_state.Stored {
     kept_blocks = tx.keeps_rule("a block is final", blocks_stand)
     proved require kept_blocks
 
+    may_backdate = before.marks.size() > 0 and before.awaits_first_wipe
     histories_true = cards.all_changes(before.cards, (_, was, card) => {
-      card is some(saved) and is_true_history(was, saved, tx.now)
+      card is some(saved) and is_true_history(was, saved, tx.now, may_backdate)
     })
 
     kept_histories = tx.keeps_rule("a card stays, and its history is true", histories_true)
@@ -305,6 +323,13 @@ pub State is saved_state.Stored {
     kept_wiped = tx.keeps_rule("a mark is lifted only as its list starts afresh", wiped)
     proved require kept_wiped
 
+    wipes_noted = marks.all_changes(before.marks, (station, _, code) => {
+      code is not none or retired.has(station) or not awaits_first_wipe
+    })
+
+    kept_noted = tx.keeps_rule("a wipe ends the backdating of blocks", wipes_noted)
+    proved require kept_noted
+
     none_return = lists.all_changes(before.lists, (_, was, saved) => {
       list = saved else return true
       list.might_hold.all(card => {
@@ -346,11 +371,18 @@ pub State is saved_state.Stored {
     kept_settled = tx.keeps_rule("a charge's payer follows from its card", settled)
     proved require kept_settled
 
-    // These are about every card, so they aren't tested at run time.
+    // These are about every card or station, so they aren't tested at run time.
     if not tx.skips_proof {
       proved require if before.is_valid() { after.is_valid() }
       proved require every card: Text {
         if before.is_valid() and before.is_withdrawn(card) { after.is_withdrawn(card) }
+      }
+
+      // Backdating begins only as every station in service is marked.
+      proved require every station: Text {
+        if awaits_first_wipe and not before.awaits_first_wipe and lists.row(station) is not none {
+          marks.row(station) is not none or retired.row(station) is not none
+        }
       }
 
       // No card becomes withdrawn while any station is marked.

@@ -112,6 +112,29 @@ test "a card stays, and its history is true" {
     == "a card stays, and its history is true"
 }
 
+test "a block is backdated only before the first wipe, and within its card's life" {
+  (is_marked, awaits_first_wipe) = (each(true, false), each(true, false))
+  (age, is_possible) = each((-1us, false), (1us, true), (24h, true), (24h + 1us, false))
+  var before = State { ..example(), awaits_first_wipe }
+  if is_marked { before.marks.insert("delft", "code") }
+  blocked = Card { ..card_of("laadpas", "A"), blocked_at: start - age }
+  broken = broken_from(before, "laadpas", :issuer, state => state.cards.put("A", blocked))
+  expect (broken is none) == (is_marked and awaits_first_wipe and is_possible)
+}
+
+test "a wipe ends the backdating of blocks" {
+  var marked = State { ..example(), awaits_first_wipe: true }
+  marked.marks.insert("delft", "code")
+  goes_on = each(true, false)
+  broken = broken_from(marked, "delft", :station, state => {
+    state.marks.remove("delft")
+    state.lists.put("delft", state.list_of("delft").emptied(2))
+    state.awaits_first_wipe = goes_on
+  })
+
+  expect broken == if goes_on { some("a wipe ends the backdating of blocks") } else { none }
+}
+
 // Returns the first rule that delft breaks by changing its list in this way.
 fn broken_by_delft(make_edit: fn(edit LocalList)) -> Text? {
   broken_rule("delft", :station, state => {

@@ -2,9 +2,14 @@
 // since a mistake in one would then be in the rule too.
 part of state
 
-// A card's times decide who pays, so each is that of the change which set it.
-fn is_true_history(was: Card?, card: Card, now: Moment) -> Bool {
-  if card.blocked_at != was?.blocked_at and card.blocked_at != some(now) { return false }
+// A card's times decide who pays, so each is that of the change which set it. The exception is
+// a block that a restore lost.
+fn is_true_history(was: Card?, card: Card, now: Moment, may_backdate: Bool) -> Bool {
+  if card.blocked_at != was?.blocked_at {
+    at = card.blocked_at else return false
+    if at != now and not (may_backdate and card.added_at <= at <= now) { return false }
+  }
+
   if card.replaced_by is not none and card.blocked_at is none { return false }
   earlier = was else return card.added_at == now
   card.added_at == earlier.added_at
