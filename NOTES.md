@@ -30,6 +30,8 @@
     removal, however busy it has been.
 16. A block is backdated only while some station is marked, and none has wiped since the latest
     `POST /restored`. None is ever moved, or refused for its body.
+17. After a restore by README.md's steps, a card whose block was resent in time is never added to a
+    list, and its issuer pays for no resent charge dated at or after that block.
 
 ## Other rules
 - A blocked card's cost passes to the network at the block, with no grace period. The station's clock

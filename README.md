@@ -110,7 +110,8 @@ the reply is lost, get the new station's token from `POST /accounts/:id/token`.
 ### After a restore from a backup
 The service has forgotten what it sent since the backup, so every station in service has to start
 again. The operator's steps are:
-1. Keep all other callers out, from before the restored server starts until step 5 is done.
+1. Keep all other callers out, from before the restored server starts. Issuers come back in step 6,
+   and stations only in step 7.
 2. Add the issuers and stations that were lost, each station with the capacity and batch limit that
    it was first given. Leave out those that came as replacements.
 3. Repeat the lost retirements and replacements of stations, in their order. Then replace again any
@@ -118,10 +119,13 @@ again. The operator's steps are:
 4. Call `POST /restored`, which has to get 200. It's safe to call again, but each call marks
    every station with a new code, and no earlier code works. If it gets 507, the store is full, so
    give it more disk or memory (`STET_MEMORY`) and call again.
-5. Repeat the lost changes of limits for stations in service, all of them and in their order. Then let
-   the others back in. Before step 4, a lower capacity would be judged by the backup's stale list.
-6. Have issuers resend their lost cards, replacements and blocks, and then stations their visits and
-   charges.
+5. Repeat the lost changes of limits for stations in service, all of them and in their order. Before
+   step 4, a lower capacity would be judged by the backup's stale list.
+6. Let the issuers in, and have them resend their lost cards, blocks and replacements, in their order.
+   Each block carries its time (below). **Keep the stations out until every issuer is done.** A station
+   that gets in sooner may be sent a stolen card, its charges by that card go to the issuer for good,
+   and its wipe ends the dating of blocks for all issuers.
+7. Let the stations in, and have them resend their lost visits and charges.
 
 Until a marked station sends its code, it counts as possibly holding every card, except those that
 were already withdrawn at the call. So no card becomes withdrawn until every marked station has wiped
@@ -229,8 +233,8 @@ These rules assume that:
 - They trust the store, sign-in and the server's JSON, and that stations follow the steps above. Any
   request, even a block or a sync, can still be refused if memory or the disk is full.
 - **Restoring a backup loses everything since,** including blocks, withdrawals, retirements and charges.
-  So a withdrawn card can become active and be sent to stations again, and a resent charge can get
-  another payer.
+  So unless its block is resent in time, a withdrawn card can be sent to stations again, and a resent
+  charge can get another payer. The service doesn't keep stations out meanwhile: the operator does.
 - The rules on a station's real list are proved of a model of a station and the service, starting from a
   new station. The model was matched by hand to what's proved of the routes.
 - For a restore, the proofs assume the steps and assumptions under "After a restore from a backup".
@@ -257,6 +261,8 @@ These rules assume that:
 - What `GET /stations` shows, which stations its filter finds, and that its pages are full.
 - That a station's replacement happens whole or not at all. It's one change to the store.
 - Which role may call each route, and the limits on ids and sizes.
+- That after a restore by the steps above, a card whose block was resent in time is never added to a
+  list, and its issuer pays for no resent charge dated at or after that block.
 - That a block isn't refused for what its body holds.
 - That retries, races, crashes and disk faults lose or double nothing.
 - That cards are still blocked and withdrawn, and stations retired, when memory is full, even while
