@@ -1,4 +1,5 @@
 import server/scenarios { TestClient, kill, start }
+import ./ids
 import ./scene { charge, issuer_with_cards, operator, station_holding, with_server }
 
 with scenarios
@@ -53,6 +54,52 @@ test "an empty from gets a list's first page, and its next the rest, even after 
         expect rest.json_at(entries) == "[{whole.json_at("{entries}.2")}]"
         kill()
         start([])
+      }
+    }
+  })
+}
+
+fn Listing.has_parameter(self, name: Str) -> Bool {
+  name is "from" | "limit"
+    or (@path[..], name) is ("/charges", "since") | ("/stations", "behind_since")
+}
+
+test "a list refuses every parameter that it doesn't have" (name: Text) {
+  with_server(() => {
+    names: List<Text> = [name, "from{name}", "{name}since", "since", "behind_since", "LIMIT"]
+    for listing in listings() {
+      for other in names
+          .filter(it => not listing.has_parameter(it))
+          .map(it => it.percent_encode()) {
+        expect listing.get("{other}=2030-01-01T00:00:00Z").status() == 400
+        expect listing.get("limit=2&{other}=").status() == 400
+      }
+    }
+  })
+}
+
+fn Listing.has_form_of_next(self, from: Str) -> Bool {
+  match from.split('.').list() {
+    ["after", id] => @entries == "stations" and ids.Name.of(id) is not none
+    [time, station, id] => @entries == "charges"
+      and time.size > 0
+      and time.bytes.all(byte => byte.is_digit())
+      and [station, id].all(name => ids.Name.of(name) is not none)
+    else => false
+  }
+}
+
+test "a list takes a from just if it has the form of that list's next" (at: u8, typo: Char) {
+  with_server(() => {
+    all = listings()
+    nexts = all.map(listing => listing.get("limit=1").text_at("next"))
+    for i, listing in all {
+      cut = 1 + Int(at) % nexts[i].size
+      (head, tail) = (nexts[i][..cut], nexts[i][cut..])
+      damaged: List<Text> = [head, "{typo}{tail}", "{head}{typo}{tail}"]
+      for from in nexts + damaged {
+        expect listing.get("from={from.percent_encode()}").status()
+          == if listing.has_form_of_next(from) { 200 } else { 400 }
       }
     }
   })
