@@ -82,7 +82,7 @@
   Sending it again returns the first decision. Other details under the same id get 409.
 - A charge's `received_at` is the server's time, or a microsecond after the last charge's if that's
   later. So if the clock was once ahead, it stays ahead until the clock catches up.
-- A list's `from` that can't be read gets the first page.
+- A parameter that a list doesn't have gets 400 even if it's empty, and ahead of an unknown card's 404.
 - An empty `behind_since` gets 400.
 - A retired station still shows its capacity, any pending one, its batch limit and its last
   `confirmed_version`.

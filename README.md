@@ -37,6 +37,10 @@ Each call has a bearer token. Bodies are JSON, and times are RFC 3339. An error 
 of the page before. To follow new charges, read to the last page, and later ask again with `?since=`
 set to the last `received_at`. That repeats the last charge, and misses none.
 
+A list answers 400 to a parameter that it doesn't have, and to a `from` that isn't in the form of its
+`next`. An empty `from` gets the first page. **A damaged `from` that still has the right form goes
+unnoticed,** and can repeat or skip entries.
+
 | Caller | Route | Body | What it does |
 |-|-|-|-|
 | operator | `POST /issuers` | `id` | Adds an issuer, and shows its token once |
@@ -258,6 +262,7 @@ These rules assume that:
   good.
 - That the lists of charges and of a card's stations leave nothing out, and are in order. The store's
   index finds an issuer's charges, so that others' charges never affect which are found is tested too.
+- That each list refuses a parameter that it doesn't have, and a `from` in the wrong form.
 - What `GET /stations` shows, which stations its filter finds, and that its pages are full.
 - That a station's replacement happens whole or not at all. It's one change to the store.
 - Which role may call each route, and the limits on ids and sizes.

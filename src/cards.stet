@@ -70,16 +70,17 @@ fn list_stations(
   caller: AsBackOffice,
   request: Request,
   id: Str,
-  wanted: paging.Wanted,
+  wanted: paging.WantedIds,
 ) -> Stations {
+  paging.refuse_other_parameters(request, filters: [])
   database.read(request, state => holders(state, caller.only_issuer(), id, wanted))
 }
 
 // Lists the stations that might hold the card. If it's blocked, those have yet to confirm.
-pub fn holders(state: State, only_issuer: Text?, id: Str, wanted: paging.Wanted) -> Stations {
+pub fn holders(state: State, only_issuer: Text?, id: Str, wanted: paging.WantedIds) -> Stations {
   _ = access.card(state, only_issuer, id)
 
-  last = wanted.last_id()
+  last = paging.last_id(wanted)
   count = wanted.limit + 1
   var stations = state.lists.all_with_key(it => it.might_hold, id).after(last).limit(count).keys()
   if status(state, id) != :withdrawn {

@@ -4,7 +4,7 @@ import json { Json }
 import server/http { Request, Response }
 import server/verbs { Verbs }
 import ./access { AsBackOffice, AsStation }
-import ./ids { CardId, ChargeId }
+import ./ids { CardId, ChargeId, Name }
 import ./liability { CardHistory, Payer, Reason }
 import ./paging
 import ./state { database, Cents, Charge, State }
@@ -147,24 +147,35 @@ fn list(
   caller: AsBackOffice,
   request: Request,
   received: Received,
-  wanted: paging.Wanted,
+  wanted: paging.Wanted<Position>,
 ) -> Charges {
-  database.read(request, state => {
-    if caller.only_issuer() is some(issuer) {
-      return issuers_page(state, issuer, received.since, wanted)
-    }
-
-    page = state.charges
-      .all_by(it => it.received_at)
-      .from(received.since)
-      .page(wanted.from, wanted.limit, ((station, id), charge) => some(view(station, id, charge)))
-    Charges { charges: page.items, next: page.next }
+  paging.refuse_other_parameters(request, filters: ["since"])
+  database.read(request, state => match caller.only_issuer() {
+    some(issuer) => issuers_page(state, issuer, received.since, wanted)
+    none => operators_page(state, received.since, wanted)
   })
 }
 
+// The store's `page` would answer a cursor that it can't read with the first page.
+fn operators_page(state: State, since: Moment, wanted: paging.Wanted<Position>) -> Charges {
+  var found = List<ChargeView>()
+  for row in state.charges.all_by(it => it.received_at).from(earliest(since, wanted.from)) {
+    if found.size > wanted.limit { break }
+    (station, id) = row.key()
+    shown = view(station, id, row.value())
+    if shown.comes_after(wanted.from) { found.push(shown) }
+  }
+
+  page_of(found, wanted.limit)
+}
+
 // This doesn't use the store's `page`, since a proof can't tell what goes into that one's cursor.
-fn issuers_page(state: State, issuer: Str, since: Moment, wanted: paging.Wanted) -> Charges
-    fails nothing {
+fn issuers_page(
+  state: State,
+  issuer: Str,
+  since: Moment,
+  wanted: paging.Wanted<Position>,
+) -> Charges fails nothing {
   claim every shown in result.charges { is_own(state, issuer, shown) }
   claim result.charges.size <= wanted.limit
 
@@ -178,10 +189,14 @@ fn issuers_page(state: State, issuer: Str, since: Moment, wanted: paging.Wanted)
     owner == issuer and (result.next is not none) == (own.size > wanted.limit)
   }
 
-  var charges = own_charges(state, issuer, since, read_cursor(wanted.from), wanted.limit + 1)
-  if charges.size <= wanted.limit { return Charges { charges, next: none } }
-  charges.truncate(wanted.limit)
-  Charges { next: charges[wanted.limit - 1].cursor(), charges }
+  page_of(own_charges(state, issuer, since, wanted.from, wanted.limit + 1), wanted.limit)
+}
+
+// It needs one more charge than the page has room for, if there are that many.
+fn page_of(take charges: List<ChargeView>, limit: paging.PageSize) -> Charges {
+  if charges.size <= limit { return Charges { charges, next: none } }
+  charges.truncate(limit)
+  Charges { next: charges[limit - 1].cursor(), charges }
 }
 
 // Returns the first `count` of the issuer's charges from `since` on that come after `start`.
@@ -194,17 +209,16 @@ fn own_charges(
 ) -> List<ChargeView> {
   claim every shown in result { is_own(state, issuer, shown) }
 
-  earliest = max(since, start?.0 else since)
   var found = List<ChargeView>()
   for row in state.charges
       .all_by(it => it.issuer_and_received_at)
       .under(issuer)
-      .from((issuer, earliest)) {
+      .from((issuer, earliest(since, start))) {
     if found.size == count { break }
     ((station, id), charge) = (row.key(), row.value())
     if charge.issuer != some(issuer) { panic("the index has a charge under another issuer") }
-    if start is some(position) and (charge.received_at, station, id) <= position { continue }
-    found.push(view(station, id, charge))
+    shown = view(station, id, charge)
+    if shown.comes_after(start) { found.push(shown) }
   }
 
   found
@@ -216,13 +230,29 @@ spec fn is_own(state: State, issuer: Str, shown: ChargeView) -> Bool {
     and shown.shows(shown.station, shown.id, charge)
 }
 
-// A charge's place in its issuer's list: when it arrived, its station and its id.
-type Position = (Moment, Text, Text)
+// A charge's place in a list.
+data Position { received_at: Moment, station: Text, id: Text }
 
-fn ChargeView.cursor(self) -> Text { "{@received_at.micros()}.{@station}.{@id}" }
-
-// Any other text is none, and so gets the first page, as it does from the store's `page`.
-fn read_cursor(cursor: Str) -> Position? {
-  [micros, station, id] = cursor.split('.').list() else return none
-  (try Moment.checked_from_micros(try micros.to_int()), station, id)
+Position is Shown {
+  fn text(self) -> Text { "{@received_at.micros()}.{@station}.{@id}" }
 }
+
+Position is FromText {
+  misfit = "must be the `next` of the page before"
+  fn read(text: Str) -> Position? {
+    [micros, station, id] = text.split('.').list() else return none
+    received_at = try Moment.checked_from_micros(try Int.of(try micros.to_u64()))
+    Position { received_at, station: try Name.of(station), id: try ChargeId.of(id) }
+  }
+}
+
+fn ChargeView.cursor(self) -> Text {
+  Position { received_at: @received_at, station: @station, id: @id }.text()
+}
+
+fn ChargeView.comes_after(self, start: Position?) -> Bool {
+  last = start else return true
+  (@received_at, @station, @id) > (last.received_at, last.station, last.id)
+}
+
+fn earliest(since: Moment, start: Position?) -> Moment { max(since, start?.received_at else since) }

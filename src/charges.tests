@@ -111,12 +111,15 @@ type Town = delft | delft_zuid | gouda
 type Arrival = Int where 0 <= it <= 2
 type Few = Int where 1 <= it <= 3
 
-test "an issuer's pages have each of its charges once, in order, even if they arrived together" (
+type Place = (Moment, Text, Text)
+
+test "a reader's pages have each of its charges once, in order, even if they arrived together" (
+  is_operator: Bool,
   arrivals: List<(Owner, Town, Arrival)>,
   since: Arrival,
   limit: Few,
 ) {
-  var state = State {}, own = List<Position>()
+  var state = State {}, own = List<Place>()
   for number, (owner, town, arrival) in arrivals {
     received_at = Moment.from_ms(arrival)
     state.charges.insert((town.name, "{number}"), Charge {
@@ -128,14 +131,22 @@ test "an issuer's pages have each of its charges once, in order, even if they ar
       reason: :card_not_blocked,
     })
 
-    if owner is :laad and arrival >= since { own.push((received_at, town.name, "{number}")) }
+    if (is_operator or owner is :laad) and arrival >= since {
+      own.push((received_at, town.name, "{number}"))
+    }
   }
 
   own.sort()
   var from = ""
   for first in 0..max(own.size, 1) by limit {
-    page = issuers_page(state, "laad", Moment.from_ms(since), paging.Wanted { from, limit })
-    expect page.charges.map<Position>(shown => (shown.received_at, shown.station, shown.id))
+    (time, wanted) = (Moment.from_ms(since), paging.Wanted { from: Position.read(from), limit })
+    page = if is_operator {
+      operators_page(state, time, wanted)
+    } else {
+      issuers_page(state, "laad", time, wanted)
+    }
+
+    expect page.charges.map<Place>(shown => (shown.received_at, shown.station, shown.id))
       == own[first..].first_items(limit)
     expect (page.next is none) == (first + limit >= own.size)
     from = page.next else ""
@@ -149,15 +160,9 @@ test "a cursor that's made up shows an issuer only its own charges" {
     for (id, card) in [("1", "B"), ("2", "A"), ("3", "B")] { _ = charge(delft, id, card, began) }
 
     next_of = each(laadpas, operator()).get("/charges?limit=1").text_at("next")
-    for from in [
-      next_of,
-      "..",
-      "0.delft",
-      "-1..",
-      "99999999999999999999.a.b",
-      "9223372036854775807.a.b",
-    ] {
-      expect ids_in(laad.get("/charges?from={from}")) == "2"
+    for from in [next_of, "0.delft.1"] { expect ids_in(laad.get("/charges?from={from}")) == "2" }
+    for from in ["..", "0.delft", "-1..", "99999999999999999999.a.b", "9223372036854775807.a.b"] {
+      expect laad.get("/charges?from={from}").status() == 400
     }
   })
 }
@@ -172,7 +177,7 @@ test "a charge that arrives between two pages is on the second, even in the same
   first = issuers_page(state, "laadpas", now, paging.Wanted { limit: 1 })
   _ = record(edit state, "delft", new, now)
   from = first.next else panic("there's no second page")
-  second = issuers_page(state, "laadpas", now, paging.Wanted { from })
+  second = issuers_page(state, "laadpas", now, paging.Wanted { from: Position.read(from) })
   expect (first.charges + second.charges).map(shown => shown.station)
     == ["gouda", "zwolle", "delft"]
 }

@@ -24,12 +24,13 @@ Entry is Json { writes_null = true }
 data Page { stations: List<Entry>, next: Text? }
 Page is Json { writes_null = true }
 
-fn list(_: AsOperator, request: Request, filter: Filter, wanted: paging.Wanted) -> Page {
+fn list(_: AsOperator, request: Request, filter: Filter, wanted: paging.WantedIds) -> Page {
+  paging.refuse_other_parameters(request, filters: ["behind_since"])
   database.read(request, state => page(state, filter.behind_since, wanted))
 }
 
-fn page(state: State, behind_since: Moment?, wanted: paging.Wanted) -> Page {
-  last = wanted.last_id()
+fn page(state: State, behind_since: Moment?, wanted: paging.WantedIds) -> Page {
+  last = paging.last_id(wanted)
   count = wanted.limit + 1
   (ids, next) = wanted.page_of(match behind_since {
     none => state.lists.all().after(last).limit(count).keys()

@@ -37,18 +37,16 @@ test "a station is behind until it has confirmed a blocked card's removal" with 
   })
 }
 
-test "a time or a limit that can't be read gets 400, and a cursor the first page" with scenarios {
+test "a time, a limit or a cursor that can't be read gets 400" with scenarios {
   with_server(() => {
     _ = new_station("s")
-    for query in ["behind_since=x", "behind_since=", "limit=0", "limit=501"] {
+    for query in ["behind_since=x", "behind_since=", "limit=0", "limit=501", "from=unreadable"] {
       expect operator().get("/stations?{query}").status() == 400
     }
 
     for time in ["0000-01-01T00:00:00%2B23:59", "9999-12-31T23:59:59-23:59"] {
       expect operator().get("/stations?behind_since={time}").body == `{"stations":[],"next":null}`
     }
-
-    expect operator().get("/stations?from=unreadable").text_at("stations.0.id") == "s"
   })
 }
 
@@ -97,7 +95,8 @@ test "the pages are full, and add up to the stations that are behind" (units: Un
 fn every_page(state: State, behind_since: Moment?, limit: paging.PageSize) -> List<Entry> {
   var listed = List<Entry>(), from = ""
   loop {
-    Page { stations, next } = page(state, behind_since, paging.Wanted { from, limit })
+    Page { stations, next } =
+      page(state, behind_since, paging.Wanted { from: paging.After.read(from), limit })
     expect stations.size <= limit and (from == "" or stations.size > 0)
     listed.extend(stations)
     from = next else return listed

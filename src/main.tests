@@ -25,6 +25,11 @@ fn set_up_customer(name: Str) -> Customer {
   _ = operator().post("/stations/{name}-broken/retire", "")
   spare = json.object().put("id", "{name}-spare").put("capacity", 1)
   _ = operator().post("/stations/{name}-broken/replace", spare.finish())
+  _ = issuer.get("/charges?from=0.{name}-station.{name}-charge")
+  _ = operator().get("/stations?from=after.{name}-spare")
+
+  // An active card's list would rightly show any other customer's station that it went on to visit.
+  _ = issuer.get("/cards/{lost}/stations?from=after.{name}-spare")
   Customer {
     people: [issuer, station],
     staff: [operator()],

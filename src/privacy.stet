@@ -8,7 +8,7 @@ import ./state { Card, Charge, State }
 // Each route about cards, with its inputs. Add a case for each new one.
 pub type Call =
   | show(Text)
-  | list_stations(Text, paging.Wanted)
+  | list_stations(Text, paging.WantedIds)
   | add(Text)
   | block(Text, stated_time: Moment?)
   | replace(id: Text, new_id: Text)

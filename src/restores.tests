@@ -146,7 +146,7 @@ test "a card's pages have its holders and the marked stations, once each and in 
     for station in unmarked { _ = wipe(station) }
 
     for limit in 1..=6 {
-      var listed = List<Text>(), from = "unreadable"
+      var listed = List<Text>(), from = ""
       loop {
         page = json.decode<cards.Stations>(
           issuer.get("/cards/A/stations?limit={limit}&from={from}").body
