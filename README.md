@@ -235,7 +235,8 @@ These rules assume that:
 
 **Where the proofs stop**
 - They trust the store, sign-in and the server's JSON, and that stations follow the steps above. Any
-  request, even a block or a sync, can still be refused if memory or the disk is full.
+  request, even a block or a sync, can still be refused if memory or the disk is full. A flood of them
+  can use up the last of the memory, and a report that's stopped then leaves its deleting to the next.
 - **Restoring a backup loses everything since,** including blocks, withdrawals, retirements and charges.
   So unless its block is resent in time, a withdrawn card can be sent to stations again, and a resent
   charge can get another payer. The service doesn't keep stations out meanwhile: the operator does.

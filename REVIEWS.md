@@ -1,4 +1,6 @@
 # Reviews
+Each review describes the commit that it names. Both bugs below have since been fixed, and so have the
+first review's gaps 1 and 2. The other gaps stand.
 
 ## 2027-01-08, at 5c8bfed
 One bug, seen on the built server.
