@@ -182,7 +182,8 @@ These rules assume that:
 - A batch keeps to the station's limit, and adds no card that's blocked when it's sent. If the station
   might hold blocked cards, it begins by removing one, and adds nothing until it has removed them all.
 - A station that's told of no changes holds its top-ranked cards, up to the capacity that was last
-  accepted, and no others. The exception is when the store is full. The ranking itself is only tested.
+  accepted, and no others. The exception is when there's no room to plan or save its whole sync. The
+  ranking itself is only tested.
 - A card's status is `withdrawn` exactly when it's blocked and no station might hold it.
 - A station stops counting as holding a card in just three ways: it confirms its latest batch, which
   removes the card; it's marked, and sends its wipe code; or it's retired.
@@ -247,7 +248,8 @@ These rules assume that:
   every lost one, and that no station holds a card which was withdrawn in the backup.
 - The proofs cover the functions behind the routes. That each route hands its function the real caller
   and inputs, and sends back the answer, is only tested, except for `/sync`'s request and reply.
-- A charge's date is the station's word, and a block's time is the server's clock.
+- A charge's date is the station's word, and a block's time is the server's clock, or after a restore
+  its issuer's word.
 - Cards compete for places, so an issuer can tell that others' cards pushed its own off a list, though
   not which. A station's own ids for charges may show how many it has had. Timing isn't covered: the
   microseconds of `received_at` can show how many other charges came in the same millisecond, or since
