@@ -4,6 +4,9 @@
 - Should a block be taken even if its body is over 128 KiB? The server refuses any such request with
   413 before a route sees it, as it always has. I took rule 16 to be about what a body holds, since
   with no limit, one caller could fill memory.
+- Should blocks be backdated after a restore that marks no station, as when all are retired? Rule 16
+  says no, so a retired station's resent charges by a stolen card would go to its issuer. To keep
+  rule 17 too, README.md's steps have the operator add a spare station in that case.
 
 ## Rules that must always hold
 1. A station's list never exceeds its capacity, even partway through an update.

@@ -119,7 +119,8 @@ again. The operator's steps are:
 2. Add the issuers and stations that were lost, each station with the capacity and batch limit that
    it was first given. Leave out those that came as replacements.
 3. Repeat the lost retirements and replacements of stations, in their order. Then replace again any
-   token that was replaced since the backup, and hand out the new tokens.
+   token that was replaced since the backup, and hand out the new tokens. If no station is left in
+   service, add a spare one and retire it after step 6, since blocks are dated only while one is marked.
 4. Call `POST /restored`, which has to get 200. It's safe to call again, but each call marks
    every station with a new code, and no earlier code works. If it gets 507, the store is full, so
    give it more disk or memory (`STET_MEMORY`) and call again.

@@ -438,10 +438,13 @@ test "stations on bad connections keep the rules, and end up with the best cards
           charges_since_backup.append(charge_all(cards, blocked, stations, :delft))
           backup.restore()
           for edit station in stations { station.repeat_retirements() }
+          needs_spare = stations.all(station => station.is_retired)
+          spare = if needs_spare { some(new_station("spare-{Clock.now().ms()}")) } else { none }
           _ = operator().post("/restored", "")
 
           // Stations are kept out until the issuer is done.
           for write in since_backup { _ = write.send() }
+          if spare is some(added) { _ = operator().post("/stations/{added.name}/retire", "") }
           withdrawn = withdrawn_in_backup
           for edit station in stations {
             for write in station.limits_since_backup { _ = write.send() }

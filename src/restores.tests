@@ -278,6 +278,22 @@ test "in any history, blocks are backdated just while stations are marked and no
   })
 }
 
+test "if every station is retired, a resent block keeps its time only with a spare one marked" {
+  with_server(() => {
+    (issuer, delft) = (issuer_with_cards("laadpas", ["A"]), new_station("delft"))
+    _ = operator().post("/stations/delft/retire", "")
+    backup = back_up()
+    blocked_at = block_time(issuer.post("/cards/A/block", ""))
+
+    backup.restore()
+    has_spare = each(true, false)
+    if has_spare { _ = new_station("spare") }
+    _ = call_restored()
+    _ = issuer.post("/cards/A/block", dated(blocked_at))
+    expect (charge(delft, "1", "A", blocked_at).text_at("payer") == "network") == has_spare
+  })
+}
+
 test "a backdated block leaves a saved charge's payer as it was" {
   with_server(() => {
     (issuer, delft) = (issuer_with_cards("laadpas", ["A"]), new_station("delft"))
