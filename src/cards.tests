@@ -2,7 +2,8 @@ import json
 import tasks
 import server/scenarios { count_writes_containing, set_disk_fault, wait }
 import ./scene {
-  issuer_with_cards, new_station, operator, station_holding, sync_from, visit, with_server,
+  call_block, call_replace_card, issuer_with_cards, new_station, operator, station_holding,
+  sync_from, visit, with_server,
 }
 
 with scenarios
@@ -11,12 +12,12 @@ test "a block is final, and blocking again doesn't move its time" {
   with_server(() => {
     issuer = issuer_with_cards("laadpas", ["A"])
     expect issuer.get("/cards/A").text_at("status") == "active"
-    blocked_at = issuer.post("/cards/A/block", "").text_at("blocked_at")
+    blocked_at = call_block(issuer, "A").text_at("blocked_at")
     wait(1h)
     writes = count_writes_containing("laadpas")
-    expect issuer.post("/cards/A/block", "").text_at("blocked_at") == blocked_at
+    expect call_block(issuer, "A").text_at("blocked_at") == blocked_at
     expect count_writes_containing("laadpas") == writes
-    expect issuer.post("/cards/A/replace", `{"id":"B"}`).status() == 201
+    expect call_replace_card(issuer, "A", "B").status() == 201
     expect issuer.get("/cards/A").text_at("blocked_at") == blocked_at
     expect issuer.post("/cards", `{"id":"A"}`).status() == 409
     expect issuer.post("/cards", `{"id":"a"}`).status() == 400
@@ -32,7 +33,7 @@ test "a block is never refused for its body" (text: Text, body_type: scenarios.B
       json.object().put("blocked_at", text).finish(),
     ]
     for card, body in bodies {
-      expect issuer.post("/cards/{card}/block", body, body_type).text_at("status") == "withdrawn"
+      expect call_block(issuer, "{card}", body, body_type).text_at("status") == "withdrawn"
     }
   })
 }
@@ -40,14 +41,14 @@ test "a block is never refused for its body" (text: Text, body_type: scenarios.B
 test "a card is replaced once, by a new one, and that blocks it" {
   with_server(() => {
     issuer = issuer_with_cards("laadpas", ["A", "B"])
-    expect issuer.post("/cards/A/replace", `{"id":"A"}`).text_at("error") == "id_taken"
-    expect issuer.post("/cards/A/replace", `{"id":"B"}`).text_at("error") == "id_taken"
+    expect call_replace_card(issuer, "A", "A").text_at("error") == "id_taken"
+    expect call_replace_card(issuer, "A", "B").text_at("error") == "id_taken"
     expect issuer.get("/cards/A").text_at("status") == "active"
 
-    expect issuer.post("/cards/A/replace", `{"id":"C"}`).text_at("status") == "active"
+    expect call_replace_card(issuer, "A", "C").text_at("status") == "active"
     expect issuer.get("/cards/A").text_at("replaced_by") == "C"
     expect issuer.get("/cards/A").json_at("blocked_at") != "null"
-    expect issuer.post("/cards/A/replace", `{"id":"D"}`).text_at("error") == "already_replaced"
+    expect call_replace_card(issuer, "A", "D").text_at("error") == "already_replaced"
   })
 }
 
@@ -56,12 +57,12 @@ test "only its issuer changes a card, and only the operator sees it too" {
     _ = issuer_with_cards("laadpas", ["A"])
     rival = issuer_with_cards("rival", ["B"])
     expect rival.get("/cards/A").status() == 404
-    expect rival.post("/cards/A/block", "").status() == 404
-    expect rival.post("/cards/A/replace", `{"id":"C"}`).status() == 404
+    expect call_block(rival, "A").status() == 404
+    expect call_replace_card(rival, "A", "C").status() == 404
     expect rival.post("/cards", `{"id":"A"}`).status() == 409
     expect new_station("delft").get("/cards/A").status() == 403
     expect new_station("gouda").post("/cards", `{"id":"Z"}`).status() == 403
-    expect operator().post("/cards/A/block", "").status() == 403
+    expect call_block(operator(), "A").status() == 403
     expect operator().get("/cards/A").text_at("status") == "active"
   })
 }
@@ -70,7 +71,7 @@ test "a card that no station was sent is withdrawn as soon as it's blocked" {
   with_server(() => {
     issuer = issuer_with_cards("laadpas", ["A", "AB"])
     _ = station_holding("delft", ["AB"])
-    expect issuer.post("/cards/A/block", "").text_at("status") == "withdrawn"
+    expect call_block(issuer, "A").text_at("status") == "withdrawn"
   })
 }
 
@@ -80,7 +81,7 @@ test "a withdrawal waits for every station, even one that never confirmed gettin
     (delft, gouda) = (station_holding("delft", ["A"]), new_station("gouda"))
     _ = visit(gouda, ["A"])
     expect sync_from(gouda, 0).json_at("changes") == `[{"add":"A"}]`
-    expect issuer.post("/cards/A/block", "").text_at("status") == "blocked"
+    expect call_block(issuer, "A").text_at("status") == "blocked"
 
     // Sending the removals isn't enough.
     expect sync_from(delft, 1).json_at("changes") == `[{"remove":"A"}]`
@@ -101,9 +102,8 @@ test "of two replacements at once, just one is made" {
   with_server(() => {
     issuer = issuer_with_cards("laadpas", ["A"])
     ids = ["B", "C"]
-    replies = simulate(only: [], () => tasks.map_index(2, i => {
-      issuer.post("/cards/A/replace", json.object().put("id", ids[i]).finish())
-    }))
+    replies =
+      simulate(only: [], () => tasks.map_index(2, i => { call_replace_card(issuer, "A", ids[i]) }))
 
     expect replies.map(reply => reply.status()).sorted() == [201, 409]
     for i, id in ids {
@@ -126,7 +126,7 @@ test "a confirmation that can't be saved is refused, and withdraws nothing" {
   with_server(() => {
     issuer = issuer_with_cards("laadpas", ["A"])
     delft = station_holding("delft", ["A"])
-    _ = issuer.post("/cards/A/block", "")
+    _ = call_block(issuer, "A")
     expect sync_from(delft, 1).json_at("changes") == `[{"remove":"A"}]`
 
     set_disk_fault(:full)  // This fails every write, even into the store's reserve.
@@ -143,7 +143,7 @@ test "a confirmation that can't be saved is refused, and withdraws nothing" {
 test "whatever fails as a block is sent twice at once, neither succeeds until it's saved" {
   with_server(() => {
     issuer = issuer_with_cards("laadpas", ["A"])
-    replies = simulate(() => tasks.map_index(2, _ => issuer.post("/cards/A/block", "")))
+    replies = simulate(() => tasks.map_index(2, _ => call_block(issuer, "A")))
     if replies.any(reply => reply.end is :status(200)) {
       expect issuer.get("/cards/A").text_at("status") == "withdrawn"
     }

@@ -1,7 +1,9 @@
 import json
 import tasks
 import server/scenarios { kill, move_clock, start, wait }
-import ./scene { charge, issuer_with_cards, new_station, operator, station_holding, with_server }
+import ./scene {
+  call_block, charge, issuer_with_cards, new_station, operator, station_holding, with_server,
+}
 import ./state { Card }
 
 with scenarios
@@ -12,7 +14,7 @@ test "late charges are judged by when they began" {
     delft = station_holding("delft", ["A"])
     early = Clock.now()
     wait(1h)
-    _ = issuer.post("/cards/A/block", "")
+    _ = call_block(issuer, "A")
     wait(1h)
     expect charge(delft, "1", "A", early).text_at("payer") == "issuer"
     expect charge(delft, "2", "A", Clock.now()).text_at("payer") == "network"
@@ -27,7 +29,7 @@ test "a charge that arrives before the block stays the issuer's, even if it's da
     first = charge(delft, "1", "A", next_year)
     expect first.text_at("payer") == "issuer" and first.text_at("reason") == "card_not_blocked"
 
-    _ = issuer.post("/cards/A/block", "")
+    _ = call_block(issuer, "A")
     expect charge(delft, "1", "A", next_year).body == first.body
     expect issuer.get("/charges").json_at("charges.0") == first.body
     expect charge(delft, "2", "A", next_year).text_at("payer") == "network"

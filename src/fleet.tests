@@ -1,8 +1,8 @@
 import server/scenarios { Reply, wait }
 import ./local_list { LocalList }
 import ./scene {
-  issuer_with_cards, new_station, operator, station_holding, stations_behind, sync_from, visit,
-  with_server,
+  block_time, call_block, issuer_with_cards, new_station, operator, station_holding,
+  stations_behind, sync_from, visit, with_server,
 }
 import ./state { Card }
 
@@ -12,9 +12,9 @@ test "a station is behind until it has confirmed a blocked card's removal" with 
     (u, _, _) = (new_station("u"), station_holding("s", ["A", "B"]), new_station("t"))
     _ = visit(u, ["A"])
     _ = sync_from(u, 0)
-    at = json.decode<Moment>(issuer.post("/cards/A/block", "").json_at("blocked_at"))
+    at = block_time(call_block(issuer, "A"))
     wait(1s)
-    _ = issuer.post("/cards/B/block", "")
+    _ = call_block(issuer, "B")
 
     all = operator().get("/stations")
     entries = json.decode<Page>(all.body).stations

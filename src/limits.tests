@@ -1,7 +1,8 @@
 import tasks
 import server/scenarios { Reply, TestClient, count_writes_containing, kill, start }
 import ./scene {
-  back_up, issuer_with_cards, new_station, operator, sync_from, sync_wiped, visit, with_server,
+  back_up, call_block, call_limits, call_restored, call_retire, code_of, issuer_with_cards,
+  new_station, operator, sync_from, sync_wiped, visit, wipe, with_server,
 }
 
 with scenarios
@@ -22,8 +23,6 @@ fn set_up_full(capacity: Int = 2) -> (TestClient, TestClient) {
   (issuer, s)
 }
 
-fn call_limits(body: Str, id: Str = "s") -> Reply { operator().post("/stations/{id}/limits", body) }
-
 fn show() -> Reply { operator().get("/stations/s") }
 
 data Numbers is Json { capacity: Int, batch_limit: Int, pending_capacity: Int? }
@@ -42,11 +41,11 @@ fn batch_from(station: TestClient, version: Int) -> Text {
 test "a higher capacity outlasts a restart, and sending it again changes nothing" {
   with_server(() => {
     (_, s) = set_up_full()
-    raised = call_limits(`{"capacity":3}`)
+    raised = call_limits("s", `{"capacity":3}`)
     expect shows(raised, 3, 20) and raised.body == show().body and not raised.contains("pending")
     expect raised.int_at("confirmed_version") == 1 and raised.json_at("holds") == `["A","B"]`
     writes = count_writes_containing("B")
-    expect call_limits(`{"capacity":3}`).body == raised.body
+    expect call_limits("s", `{"capacity":3}`).body == raised.body
     expect writes > 0 and count_writes_containing("B") == writes
 
     kill()
@@ -59,7 +58,7 @@ test "a new batch limit is used from the next sync" {
   with_server(() => {
     (_, s) = set_up(capacity: 4, batch_limit: 1)
     expect batch_from(s, 0) == `1 [{"add":"A"}]`
-    expect shows(call_limits(`{"batch_limit":2}`), 4, 2)
+    expect shows(call_limits("s", `{"batch_limit":2}`), 4, 2)
     expect batch_from(s, 1) == `2 [{"add":"B"},{"add":"C"}]`
     expect batch_from(s, 2) == `3 [{"add":"D"}]`
   })
@@ -68,21 +67,21 @@ test "a new batch limit is used from the next sync" {
 test "a lower capacity that the list fits is in force at once" {
   with_server(() => {
     (_, s) = set_up(capacity: 2_000)
-    expect shows(call_limits(`{"capacity":2,"batch_limit":1}`), 2, 1)
+    expect shows(call_limits("s", `{"capacity":2,"batch_limit":1}`), 2, 1)
     expect batch_from(s, 0) == `1 [{"add":"A"}]`
     expect batch_from(s, 1) == `2 [{"add":"B"}]`
     expect batch_from(s, 2) == "2 []"
 
-    expect shows(call_limits(`{"capacity":2000,"batch_limit":2000}`), 2_000, 2_000)
-    expect shows(call_limits(`{"capacity":2}`), 2, 2_000)
+    expect shows(call_limits("s", `{"capacity":2000,"batch_limit":2000}`), 2_000, 2_000)
+    expect shows(call_limits("s", `{"capacity":2}`), 2, 2_000)
   })
 }
 
 test "a blocked card still waits for its station, and goes first" {
   with_server(() => {
     (issuer, s) = set_up_full()
-    _ = issuer.post("/cards/A/block", "")
-    expect shows(call_limits(`{"capacity":3}`), 3, 20)
+    _ = call_block(issuer, "A")
+    expect shows(call_limits("s", `{"capacity":3}`), 3, 20)
     expect issuer.get("/cards/A").text_at("status") == "blocked"
     expect issuer.get("/cards/A/stations").json_at("stations") == `["s"]`
     expect batch_from(s, 1) == `2 [{"remove":"A"},{"add":"C"},{"add":"D"}]`
@@ -94,9 +93,9 @@ test "a blocked card still waits for its station, and goes first" {
 test "a marked station stays marked, with the same code" {
   with_server(() => {
     (_, s) = set_up_full()
-    _ = operator().post("/restored", "")
-    code = sync_from(s, 1).text_at("wipe")
-    raised = call_limits(`{"capacity":3}`)
+    _ = call_restored()
+    code = code_of(s, version: 1)
+    raised = call_limits("s", `{"capacity":3}`)
     expect shows(raised, 3, 20) and raised.json_at("must_wipe") == "true"
     expect sync_wiped(s, code).json_at("changes") == `[{"add":"A"},{"add":"B"},{"add":"C"}]`
   })
@@ -118,8 +117,8 @@ test "a refused call changes neither number" {
     ]
 
     for id in ["s", "i", "nobody", "s".repeat(4_000)] {
-      for body in bad_bodies { expect call_limits(body, id).status() == 400 }
-      if id != "s" { expect call_limits(`{"capacity":3}`, id).status() == 404 }
+      for body in bad_bodies { expect call_limits(id, body).status() == 400 }
+      if id != "s" { expect call_limits(id, `{"capacity":3}`).status() == 404 }
     }
 
     for caller in [issuer, s] {
@@ -128,21 +127,21 @@ test "a refused call changes neither number" {
 
     expect shows(show(), 2, 20)
 
-    _ = operator().post("/stations/s/retire", "")
-    refusal = call_limits(`{"capacity":3}`)
+    _ = call_retire("s")
+    refusal = call_limits("s", `{"capacity":3}`)
     expect refusal.status() == 410 and refusal.text_at("error") == "station_retired"
-    expect call_limits(`{}`).status() == 400 and shows(show(), 2, 20)
+    expect call_limits("s", `{}`).status() == 400 and shows(show(), 2, 20)
   })
 }
 
 test "a capacity below what the station holds is pending until it has confirmed the removals" {
   with_server(() => {
     (issuer, s) = set_up_full(capacity: 4)
-    _ = issuer.post("/cards/D/block", "")
-    lowered = call_limits(`{"capacity":2}`)
+    _ = call_block(issuer, "D")
+    lowered = call_limits("s", `{"capacity":2}`)
     expect shows(lowered, 4, 20, pending_capacity: 2) and lowered.int_at("holds.size") == 4
-    expect call_limits(`{"capacity":2}`).body == lowered.body
-    expect shows(call_limits(`{"batch_limit":1}`), 4, 1, pending_capacity: 2)
+    expect call_limits("s", `{"capacity":2}`).body == lowered.body
+    expect shows(call_limits("s", `{"batch_limit":1}`), 4, 1, pending_capacity: 2)
 
     kill()
     start([])
@@ -158,9 +157,9 @@ test "cards in doubt keep a capacity pending, and a later one takes its place" {
   with_server(() => {
     (_, s) = set_up(capacity: 3)
     _ = sync_from(s, 0)
-    expect shows(call_limits(`{"capacity":1}`), 3, 20, pending_capacity: 1)
-    expect shows(call_limits(`{"capacity":2}`), 3, 20, pending_capacity: 2)
-    expect shows(call_limits(`{"capacity":3}`), 3, 20)
+    expect shows(call_limits("s", `{"capacity":1}`), 3, 20, pending_capacity: 1)
+    expect shows(call_limits("s", `{"capacity":2}`), 3, 20, pending_capacity: 2)
+    expect shows(call_limits("s", `{"capacity":3}`), 3, 20)
     expect batch_from(s, 1) == "1 []"
   })
 }
@@ -169,15 +168,15 @@ test "after a restore, a lower capacity waits for the wipe, though the saved lis
   with_server(() => {
     (_, s) = set_up()
     backup = back_up()
-    _ = call_limits(`{"capacity":4}`)
+    _ = call_limits("s", `{"capacity":4}`)
     expect sync_from(s, 0).int_at("changes.size") == 4
-    _ = call_limits(`{"capacity":1}`)
+    _ = call_limits("s", `{"capacity":1}`)
 
     backup.restore()
-    _ = operator().post("/restored", "")
-    _ = call_limits(`{"capacity":4}`)
-    expect shows(call_limits(`{"capacity":1}`), 4, 20, pending_capacity: 1)
-    code = sync_from(s, 1).text_at("wipe")
+    _ = call_restored()
+    _ = call_limits("s", `{"capacity":4}`)
+    expect shows(call_limits("s", `{"capacity":1}`), 4, 20, pending_capacity: 1)
+    code = code_of(s, version: 1)
     expect shows(show(), 4, 20, pending_capacity: 1)
     expect sync_wiped(s, code).json_at("changes") == `[{"add":"A"}]` and shows(show(), 1, 20)
   })
@@ -188,9 +187,9 @@ test "a repeated idempotency key doesn't undo a later call, and gets 410 after a
     _ = set_up_full()
     retrying = operator().with_header("idempotency-key", "key")
     first = retrying.post("/stations/s/limits", `{"capacity":3}`)
-    _ = call_limits(`{"capacity":1}`)
+    _ = call_limits("s", `{"capacity":1}`)
     expect retrying.post("/stations/s/limits", `{"capacity":3}`).body == first.body
-    expect shows(operator().post("/stations/s/retire", ""), 3, 20, pending_capacity: 1)
+    expect shows(call_retire("s"), 3, 20, pending_capacity: 1)
     expect retrying.post("/stations/s/limits", `{"capacity":3}`).status() == 410
   })
 }
@@ -199,8 +198,8 @@ test "whatever fails as two calls race a sync, neither number is lost, and the l
   with_server(() => {
     (_, s) = set_up(capacity: 4)
     replies = simulate(() => tasks.map_index(3, i => match i {
-      0 => call_limits(`{"capacity":1}`)
-      1 => call_limits(`{"batch_limit":3}`)
+      0 => call_limits("s", `{"capacity":1}`)
+      1 => call_limits("s", `{"batch_limit":3}`)
       else => sync_from(s, 0)
     }))
 

@@ -7,8 +7,9 @@ import server/scenarios {
   Reply, TestClient, as_user, count_writes_containing, day, kill, start, wait,
 }
 import ./scene {
-  back_up, block_time, charge, dated, issuer_with_cards, new_station, operator, report_of,
-  station_holding, sync_from, sync_wiped, visit, with_server,
+  back_up, block_time, call_block, call_limits, call_replace_card, call_replace_station,
+  call_restored, call_retire, charge, code_of, dated, issuer_with_cards, new_station, operator,
+  report_of, station_holding, sync_from, sync_wiped, visit, wipe, with_server,
 }
 
 with scenarios
@@ -18,13 +19,12 @@ fn set_up_customer(name: Str) -> Customer {
   (card, lost) = ("CARD-OF-{name.upper_ascii()}", "LOST-BY-{name.upper_ascii()}")
   issuer = issuer_with_cards("{name}-issuer", [card, lost])
   station = station_holding("{name}-station", [card, lost])
-  _ = operator().post("/stations/{name}-station/limits", `{"capacity":3,"batch_limit":10}`)
+  _ = call_limits("{name}-station", `{"capacity":3,"batch_limit":10}`)
   _ = charge(station, "{name}-charge", card, Clock.now())
-  _ = issuer.post("/cards/{lost}/replace", json.object().put("id", "NEW-{card}").finish())
+  _ = call_replace_card(issuer, lost, "NEW-{card}")
   _ = new_station("{name}-broken")
-  _ = operator().post("/stations/{name}-broken/retire", "")
-  spare = json.object().put("id", "{name}-spare").put("capacity", 1)
-  _ = operator().post("/stations/{name}-broken/replace", spare.finish())
+  _ = call_retire("{name}-broken")
+  _ = call_replace_station("{name}-broken", "{name}-spare", capacity: 1)
   _ = issuer.get("/charges?from=0.{name}-station.{name}-charge")
   _ = operator().get("/stations?from=after.{name}-spare")
 
@@ -60,7 +60,7 @@ test "whatever fails as a block races two syncs, the withdrawal waits for whoeve
     for station in stations { _ = visit(station, ["A"]) }
 
     replies = simulate(() => tasks.map_index(3, i => {
-      if i < 2 { sync_from(stations[i], 0) } else { issuer.post("/cards/A/block", "") }
+      if i < 2 { sync_from(stations[i], 0) } else { call_block(issuer, "A") }
     }))
 
     if replies[2].end is :status(200) {
@@ -81,15 +81,15 @@ test "after a restore, no card is withdrawn until its station has wiped" {
     issuer = issuer_with_cards("laadpas", ["A", "B"])
     delft = station_holding("delft", ["A"])
     backup = back_up()
-    _ = issuer.post("/cards/A/block", "")
+    _ = call_block(issuer, "A")
     _ = visit(delft, ["B"])
     expect sync_from(delft, 1).json_at("changes") == `[{"remove":"A"},{"add":"B"}]`
     expect sync_from(delft, 2).json_at("changes") == "[]"
 
     backup.restore()
-    restored = operator().post("/restored", "")
+    restored = call_restored()
     for card in ["A", "B"] {
-      expect issuer.post("/cards/{card}/block", "").text_at("status") == "blocked"
+      expect call_block(issuer, card).text_at("status") == "blocked"
       expect issuer.get("/cards/{card}/stations").json_at("stations") == `["delft"]`
     }
 
@@ -98,7 +98,7 @@ test "after a restore, no card is withdrawn until its station has wiped" {
     expect shown.json_at("must_wipe") == "true"
     expect shown.json_at("holds") == "[]" and shown.json_at("in_doubt") == `["A"]`
 
-    code = sync_from(delft, 2).text_at("wipe")
+    code = code_of(delft, version: 2)
     for _ in 0..2 {
       refusals = [2, 1, 0].map(version => sync_from(delft, version))
         + [sync_wiped(delft, "wrong"), sync_wiped(delft, code, version: 1)]
@@ -390,7 +390,7 @@ test "stations on bad connections keep the rules, and end up with the best cards
         :every_card_charges(town) =>
           charges_since_backup.append(charge_all(cards, blocked, stations, town))
         :loses_card(driver) => {
-          expect issuer.post("/cards/{cards[Int(driver)]}/block", "").status() == 200
+          expect call_block(issuer, cards[Int(driver)]).status() == 200
           since_backup.push(dated_block(issuer, cards[Int(driver)]))
           blocked.add(cards[Int(driver)])
         }
@@ -440,11 +440,11 @@ test "stations on bad connections keep the rules, and end up with the best cards
           for edit station in stations { station.repeat_retirements() }
           needs_spare = stations.all(station => station.is_retired)
           spare = if needs_spare { some(new_station("spare-{Clock.now().ms()}")) } else { none }
-          _ = operator().post("/restored", "")
+          _ = call_restored()
 
           // Stations are kept out until the issuer is done.
           for write in since_backup { _ = write.send() }
-          if spare is some(added) { _ = operator().post("/stations/{added.name}/retire", "") }
+          if spare is some(added) { _ = call_retire(added.name) }
           withdrawn = withdrawn_in_backup
           for edit station in stations {
             for write in station.limits_since_backup { _ = write.send() }

@@ -3,7 +3,9 @@
 // trust.
 import server/scenarios { TestClient, anonymous }
 import server/two_worlds
-import ./scene { charge, issuer_with_cards, station_holding, with_server }
+import ./scene {
+  call_block, call_replace_card, charge, issuer_with_cards, station_holding, with_server,
+}
 
 with scenarios
 
@@ -22,7 +24,7 @@ test "an issuer can't tell that another has a card, unless it asks for that id" 
     worlds => {
       Rivals { laadpas, rival, .. } = rivals()
       _ = worlds.secretly(laadpas, [rival, anonymous()], () => laadpas.post("/cards", `{"id":"C"}`))
-      _ = rival.post("/cards/C/replace", `{"id":"D"}`)
+      _ = call_replace_card(rival, "C", "D")
     },
     except: ["POST /cards", "POST /cards/:id/replace"],
   )
@@ -32,7 +34,7 @@ test "an issuer can't tell that another blocked a card" {
   set_time_limit(120s)
   two_worlds.run(with_server, worlds => {
     Rivals { laadpas, rival, .. } = rivals()
-    _ = worlds.secretly(laadpas, [rival, anonymous()], () => laadpas.post("/cards/A/block", ""))
+    _ = worlds.secretly(laadpas, [rival, anonymous()], () => call_block(laadpas, "A"))
   })
 }
 

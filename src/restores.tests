@@ -2,24 +2,19 @@ import tasks
 import server/scenarios { Reply, TestClient, kill, move_clock, start, wait }
 import ./cards
 import ./scene {
-  back_up, block_time, charge, dated, issuer_with_cards, new_station, operator, station_holding,
-  sync_from, sync_wiped, visit, with_server,
+  back_up, block_time, call_block, call_replace_card, call_restored, call_retire, charge, code_of,
+  dated, issuer_with_cards, new_station, operator, station_holding, sync_from, sync_wiped, visit,
+  wipe, with_server,
 }
 
 with scenarios
-
-fn call_restored() -> Int { operator().post("/restored", "").int_at("stations") }
-
-fn code_of(station: TestClient) -> Text { sync_from(station, 0).text_at("wipe") }
-
-fn wipe(station: TestClient) -> Reply { sync_wiped(station, code_of(station)) }
 
 test "a request from before a wipe confirms nothing after it, whatever the clock does" {
   with_server(() => {
     issuer = issuer_with_cards("laadpas", ["A"])
     delft = station_holding("delft", ["A"])
     var backup = back_up()
-    _ = issuer.post("/cards/A/block", "")
+    _ = call_block(issuer, "A")
     var versions: List<Int> = [1, sync_from(delft, 1).int_at("version")]
 
     // Each backup is restored twice. The second is from a time when the clock was wrong.
@@ -47,24 +42,24 @@ test "a marked station might hold any card, except one that was already withdraw
   with_server(() => {
     issuer = issuer_with_cards("laadpas", ["W"])
     (delft, gouda) = (new_station("delft"), new_station("gouda"))
-    _ = issuer.post("/cards/W/block", "")
-    expect call_restored() == 2
-    expect issuer.post("/cards/W/block", "").text_at("status") == "withdrawn"
-    expect issuer.post("/cards/W/replace", `{"id":"W2"}`).status() == 201
+    _ = call_block(issuer, "W")
+    expect call_restored().int_at("stations") == 2
+    expect call_block(issuer, "W").text_at("status") == "withdrawn"
+    expect call_replace_card(issuer, "W", "W2").status() == 201
     expect issuer.get("/cards/W").text_at("status") == "withdrawn"
     expect issuer.get("/cards/W/stations").json_at("stations") == "[]"
 
     _ = new_station("breda")
     expect operator().get("/stations/breda").json_at("must_wipe") == "false"
     _ = issuer.post("/cards", `{"id":"N"}`)
-    expect issuer.post("/cards/N/block", "").text_at("status") == "blocked"
+    expect call_block(issuer, "N").text_at("status") == "blocked"
     expect issuer.get("/cards/N/stations").json_at("stations") == `["delft","gouda"]`
     _ = wipe(delft)
     expect issuer.get("/cards/N/stations").json_at("stations") == `["gouda"]`
     _ = wipe(gouda)
     expect issuer.get("/cards/N").text_at("status") == "withdrawn"
 
-    expect call_restored() == 3
+    expect call_restored().int_at("stations") == 3
     expect issuer.get("/cards/N").text_at("status") == "withdrawn"
   })
 }
@@ -73,7 +68,7 @@ test "a card that was blocked but not withdrawn waits for every station, through
   with_server(() => {
     issuer = issuer_with_cards("laadpas", ["A"])
     (delft, gouda) = (station_holding("delft", ["A"]), new_station("gouda"))
-    _ = issuer.post("/cards/A/block", "")
+    _ = call_block(issuer, "A")
     _ = sync_from(delft, 1)
     for _ in 0..2 {
       _ = call_restored()
@@ -98,7 +93,7 @@ test "a code that arrives again is no sign of another wipe" {
     first = sync_wiped(delft, code)
     expect first.json_at("changes") == `[{"add":"C"}]`
     expect sync_from(delft, first.int_at("version")).json_at("changes") == "[]"
-    _ = issuer.post("/cards/C/block", "")
+    _ = call_block(issuer, "C")
     expect sync_wiped(delft, code).json_at("changes") == `[{"remove":"C"}]`
     expect issuer.get("/cards/C").text_at("status") == "blocked"
   })
@@ -168,7 +163,7 @@ test "whatever fails as a wipe races its repeat and a block, the withdrawal wait
     _ = call_restored()
     code = code_of(delft)
     replies = simulate(() => tasks.map_index(3, i => {
-      if i < 2 { sync_wiped(delft, code) } else { issuer.post("/cards/A/block", "") }
+      if i < 2 { sync_wiped(delft, code) } else { call_block(issuer, "A") }
     }))
 
     if replies.any(reply => reply.body.contains(`{"add":"A"}`)) {
@@ -190,16 +185,16 @@ test "after a restore, a resent block keeps its time, and resent charges their p
     began = Clock.now()
     expect charge(s, "1", "A", began).text_at("payer") == "issuer"
     wait(1s)
-    blocked_at = block_time(issuer.post("/cards/A/block", ""))
+    blocked_at = block_time(call_block(issuer, "A"))
     expect charge(s, "2", "A", blocked_at).text_at("payer") == "network"
 
     backup.restore()
     _ = call_restored()
     kill()
     start([])
-    resent = issuer.post("/cards/A/block", dated(blocked_at))
+    resent = call_block(issuer, "A", dated(blocked_at))
     expect resent.status() == 200 and resent.text_at("status") == "blocked"
-    expect issuer.post("/cards/A/replace", `{"id":"A2"}`).status() == 201
+    expect call_replace_card(issuer, "A", "A2").status() == 201
     expect wipe(s).json_at("changes") == `[{"add":"A2"},{"add":"B"}]`
 
     (first, second) = (charge(s, "1", "A", began), charge(s, "2", "A", blocked_at))
@@ -211,7 +206,7 @@ test "after a restore, a resent block keeps its time, and resent charges their p
 
 fn blocks_at_time_of_call(issuer: TestClient, card: Str, body: Str) -> Bool {
   called = Clock.now()
-  reply = issuer.post("/cards/{card}/block", body)
+  reply = call_block(issuer, card, body)
   reply.status() == 200 and called - 1ms < block_time(reply) <= Clock.now()
 }
 
@@ -226,13 +221,13 @@ test "a block is backdated only to a time that it could have had, and only until
     first = block_time(issuer.get("/cards/A"))
 
     _ = call_restored()
-    expect block_time(issuer.post("/cards/A/block", dated(past))) == first
+    expect block_time(call_block(issuer, "A", dated(past))) == first
     expect blocks_at_time_of_call(issuer, "B", dated(Clock.now() + 1h))
     expect blocks_at_time_of_call(issuer, "C", dated(began - 1h))
     expect blocks_at_time_of_call(issuer, "D", `{"blocked_at":"x"}`)
     expect blocks_at_time_of_call(issuer, "E", "oops")
     code = code_of(s)
-    expect block_time(issuer.post("/cards/F/block", dated(past))) == past
+    expect block_time(call_block(issuer, "F", dated(past))) == past
     _ = sync_wiped(s, code)
     expect operator().get("/stations/t").json_at("must_wipe") == "true"
     expect blocks_at_time_of_call(issuer, "G", dated(past))
@@ -252,7 +247,7 @@ test "in any history, blocks are backdated just while stations are marked and no
     var in_service = Set.of(Town.all), is_open = false, codes: List<Text> = ["old", "old"]
     for number, event in events {
       match event {
-        :is_restored => is_open = call_restored() > 0
+        :is_restored => is_open = call_restored().int_at("stations") > 0
         :wipes(town) => if sync_from(stations[Int(town)], 0).status() == 409 {
           codes[Int(town)] = code_of(stations[Int(town)])
           expect wipe(stations[Int(town)]).status() == 200
@@ -260,7 +255,7 @@ test "in any history, blocks are backdated just while stations are marked and no
         }
         :repeats_old_code(town) => _ = sync_wiped(stations[Int(town)], codes[Int(town)])
         :is_retired(town) => {
-          _ = operator().post("/stations/{town}/retire", "")
+          _ = call_retire(town.name)
           in_service.swap_remove(town)
           if in_service.is_empty() { is_open = false }
         }
@@ -273,7 +268,7 @@ test "in any history, blocks are backdated just while stations are marked and no
       _ = issuer.post("/cards", json.object().put("id", "{number}").finish())
       past = Clock.now()
       wait(1s)
-      expect (block_time(issuer.post("/cards/{number}/block", dated(past))) == past) == is_open
+      expect (block_time(call_block(issuer, "{number}", dated(past))) == past) == is_open
     }
   })
 }
@@ -281,15 +276,15 @@ test "in any history, blocks are backdated just while stations are marked and no
 test "if every station is retired, a resent block keeps its time only with a spare one marked" {
   with_server(() => {
     (issuer, delft) = (issuer_with_cards("laadpas", ["A"]), new_station("delft"))
-    _ = operator().post("/stations/delft/retire", "")
+    _ = call_retire("delft")
     backup = back_up()
-    blocked_at = block_time(issuer.post("/cards/A/block", ""))
+    blocked_at = block_time(call_block(issuer, "A"))
 
     backup.restore()
     has_spare = each(true, false)
     if has_spare { _ = new_station("spare") }
     _ = call_restored()
-    _ = issuer.post("/cards/A/block", dated(blocked_at))
+    _ = call_block(issuer, "A", dated(blocked_at))
     expect (charge(delft, "1", "A", blocked_at).text_at("payer") == "network") == has_spare
   })
 }
@@ -301,7 +296,7 @@ test "a backdated block leaves a saved charge's payer as it was" {
     past = Clock.now()
     wait(1s)
     saved = charge(delft, "1", "A", past)
-    expect block_time(issuer.post("/cards/A/block", dated(past))) == past
+    expect block_time(call_block(issuer, "A", dated(past))) == past
     expect saved.text_at("payer") == "issuer" and charge(delft, "1", "A", past).body == saved.body
   })
 }
@@ -315,7 +310,7 @@ test "a dated block that races the first wipe is backdated just if it kept the c
     _ = call_restored()
     code = code_of(delft)
     replies = simulate(only: [], () => tasks.map_index(2, i => {
-      if i == 0 { issuer.post("/cards/A/block", dated(past)) } else { sync_wiped(delft, code) }
+      if i == 0 { call_block(issuer, "A", dated(past)) } else { sync_wiped(delft, code) }
     }))
 
     expect (block_time(replies[0]) == past) == (replies[1].json_at("changes") == "[]")

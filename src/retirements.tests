@@ -1,23 +1,16 @@
-import json
 import runtime
 import tasks
 import server/scenarios { Reply, TestClient, anonymous, as_user, kill, start, wait }
 import ./scene {
-  back_up, charge, issuer_with_cards, new_station, operator, station_holding, stations_behind,
-  sync_from, sync_wiped, visit, with_server,
+  back_up, call_block, call_replace_card, call_replace_station, call_restored, call_retire, charge,
+  code_of, issuer_with_cards, new_station, operator, station_holding, stations_behind, sync_from,
+  sync_wiped, visit, wipe, with_server,
 }
 
 with scenarios
 
-fn call_retire(id: Str) -> Reply { operator().post("/stations/{id}/retire", "") }
-
-fn call_replace(id: Str, new_id: Str, capacity: Int = 3) -> Reply {
-  body = json.object().put("id", new_id).put("capacity", capacity)
-  operator().post("/stations/{id}/replace", body.finish())
-}
-
 fn successor_of(id: Str, new_id: Str) -> TestClient {
-  as_user(new_id).with_login(call_replace(id, new_id))
+  as_user(new_id).with_login(call_replace_station(id, new_id))
 }
 
 fn is_turned_away(reply: Reply) -> Bool {
@@ -34,7 +27,7 @@ test "retiring a station withdraws the cards that waited only for it" {
   with_server(() => {
     issuer = issuer_with_cards("i", ["A", "B"])
     (_, t) = (station_holding("s", ["A", "B"]), station_holding("t", ["A"]))
-    for card in ["A", "B"] { _ = issuer.post("/cards/{card}/block", "") }
+    for card in ["A", "B"] { _ = call_block(issuer, card) }
     expect operator().get("/stations/s").json_at("retired_at") == "null"
 
     retired = call_retire("s")
@@ -76,7 +69,7 @@ test "a retired station can only send charges, and keeps its id" {
     first = charge(s, "1", "A", began)
     expect first.status() == 201 and first.text_at("payer") == "issuer"
     expect charge(s, "1", "A", began).status() == 200
-    expect issuer.post("/cards/A/block", "").text_at("status") == "withdrawn"
+    expect call_block(issuer, "A").text_at("status") == "withdrawn"
     wait(1s)
     late = charge(s, "2", "A", Clock.now())
     expect late.text_at("payer") == "network" and late.text_at("reason") == "after_block"
@@ -99,7 +92,7 @@ test "only the operator may list, retire or replace stations, and an id has to b
     }
 
     for id in ["i", "nobody", "s".repeat(4_000)] {
-      expect call_retire(id).status() == 404 and call_replace(id, "nobody").status() == 404
+      expect call_retire(id).status() == 404 and call_replace_station(id, "nobody").status() == 404
     }
 
     expect call_retire("s".repeat(10_000)).status() == 414  // the server's limit on any address
@@ -112,11 +105,11 @@ test "retiring a marked station ends its mark, and its cards wait for the others
     issuer = issuer_with_cards("i", ["A", "B"])
     (s, _, _) = (station_holding("s", ["A"]), new_station("t"), new_station("u"))
     _ = call_retire("u")
-    _ = issuer.post("/cards/A/block", "")
-    expect operator().post("/restored", "").body == `{"stations":2}`
+    _ = call_block(issuer, "A")
+    expect call_restored().body == `{"stations":2}`
     expect operator().get("/stations/u").json_at("must_wipe") == "false"
-    code = sync_from(s, 1).text_at("wipe")
-    _ = issuer.post("/cards/B/block", "")
+    code = code_of(s, version: 1)
+    _ = call_block(issuer, "B")
     expect stations_behind(Moment.from_seconds(946_684_800)) == ["s", "t"]  // the year 2000
 
     expect call_retire("s").json_at("must_wipe") == "false"
@@ -126,7 +119,7 @@ test "retiring a marked station ends its mark, and its cards wait for the others
     if each(true, false) {
       _ = call_retire("t")
     } else {
-      _ = call_replace("t", "t2")
+      _ = call_replace_station("t", "t2")
       expect operator().get("/stations/t2").json_at("must_wipe") == "false"
     }
 
@@ -157,7 +150,7 @@ test "a station is retired, and told so, though the store is full" {
   with_server(() => {
     issuer = issuer_with_cards("i", ["A"])
     s = station_holding("s", ["A"])
-    _ = issuer.post("/cards/A/block", "")
+    _ = call_block(issuer, "A")
     runtime.simulate_memory_shortage(true)
     expect call_retire("s").status() == 200 and standing("A") == "withdrawn []"
     expect is_turned_away(sync_from(s, 1)) and is_turned_away(visit(s, ["A"]))
@@ -172,9 +165,9 @@ test "a new station takes over the old one's visits, but not its list or its cha
     _ = visit(s, ["B", "C", "A", "A", "A", "B"], at)
     expect sync_from(s, 0).int_at("changes.size") == 3 and sync_from(s, 1).status() == 200
     _ = charge(s, "1", "B", at)
-    _ = issuer.post("/cards/A/replace", `{"id":"A2"}`)
+    _ = call_replace_card(issuer, "A", "A2")
 
-    created = call_replace("s", "s2", capacity: 2)
+    created = call_replace_station("s", "s2", capacity: 2)
     expect created.status() == 201 and created.text_at("id") == "s2"
     expect standing("A") == "withdrawn []"
     expect operator().get("/stations/s").text_at("replaced_by") == "s2"
@@ -196,20 +189,20 @@ test "a station is replaced once, even after it's retired, and a refusal retires
     (_, s) = (issuer_with_cards("i", ["A"]), new_station("s"))
     _ = visit(s, ["A"])
     for taken in ["i", "s"] {
-      refusal = call_replace("s", taken)
+      refusal = call_replace_station("s", taken)
       expect refusal.status() == 409 and refusal.text_at("error") == "id_taken"
     }
 
-    expect call_replace("s", "s2", capacity: 0).status() == 400
+    expect call_replace_station("s", "s2", capacity: 0).status() == 400
     expect sync_from(s, 0).json_at("changes") == `[{"add":"A"}]`
 
     retired_at = call_retire("s").text_at("retired_at")
     wait(1h)
-    expect call_replace("s", "s2").status() == 201
+    expect call_replace_station("s", "s2").status() == 201
     again = call_retire("s")
     expect again.text_at("retired_at") == retired_at and again.text_at("replaced_by") == "s2"
     for other in ["s3", "s2"] {
-      refusal = call_replace("s", other)
+      refusal = call_replace_station("s", other)
       expect refusal.status() == 409 and refusal.text_at("error") == "already_replaced"
     }
 
@@ -228,10 +221,10 @@ test "a replacement that a restore lost is repeated, and the new station then ha
 
     backup.restore()
     s2 = successor_of("s", "s2")
-    expect operator().post("/restored", "").body == `{"stations":1}`
-    _ = issuer.post("/cards/A/block", "")
+    expect call_restored().body == `{"stations":1}`
+    _ = call_block(issuer, "A")
     expect standing("A") == `blocked ["s2"]`
-    _ = sync_wiped(s2, sync_from(s2, 1).text_at("wipe"))
+    _ = wipe(s2, version: 1)
     expect standing("A") == "withdrawn []"
   })
 }
@@ -242,7 +235,7 @@ test "whatever fails as two replacements race a station's requests, one happens 
     at = Clock.now()
     _ = visit(s, ["A"], at)
     replies = simulate(() => tasks.map_index(4, i => match i {
-      0 | 1 => call_replace("s", "s{i}")
+      0 | 1 => call_replace_station("s", "s{i}")
       2 => visit(s, ["B"], at)
       else => sync_from(s, 0)
     }))

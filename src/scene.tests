@@ -1,6 +1,6 @@
 // Steps for the tests that run the real server on a simulated network, disk and clock.
 import json
-import server/scenarios { Reply, TestClient, as_user, kill, main_host, start, wait }
+import server/scenarios { BodyType, Reply, TestClient, as_user, kill, main_host, start, wait }
 import ./main
 
 const operator_token = "the-operators-test-token"
@@ -31,6 +31,34 @@ pub fn issuer_with_cards(id: Str, cards: [Str]) -> TestClient {
   issuer
 }
 
+pub fn call_block(
+  issuer: TestClient,
+  card: Str,
+  body: Str = "",
+  body_type: BodyType = :json,
+) -> Reply {
+  issuer.post("/cards/{card}/block", body, body_type)
+}
+
+pub fn call_replace_card(issuer: TestClient, card: Str, new_id: Str) -> Reply {
+  issuer.post("/cards/{card}/replace", json.object().put("id", new_id).finish())
+}
+
+pub fn call_limits(id: Str, body: Str) -> Reply { operator().post("/stations/{id}/limits", body) }
+
+pub fn call_retire(id: Str) -> Reply { operator().post("/stations/{id}/retire", "") }
+
+pub fn call_replace_station(id: Str, new_id: Str, capacity: Int = 3) -> Reply {
+  body = json.object().put("id", new_id).put("capacity", capacity)
+  operator().post("/stations/{id}/replace", body.finish())
+}
+
+pub fn call_restored() -> Reply {
+  reply = operator().post("/restored", "")
+  expect reply.status() == 200
+  reply
+}
+
 data Visit is json.Json { card: Text, at: Moment }
 
 // A report of a visit by each of these cards. The first is the most recent.
@@ -49,6 +77,16 @@ pub fn sync_from(station: TestClient, version: Int) -> Reply {
 
 pub fn sync_wiped(station: TestClient, code: Str, version: Int = 0) -> Reply {
   station.post("/sync", json.object().put("version", version).put("wiped", code).finish())
+}
+
+// The code that a marked station is told when it syncs from this version.
+pub fn code_of(station: TestClient, version: Int = 0) -> Text {
+  sync_from(station, version).text_at("wipe")
+}
+
+// Has a marked station that's at this version learn its code and send it.
+pub fn wipe(station: TestClient, version: Int = 0) -> Reply {
+  sync_wiped(station, code_of(station, version))
 }
 
 // Returns a full station that has confirmed these cards, as version 1.

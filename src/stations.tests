@@ -2,7 +2,8 @@ import runtime
 import tasks
 import server/scenarios { count_writes_containing, day, kill, start, wait }
 import ./scene {
-  issuer_with_cards, new_station, operator, station_holding, sync_from, visit, with_server,
+  call_block, call_replace_card, issuer_with_cards, new_station, operator, station_holding,
+  sync_from, visit, with_server,
 }
 
 with scenarios
@@ -30,7 +31,7 @@ test "a replaced card makes room for its replacement" {
   with_server(() => {
     issuer = issuer_with_cards("laadpas", ["A", "B"])
     delft = station_holding("delft", ["A", "B"])
-    _ = issuer.post("/cards/B/replace", `{"id":"C"}`)
+    _ = call_replace_card(issuer, "B", "C")
     expect sync_from(delft, 1).json_at("changes") == `[{"remove":"B"},{"add":"C"}]`
   })
 }
@@ -42,7 +43,7 @@ test "a retry never gets a batch from before a block, even with the same idempot
     _ = visit(delft, ["B", "B"])
     retrying = delft.with_header("idempotency-key", "key")
     expect sync_from(retrying, 1).json_at("changes") == `[{"remove":"A"},{"add":"B"}]`
-    _ = issuer.post("/cards/B/block", "")
+    _ = call_block(issuer, "B")
     expect sync_from(retrying, 1).json_at("changes") == `[{"remove":"B"},{"add":"A"}]`
   })
 }
@@ -62,14 +63,14 @@ test "a confirmation that races a late request and a block withdraws only what w
   with_server(() => {
     issuer = issuer_with_cards("laadpas", ["A", "B"])
     delft = station_holding("delft", ["A", "B"])
-    _ = issuer.post("/cards/A/block", "")
+    _ = call_block(issuer, "A")
     expect sync_from(delft, 1).body == `{"base_version":1,"version":2,"changes":[{"remove":"A"}]}`
 
     late = each(0, 1, 2)
     replies = simulate(only: [], () => tasks.map_index(3, i => match i {
       0 => sync_from(delft, 2)
       1 => sync_from(delft, late)
-      else => issuer.post("/cards/B/block", "")
+      else => call_block(issuer, "B")
     }))
 
     expect replies[0].status() == 200 and replies[2].text_at("status") == "blocked"
@@ -119,7 +120,7 @@ test "a blocked card comes off a list though the store has no room for the new v
 
     runtime.simulate_memory_shortage(true)
     expect issuer.post("/cards", `{"id":"B"}`).status() == 507
-    expect issuer.post("/cards/A/block", "").text_at("status") == "blocked"
+    expect call_block(issuer, "A").text_at("status") == "blocked"
     expect sync_from(delft, 1).body == `{"base_version":1,"version":2,"changes":[{"remove":"A"}]}`
     expect sync_from(delft, 2).json_at("changes") == "[]"
     expect issuer.get("/cards/A").text_at("status") == "withdrawn"
