@@ -24,7 +24,10 @@ test "a block is final, and blocking again doesn't move its time" {
   })
 }
 
-test "a block is never refused for its body" (text: Text, body_type: scenarios.BodyType) {
+test "a block is never refused for what its body holds" (
+  text: Text,
+  body_type: scenarios.BodyType,
+) {
   with_server(() => {
     issuer = issuer_with_cards("laadpas", ["0", "1", "2"])
     bodies: List<Text> = [
@@ -35,6 +38,16 @@ test "a block is never refused for its body" (text: Text, body_type: scenarios.B
     for card, body in bodies {
       expect call_block(issuer, "{card}", body, body_type).text_at("status") == "withdrawn"
     }
+  })
+}
+
+test "a block's body may have up to 128 KiB" {
+  with_server(() => {
+    issuer = issuer_with_cards("i", ["A", "B", "C"])
+    taken = call_block(issuer, "A", "x".repeat(131_072))
+    expect taken.status() == 200 and taken.text_at("status") == "withdrawn"
+    expect call_block(issuer, "B", "x".repeat(131_073)).status() == 413
+    expect issuer.get("/cards/B").text_at("status") == "active"
   })
 }
 

@@ -64,6 +64,18 @@ test "a new batch limit is used from the next sync" {
   })
 }
 
+test "a batch that was sent before the batch limit fell can still be confirmed" {
+  with_server(() => {
+    (_, s) = (issuer_with_cards("i", ["A", "B", "C"]), new_station("s"))
+    at = Clock.now()
+    for card in ["A", "B", "C"] { _ = visit(s, [card], at) }
+    expect batch_from(s, 0) == `1 [{"add":"A"},{"add":"B"},{"add":"C"}]`
+    expect shows(call_limits("s", `{"batch_limit":1}`), 3, 1)
+    expect batch_from(s, 1) == "1 []"
+    expect show().json_at("holds") == `["A","B","C"]` and show().json_at("in_doubt") == "[]"
+  })
+}
+
 test "a lower capacity that the list fits is in force at once" {
   with_server(() => {
     (_, s) = set_up(capacity: 2_000)

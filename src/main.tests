@@ -4,7 +4,7 @@ import tasks
 import server/access_test { Customer }
 import server/request_search
 import server/scenarios {
-  Reply, TestClient, as_user, count_writes_containing, day, kill, start, wait,
+  Reply, TestClient, anonymous, as_user, count_writes_containing, day, kill, start, wait,
 }
 import ./scene {
   back_up, block_time, call_block, call_limits, call_replace_card, call_replace_station,
@@ -51,6 +51,13 @@ test "each route keeps customers apart" {
 
 test "no sequence of requests breaks a rule" (seed: request_search.Seed) {
   request_search.run(with_server, seed, set_up_customer)
+}
+
+test "the health check needs no token, unlike the list of stations" {
+  with_server(() => {
+    expect anonymous().get("/healthz").status() == 200
+    expect anonymous().get("/stations").status() == 401
+  })
 }
 
 test "whatever fails as a block races two syncs, the withdrawal waits for whoever got the card" {

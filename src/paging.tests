@@ -39,6 +39,14 @@ test "a mistyped request for a list gets 400" {
   })
 }
 
+test "a mistyped request gets 400 ahead of an unknown card's 404" {
+  with_server(() => {
+    issuer = issuer_with_cards("i", ["A", "B", "C"])
+    expect issuer.get("/cards/NOPE/stations").status() == 404
+    expect issuer.get("/cards/NOPE/stations?x=").status() == 400
+  })
+}
+
 test "an empty from gets a list's first page, and its next the rest, even after a restart" {
   with_server(() => {
     for listing in listings() {

@@ -3,8 +3,8 @@ import server/scenarios { Reply, TestClient, kill, move_clock, start, wait }
 import ./cards
 import ./scene {
   back_up, block_time, call_block, call_replace_card, call_restored, call_retire, charge, code_of,
-  dated, issuer_with_cards, new_station, operator, station_holding, sync_from, sync_wiped, visit,
-  wipe, with_server,
+  dated, issuer_with_cards, new_issuer, new_station, operator, station_holding, sync_from,
+  sync_wiped, visit, wipe, with_server,
 }
 
 with scenarios
@@ -231,6 +231,34 @@ test "a block is backdated only to a time that it could have had, and only until
     _ = sync_wiped(s, code)
     expect operator().get("/stations/t").json_at("must_wipe") == "true"
     expect blocks_at_time_of_call(issuer, "G", dated(past))
+  })
+}
+
+test "a block's time may have an offset, and come as plain text among other fields" {
+  with_server(() => {
+    (issuer, _) = (issuer_with_cards("i", ["A", "B", "C"]), new_station("s"))
+    past = Clock.now()
+    wait(1s)
+    _ = call_restored()
+    local_time = "{past + 1h}".replace("Z", "+01:00")
+    body = json.object().put("blocked_at", local_time).put("reason", "stolen")
+    reply = call_block(issuer, "A", body.finish(), :text)
+    expect reply.status() == 200 and reply.json_at("blocked_at") == json.encode(past)
+  })
+}
+
+test "after a restore, another issuer can take a lost card's id" {
+  with_server(() => {
+    (i, j, _) = (issuer_with_cards("i", ["A", "B", "C"]), new_issuer("j"), new_station("s"))
+    backup = back_up()
+    expect i.post("/cards", `{"id":"L"}`).status() == 201
+
+    backup.restore()
+    _ = call_restored()
+    expect j.post("/cards", `{"id":"L"}`).status() == 201
+    refusal = i.post("/cards", `{"id":"L"}`)
+    expect refusal.status() == 409 and refusal.text_at("error") == "id_taken"
+    expect call_block(i, "L").status() == 404
   })
 }
 

@@ -210,6 +210,13 @@ test "a station is replaced once, even after it's retired, and a refusal retires
   })
 }
 
+test "a replacement gets 400 for a bad body ahead of an unknown station's 404" {
+  with_server(() => {
+    expect call_replace_station("nobody", "n", capacity: 3).status() == 404
+    expect call_replace_station("nobody", "n", capacity: 0).status() == 400
+  })
+}
+
 test "a replacement that a restore lost is repeated, and the new station then has to wipe" {
   with_server(() => {
     issuer = issuer_with_cards("i", ["A"])

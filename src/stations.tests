@@ -3,7 +3,7 @@ import tasks
 import server/scenarios { count_writes_containing, day, kill, start, wait }
 import ./scene {
   call_block, call_replace_card, issuer_with_cards, new_station, operator, station_holding,
-  sync_from, visit, with_server,
+  sync_from, sync_wiped, visit, with_server,
 }
 
 with scenarios
@@ -33,6 +33,24 @@ test "a replaced card makes room for its replacement" {
     delft = station_holding("delft", ["A", "B"])
     _ = call_replace_card(issuer, "B", "C")
     expect sync_from(delft, 1).json_at("changes") == `[{"remove":"B"},{"add":"C"}]`
+  })
+}
+
+test "a replacement keeps the original card's place in a tie" {
+  with_server(() => {
+    (issuer, s) = (issuer_with_cards("i", ["A", "B", "C"]), new_station("s"))
+    at = Clock.now() - 1h
+    for card in ["A", "B"] { _ = visit(s, [card], at) }
+    _ = call_replace_card(issuer, "A", "Z")
+    expect sync_from(s, 0).json_at("changes") == `[{"add":"Z"},{"add":"B"}]`
+  })
+}
+
+test "a station that isn't marked may send any text as a wipe code, but nothing else" {
+  with_server(() => {
+    s = new_station("s")
+    expect sync_wiped(s, "7").status() == 200
+    expect s.post("/sync", `{"version":0,"wiped":7}`).status() == 400
   })
 }
 

@@ -155,6 +155,17 @@ test "any report deletes just its station's expired visits, whatever the reply i
   })
 }
 
+test "a charge isn't a visit" with scenarios {
+  with_server(() => {
+    (_, s) = (issuer_with_cards("i", ["A", "B", "C"]), new_station("s"))
+    began = Clock.now()
+    expect charge(s, "1", "A", began).status() == 201
+    expect sync_from(s, 0).body == `{"base_version":0,"version":0,"changes":[]}`
+    expect visit(s, ["A"], began).int_at("recorded") == 1
+    expect sync_from(s, 0).body == `{"base_version":0,"version":1,"changes":[{"add":"A"}]}`
+  })
+}
+
 test "a report has up to 500 visits" with scenarios {
   with_server(() => {
     _ = issuer_with_cards("laadpas", ["A"])
