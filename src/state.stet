@@ -1,4 +1,4 @@
-// The stored data, and the rules that every change has to pass. Each change is synced to disk
+// The stored data. Each change has to pass the rules in state_rules.stet, and is synced to disk
 // before its response is sent.
 part state_rules
 
@@ -170,229 +170,3 @@ pub fn State.arrival_time(self, now: Moment) -> Moment {
 }
 
 pub const database = saved_state.Database<State>.new()
-
-pub State is saved_state.Stored {
-  // A request whose token was replaced while it ran saves nothing.
-  fn check_caller(self, user: saved_state.AppUser, _now: Moment) {
-    hash = user.key_hash else return
-    if @accounts.find(it => it.token_hash, hash) is none {
-      fail error.new(401, code: "token_replaced")
-    }
-  }
-
-  fn rules(before: State, after: State, edit tx: Tx) {
-    // A new table won't compile until it's listed here.
-    State {
-      accounts,
-      cards,
-      lists,
-      visits: _,
-      charges,
-      marks,
-      recovery: _,
-      held_up: _,
-      retired,
-      awaits_first_wipe,
-    } = after
-
-    by_operator = accounts.all_changes(before.accounts, (_, _, _) => tx.role == Role.operator.rank)
-    tx.guard_rule("only the operator changes accounts", by_operator)
-
-    // Otherwise an id could pass to someone else, along with its cards or its list.
-    roles_stand = accounts.all_changes(before.accounts, (_, was, account) => {
-      was is none or account?.role == was?.role
-    })
-
-    kept_roles = tx.keeps_rule("an account stays, and keeps its role", roles_stand)
-    proved require kept_roles
-
-    own_cards = cards.all_old_rows(before.cards, card => card.issuer == tx.user_id)
-      and cards.all_new_values(before.cards, card => card.issuer, issuer => issuer == tx.user_id)
-    kept_own_cards = tx.keeps_rule("only its issuer changes a card", own_cards)
-    proved require kept_own_cards
-
-    blocks_stand = cards.all_changes(before.cards, (_, was, card) => {
-      was?.blocked_at is none or card?.blocked_at == was?.blocked_at
-    })
-
-    kept_blocks = tx.keeps_rule("a block is final", blocks_stand)
-    proved require kept_blocks
-
-    may_backdate = before.marks.size() > 0 and before.awaits_first_wipe
-    histories_true = cards.all_changes(before.cards, (_, was, card) => {
-      card is some(saved) and is_true_history(was, saved, tx.now, may_backdate)
-    })
-
-    kept_histories = tx.keeps_rule("a card stays, and its history is true", histories_true)
-    proved require kept_histories
-
-    // A list that was dropped, or made again, would forget the cards that its station holds.
-    one_list_each = lists.all_changes(before.lists, (station, was, saved) => {
-      list = saved else return false
-      was is not none
-        or (list == LocalList(list.capacity, list.batch_limit)
-          and not before.accounts.has(station)
-          and accounts.get(station)?.role == some(Role.station))
-    })
-      and accounts.all_changes(before.accounts, (id, was, account) => {
-        was is not none or account?.role != some(Role.station) or lists.has(id)
-      })
-
-    kept_lists = tx.keeps_rule("a list starts empty with its station, and stays", one_list_each)
-    proved require kept_lists
-
-    retired_by_operator =
-      retired.all_changes(before.retired, (_, _, _) => tx.role == Role.operator.rank)
-    tx.guard_rule("only the operator retires a station", retired_by_operator)
-
-    retirements_true = retired.all_changes(before.retired, (_, was, saved) => {
-      saved is some(retirement) and retirement.at == (was?.at else tx.now)
-    })
-
-    kept_retirements = tx.keeps_rule("a retirement is final, and its time true", retirements_true)
-    proved require kept_retirements
-
-    replaced_once = retired.all_changes(before.retired, (_, was, saved) => {
-      saved?.replaced_by == was?.replaced_by
-        or (was?.replaced_by is none
-          and saved?.replaced_by is some(new)
-          and lists.has(new)
-          and not before.lists.has(new))
-    })
-
-    kept_replacements = tx.keeps_rule("a station is replaced once, by a new one", replaced_once)
-    proved require kept_replacements
-
-    // This covers a retired station's list and mark, so the rules below needn't.
-    hold_nothing = retired.all_changes(
-      before.retired,
-      (id, was, _) => was is not none or after.holds_nothing(id),
-    )
-      and lists.all_changes(before.lists, (id, was, _) => was is none or not before.retired.has(id))
-      and marks.all_changes(before.marks, (id, _, _) => not before.retired.has(id))
-    kept_empty = tx.keeps_rule("a retired station holds nothing", hold_nothing)
-    proved require kept_empty
-
-    own_list = lists.all_changes(before.lists, (station, was, saved) => {
-      (some(earlier), some(list)) = (was, saved) else return true
-      station == tx.user_id or retired.has(station) or differs_only_in_limits(earlier, list)
-    })
-
-    kept_own_list = tx.keeps_rule("only a station changes its list", own_list)
-    proved require kept_own_list
-
-    in_step = lists.all_changes(before.lists, (station, was, saved) => {
-      (some(earlier), some(list)) = (was, saved) else return true
-      if retired.has(station) or differs_only_in_limits(earlier, list) { return true }
-      if before.marks.has(station) { not marks.has(station) } else { is_next_list(earlier, list) }
-    })
-
-    kept_in_step = tx.keeps_rule("a list follows from its station's confirmations", in_step)
-    proved require kept_in_step
-
-    limits_by_operator = lists.all_changes(before.lists, (station, was, saved) => {
-      (some(earlier), some(list)) = (was, saved) else return true
-      tx.role == Role.operator.rank or (station == tx.user_id and has_same_limits(earlier, list))
-    })
-
-    tx.guard_rule("only the operator sets a station's limits", limits_by_operator)
-
-    still_fits = lists.all_changes(before.lists, (station, was, saved) => {
-      (some(earlier), some(list)) = (was, saved) else return true
-      list.capacity >= earlier.capacity
-        or (not marks.has(station) and list.might_hold.size <= list.capacity)
-    })
-
-    kept_fitting = tx.keeps_rule("a capacity falls only once the list fits it", still_fits)
-    proved require kept_fitting
-
-    marked_by_operator = marks.all_changes(before.marks, (_, _, code) => {
-      code is none or tx.role == Role.operator.rank
-    })
-
-    tx.guard_rule("only the operator marks a station", marked_by_operator)
-
-    wiped = marks.all_changes(before.marks, (station, _, code) => {
-      code is not none
-        or retired.has(station)
-        or (before.lists.get(station) is some(earlier)
-          and lists.get(station) is some(list)
-          and starts_afresh(earlier, list))
-    })
-
-    kept_wiped = tx.keeps_rule("a mark is lifted only as its list starts afresh", wiped)
-    proved require kept_wiped
-
-    wipes_noted = marks.all_changes(before.marks, (station, _, code) => {
-      code is not none or retired.has(station) or not awaits_first_wipe
-    })
-
-    kept_noted = tx.keeps_rule("a wipe ends the backdating of blocks", wipes_noted)
-    proved require kept_noted
-
-    none_return = lists.all_changes(before.lists, (_, was, saved) => {
-      list = saved else return true
-      list.might_hold.all(card => {
-        (was is some(earlier) and earlier.might_hold.has(card)) or not after.is_blocked(card)
-      })
-    })
-
-    kept_out = tx.keeps_rule("a blocked card never comes onto a list", none_return)
-    proved require kept_out
-
-    none_blocked = lists.all_new_values(
-      before.lists,
-      list => list.unconfirmed,
-      sent => {
-        batch = sent else return true
-        not batch.changes.any(change => change is :add(card) and after.is_blocked(card))
-      },
-    )
-    kept_none_blocked = tx.keeps_rule("a new batch never adds a blocked card", none_blocked)
-    proved require kept_none_blocked
-
-    charges_stand =
-      tx.keeps_rule("a charge never changes", charges.all_old_rows(before.charges, _ => false))
-    proved require charges_stand
-
-    own_charges = charges.all_changes(before.charges, ((station, _), _, charge) => {
-      station == tx.user_id and charge?.received_at == some(before.arrival_time(tx.now))
-    })
-
-    kept_own_charges =
-      tx.keeps_rule("a charge is saved for its station, as it arrives", own_charges)
-    proved require kept_own_charges
-
-    settled = charges.all_changes(before.charges, (_, _, saved) => {
-      charge = saved else return true
-      is_fairly_settled(charge, before.cards.get(charge.card))
-    })
-
-    kept_settled = tx.keeps_rule("a charge's payer follows from its card", settled)
-    proved require kept_settled
-
-    // These are about every card or station, so they aren't tested at run time.
-    if not tx.skips_proof {
-      proved require if before.is_valid() { after.is_valid() }
-      proved require every card: Text {
-        if before.is_valid() and before.is_withdrawn(card) { after.is_withdrawn(card) }
-      }
-
-      // Backdating begins only as every station in service is marked.
-      proved require every station: Text {
-        if awaits_first_wipe and not before.awaits_first_wipe and lists.row(station) is not none {
-          marks.row(station) is not none or retired.row(station) is not none
-        }
-      }
-
-      // No card becomes withdrawn while any station is marked.
-      proved require every card: Text {
-        every station: Text {
-          if before.is_valid() and marks.row(station) is not none and after.is_withdrawn(card) {
-            before.is_withdrawn(card)
-          }
-        }
-      }
-    }
-  }
-}
