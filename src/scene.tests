@@ -61,14 +61,11 @@ pub fn call_restored() -> Reply {
 
 data Visit is json.Json { card: Text, at: Moment }
 
-// A report of a visit by each of these cards. The first is the most recent.
-pub fn report_of(cards: [Str], latest: Moment) -> Text {
-  visits = List.filled_by(cards.size, i => Visit { card: cards[i], at: latest - 1s * i })
-  json.object().put("visits", visits).finish()
-}
-
+// Reports a visit by each of these cards. They're a second apart, and the first is the most recent.
 pub fn visit(station: TestClient, cards: [Str], latest: Moment? = none) -> Reply {
-  station.post("/visits", report_of(cards, latest else Clock.now()))
+  at = latest else Clock.now()
+  visits = List.filled_by(cards.size, i => Visit { card: cards[i], at: at - 1s * i })
+  station.post("/visits", json.object().put("visits", visits).finish())
 }
 
 pub fn sync_from(station: TestClient, version: Int) -> Reply {
