@@ -2,9 +2,7 @@
 // at quiet stations and at busy ones. A scene can't do that, since its memory shortage leaves no
 // reserve, and stops no request.
 import error
-import ./built_server {
-  Card, Station, card, client, fill_memory, issuer_with_cards, new_station, short_card, start, stop,
-}
+import ./built_server { Station, card, short_card, start }
 
 const stolen_cards = 50  // These have the lowest numbers, and every list has them.
 
@@ -27,19 +25,16 @@ fn reach(edit station: Station, stage: Stage, capacity: Int) {
 
 // Each of `crowds` is a number of further visitors, who make 20,000 visits between them.
 pub fn withdraw_in_every_stage(memory: Str, capacity: Size, crowds: [Size]) {
-  operator_token = "the-operators-test-token"
-  server = start(operator_token, memory)
-  operator = client(operator_token)
   cards = List.filled_by(2 * capacity, card)
   crowd = List.filled_by(20_000, short_card)
-  issuer = issuer_with_cards(operator, cards + crowd)
+  server = start(memory, cards + crowd)
 
   var stations = List<Station>()
   for stage in Stage.all {
     for batch_limit in [1, 20, capacity] {
       for visitors in crowds {
         id = "{stage}-{batch_limit}-{visitors}"
-        var station = new_station(operator, id, capacity, batch_limit)
+        var station = server.new_station(id, capacity, batch_limit)
         reach(edit station, stage, capacity)
         if visitors > 0 { station.become_busy(crowd[..visitors], Clock.now() - 2h) }
         stations.push(station)
@@ -47,24 +42,22 @@ pub fn withdraw_in_every_stage(memory: Str, capacity: Size, crowds: [Size]) {
     }
   }
 
-  fill_memory(operator, cards)
+  server.fill_memory(cards)
 
   // The second round begins from whatever the first left in doubt.
   for (first, end) in [(0, 1), (1, stolen_cards)] {
-    for i in first..end { _ = issuer.post_json<Card>("/cards/{card(i)}/block", "\{}") }
+    for i in first..end { _ = server.block(card(i)) }
     for edit station in stations {
       // Once its blocked cards have gone, the rest of its update has to wait for room.
       station.catch_up() catch error.Error { code: "507", .. } {}
     }
 
     for i in first..end {
-      if issuer.get_json<Card>("/cards/{card(i)}").status != "withdrawn" {
-        panic("never withdrawn")
-      }
+      if server.status_of(card(i)) != "withdrawn" { panic("never withdrawn") }
     }
   }
 
-  stop(server)
+  server.stop()
 }
 
 fn main() {

@@ -1,14 +1,10 @@
 // Runs the built server with the largest list, batch and visit history that it allows, and kills it
 // in the middle of a withdrawal.
-import exec
 import json { Json }
 import tasks
 import time
 import web
-import ./built_server {
-  Account, Batch, Card, Change, Marked, Receipt, Visit, card, client, new_station, start, stop,
-  wipe, with_id,
-}
+import ./built_server { Change, Server, Station, Visit, card, open_account, start, with_id }
 
 const capacity = 2_000
 const visits_per_report = 500
@@ -22,27 +18,26 @@ data Entry { id: Text, blocked_cards: Int, blocked_since: Moment? }
 data Entries is Json { stations: List<Entry> }
 data StationView is Json { capacity: Int, holds: List<Text> }
 
-fn sync(station: web.Client, version: Int) -> Batch {
+// Returns the changes of the station's next batch, which its next sync then confirms.
+fn timed_sync(edit station: Station) -> List<Change> {
   began = Clock.monotonic()
-  batch = station.post_json<Batch>("/sync", json.object().put("version", version).finish())
+  batch = station.next_batch()
   Log.line("a sync of {batch.changes.size} changes took {Clock.monotonic() - began}")
-  batch
+  station.version = batch.version
+  batch.changes
 }
 
 // Each visit is by another card, and card 0 came last.
-fn visit_by(number: Int, latest: Moment) -> Visit {
-  Visit { card: card(number), at: latest - 1m * number }
+fn visits_in(report: Int, latest: Moment) -> List<Visit> {
+  List.filled_by(visits_per_report, i => {
+    number = report * visits_per_report + i
+    Visit { card: card(number), at: latest - 1m * number }
+  })
 }
 
-fn report_visits(issuer: web.Client, station: web.Client, latest: Moment) {
+fn report_visits(station: Station, latest: Moment) {
   for report in 0..reports {
-    visits = tasks.map_index(visits_per_report, max_tasks: 64, i => {
-      number = report * visits_per_report + i
-      _ = issuer.post_json<Card>("/cards", with_id(card(number)))
-      visit_by(number, latest)
-    })
-
-    receipt = station.post_json<Receipt>("/visits", json.object().put("visits", visits).finish())
+    receipt = station.report(visits_in(report, latest))
     if receipt.recorded != visits_per_report { panic("a visit wasn't recorded") }
   }
 }
@@ -70,46 +65,41 @@ fn charges_by_pages(issuer: web.Client) -> List<Decision> {
 }
 
 // Blocks a whole list, which is then wiped while another station is still marked.
-fn recover(operator: web.Client, issuer: web.Client, station: web.Client) {
-  other = new_station(operator, "gouda", 1, 1).client
-  _ = tasks.map_index(capacity, max_tasks: 64, i => {
-    issuer.post_json<Card>("/cards/{card(i)}/block", "\{}")
-  })
+fn recover(server: Server, station: Station) {
+  other = server.new_station("gouda", 1, 1)
+  _ = tasks.map_index(capacity, max_tasks: 64, i => server.block(card(i)))
 
   // The clock has fractions of a second, which have to survive the round trip.
-  entry = operator.get_json<Entries>("/stations?limit=500").stations[0]
+  entry = server.operator.get_json<Entries>("/stations?limit=500").stations[0]
   since = entry.blocked_since else panic("no blocked card was found")
-  behind = operator.get_json<Entries>("/stations?behind_since={time.format(since)}").stations
+  behind = server.operator.get_json<Entries>("/stations?behind_since={time.format(since)}").stations
   if entry.blocked_cards != capacity - 1 or behind != [entry] {
     panic("the list of stations is wrong")
   }
 
-  _ = operator.post_json<Marked>("/restored", "\{}")
-  if wipe(station).changes != List.filled_by(capacity, i => Change.add(card(capacity + i))) {
+  server.mark_stations()
+  if station.wipe().changes != List.filled_by(capacity, i => Change.add(card(capacity + i))) {
     panic("the wiped list wasn't filled again")
   }
 
-  if issuer.get_json<Card>("/cards/{card(0)}").status != "blocked" { panic("withdrawn too soon") }
-  _ = wipe(other)
-  if issuer.get_json<Card>("/cards/{card(0)}").status != "withdrawn" { panic("never withdrawn") }
+  if server.status_of(card(0)) != "blocked" { panic("withdrawn too soon") }
+  _ = other.wipe()
+  if server.status_of(card(0)) != "withdrawn" { panic("never withdrawn") }
 }
 
 // The successor has each of the 20,000 visits that were kept, and none of the 500 that weren't.
-fn resend_visits(successor: web.Client, latest: Moment) {
+fn resend_visits(successor: Station, latest: Moment) {
   for report in 0..reports {
-    visits =
-      List.filled_by(visits_per_report, i => visit_by(report * visits_per_report + i, latest))
-    receipt = successor.post_json<Receipt>("/visits", json.object().put("visits", visits).finish())
+    receipt = successor.report(visits_in(report, latest))
     expected = if report == reports - 1 { 0 } else { visits_per_report }
     if receipt.repeated != expected { panic("the successor has other visits") }
   }
 }
 
 // Fills the successor's list in one batch, and then cuts it to a single card in another.
-fn resize(operator: web.Client, id: Str, successor: web.Client) {
+fn resize(operator: web.Client, id: Str, edit successor: Station) {
   post_with_key(operator, "/stations/{id}/limits", `{"batch_limit":2000}`, "faster")
-  filled = sync(successor, 0)
-  if filled.changes.size != capacity { panic("the batch limit didn't rise") }
+  if timed_sync(edit successor).size != capacity { panic("the batch limit didn't rise") }
 
   began = Clock.monotonic()
   for _ in 0..2 {
@@ -118,62 +108,58 @@ fn resize(operator: web.Client, id: Str, successor: web.Client) {
 
   Log.line("a lower capacity and its repeat took {Clock.monotonic() - began}")
 
-  _ = sync(successor, sync(successor, filled.version).version)
+  for _ in 0..2 { _ = timed_sync(edit successor) }
   shown = operator.get_json<StationView>("/stations/{id}")
   if shown.capacity != 1 or shown.holds != [card(capacity)] { panic("the list didn't shrink") }
 }
 
 fn main() {
-  operator_token = "the-operators-test-token"
-  var server = start(operator_token)
-  operator = client(operator_token)
-  issuer = client(operator.post_json<Account>("/issuers", with_id("laadpas")).token)
-  sizes = json.object().put("id", "delft").put("capacity", capacity).put("batch_limit", capacity)
-  station = client(operator.post_json<Account>("/stations", sizes.finish()).token)
+  var server = start("1G", List.filled_by(reports * visits_per_report, card))
+  var station = server.new_station("delft", capacity, batch_limit: capacity)
   latest_visit = Clock.now()
-  report_visits(issuer, station, latest_visit)
+  report_visits(station, latest_visit)
 
-  filled = sync(station, 0)
-  if filled.changes != List.filled_by(capacity, i => Change.add(card(i))) {
+  if timed_sync(edit station) != List.filled_by(capacity, i => Change.add(card(i))) {
     panic("the list isn't the latest visitors")
   }
 
   stolen = card(capacity - 1)
-  use_every_key(issuer)
-  post_with_key(issuer, "/cards/{stolen}/block", "\{}", "block")
-  _ = exec.stop(server, :kill, 0s)
-  server = start(operator_token)
+  use_every_key(server.issuer)
+  post_with_key(server.issuer, "/cards/{stolen}/block", "\{}", "block")
+  server = server.kill_and_restart()
 
-  removal = sync(station, filled.version)
-  if removal.changes != [:remove(stolen), :add(card(capacity))] { panic("the block was lost") }
-  if issuer.get_json<Card>("/cards/{stolen}").status != "blocked" { panic("withdrawn too soon") }
-  _ = sync(station, removal.version)
-  if issuer.get_json<Card>("/cards/{stolen}").status != "withdrawn" { panic("never withdrawn") }
+  changes = timed_sync(edit station)
+  if changes != [:remove(stolen), :add(card(capacity))] { panic("the block was lost") }
+  if server.status_of(stolen) != "blocked" { panic("withdrawn too soon") }
+  _ = timed_sync(edit station)
+  if server.status_of(stolen) != "withdrawn" { panic("never withdrawn") }
 
   _ = tasks.map_index(500, max_tasks: 64, i => {
     charge = Charge { id: i.zero_pad(48), card: stolen, started_at: Clock.now(), cents: 10_000_000 }
-    station.post_json<Decision>("/charges", json.encode(charge))
+    station.client.post_json<Decision>("/charges", json.encode(charge))
   })
 
-  page = issuer.get_json<Decisions>("/charges?limit=500")
+  page = server.issuer.get_json<Decisions>("/charges?limit=500")
   if page.charges.count(charge => charge.payer == "network") != 500 {
     panic("the network doesn't bear every charge")
   }
 
   // Many of those arrived in the same millisecond.
-  if charges_by_pages(issuer) != page.charges { panic("the pages don't add up to the list") }
+  if charges_by_pages(server.issuer) != page.charges { panic("the pages don't add up to the list") }
 
-  recover(operator, issuer, station)
+  recover(server, station)
 
   began = Clock.monotonic()
   new_id = "d".repeat(48)
   unit = json.object().put("id", new_id).put("capacity", capacity)
-  successor = client(operator.post_json<Account>("/stations/delft/replace", unit.finish()).token)
-  Log.line("a replacement took {Clock.monotonic() - began}")
-  _ = exec.stop(server, :kill, 0s)
-  server = start(operator_token)
-  resend_visits(successor, latest_visit)
-  resize(operator, new_id, successor)
+  var successor = Station {
+    client: open_account(server.operator, "/stations/delft/replace", unit.finish()),
+  }
 
-  stop(server)
+  Log.line("a replacement took {Clock.monotonic() - began}")
+  server = server.kill_and_restart()
+  resend_visits(successor, latest_visit)
+  resize(server.operator, new_id, edit successor)
+
+  server.stop()
 }
