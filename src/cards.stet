@@ -81,7 +81,7 @@ pub fn holders(state: State, only_issuer: Text?, id: Str, wanted: paging.WantedI
   _ = access.card(state, only_issuer, id)
 
   last = paging.last_id(wanted)
-  count = wanted.limit + 1
+  count = wanted.count_to_find()
   var stations = state.lists.all_with_key(it => it.might_hold, id).after(last).limit(count).keys()
   if status(state, id) != :withdrawn {
     stations.append(state.marks.all().after(last).limit(count).keys())
@@ -89,7 +89,7 @@ pub fn holders(state: State, only_issuer: Text?, id: Str, wanted: paging.WantedI
     stations.dedup()
   }
 
-  (page, next) = wanted.page_of(stations)
+  (page, next) = wanted.page_of(stations, station => paging.After { id: station })
   Stations { stations: page, next }
 }
 

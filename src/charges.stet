@@ -2,6 +2,7 @@
 import error
 import json { Json }
 import server/http { Request, Response }
+import server/store
 import server/verbs { Verbs }
 import ./access { AsBackOffice, AsStation }
 import ./ids { CardId, ChargeId, Name }
@@ -150,75 +151,68 @@ fn list(
   wanted: paging.Wanted<Position>,
 ) -> Charges {
   paging.refuse_other_parameters(request, filters: ["since"])
-  database.read(request, state => match caller.only_issuer() {
-    some(issuer) => issuers_page(state, issuer, received.since, wanted)
-    none => operators_page(state, received.since, wanted)
-  })
+  database.read(request, state => page(state, caller.only_issuer(), received.since, wanted))
 }
 
-// The store's `page` would answer a cursor that it can't read with the first page.
-fn operators_page(state: State, since: Moment, wanted: paging.Wanted<Position>) -> Charges {
-  var found = List<ChargeView>()
-  for row in state.charges.all_by(it => it.received_at).from(earliest(since, wanted.from)) {
-    if found.size > wanted.limit { break }
-    (station, id) = row.key()
-    shown = view(station, id, row.value())
-    if shown.comes_after(wanted.from) { found.push(shown) }
+// `only_issuer` is none for the operator.
+fn page(state: State, only_issuer: Text?, since: Moment, wanted: paging.Wanted<Position>) -> Charges
+    fails nothing {
+  claim if only_issuer is some(issuer) {
+    every shown in result.charges { is_own(state, issuer, shown) }
   }
 
-  page_of(found, wanted.limit)
-}
-
-// This doesn't use the store's `page`, since a proof can't tell what goes into that one's cursor.
-fn issuers_page(
-  state: State,
-  issuer: Str,
-  since: Moment,
-  wanted: paging.Wanted<Position>,
-) -> Charges fails nothing {
-  claim every shown in result.charges { is_own(state, issuer, shown) }
   claim result.charges.size <= wanted.limit
 
-  // `next` only names the last charge shown, and is there only if more of the issuer's own were
-  // found.
+  // `next` only names the last charge shown, and is there only if more were found for this reader.
   claim if result.next is some(next) {
-    result.charges.last() is some(last) and next == last.cursor()
+    result.charges.last() is some(last) and next == last.position().text()
   }
 
-  claim any own_charges(_, owner, _, _, _) returned own {
-    owner == issuer and (result.next is not none) == (own.size > wanted.limit)
+  claim any find_charges(_, reader, _, _) returned found {
+    reader == only_issuer and (result.next is not none) == (found.size > wanted.limit)
   }
 
-  page_of(own_charges(state, issuer, since, wanted.from, wanted.limit + 1), wanted.limit)
+  found = find_charges(state, only_issuer, since, wanted)
+  (charges, next) = wanted.page_of(found, shown => shown.position())
+  Charges { charges, next }
 }
 
-// It needs one more charge than the page has room for, if there are that many.
-fn page_of(take charges: List<ChargeView>, limit: paging.PageSize) -> Charges {
-  if charges.size <= limit { return Charges { charges, next: none } }
-  charges.truncate(limit)
-  Charges { next: charges[limit - 1].cursor(), charges }
-}
-
-// Returns the first `count` of the issuer's charges from `since` on that come after `start`.
-fn own_charges(
+fn find_charges(
   state: State,
-  issuer: Str,
+  only_issuer: Text?,
   since: Moment,
-  start: Position?,
-  count: Int,
+  wanted: paging.Wanted<Position>,
 ) -> List<ChargeView> {
-  claim every shown in result { is_own(state, issuer, shown) }
+  claim if only_issuer is some(issuer) {
+    every shown in result { is_own(state, issuer, shown) }
+  }
 
+  earliest = max(since, wanted.from?.received_at else since)
+  match only_issuer {
+    none => collect(state.charges.all_by(it => it.received_at).from(earliest), only_issuer, wanted)
+    some(issuer) => {
+      own = state.charges.all_by(it => it.issuer_and_received_at).under(issuer)
+      collect(own.from((issuer, earliest)), only_issuer, wanted)
+    }
+  }
+}
+
+// Returns as many as the page needs of these rows that come after its `from`.
+fn collect<IndexKey: store.SavedKey>(
+  take rows: store.Iter<(Text, Text), Charge, store.OnDisk, store.ByIndex<IndexKey>>,
+  only_issuer: Text?,
+  wanted: paging.Wanted<Position>,
+) -> List<ChargeView> {
   var found = List<ChargeView>()
-  for row in state.charges
-      .all_by(it => it.issuer_and_received_at)
-      .under(issuer)
-      .from((issuer, earliest(since, start))) {
-    if found.size == count { break }
+  for row in take rows {
+    if found.size == wanted.count_to_find() { break }
     ((station, id), charge) = (row.key(), row.value())
-    if charge.issuer != some(issuer) { panic("the index has a charge under another issuer") }
+    if only_issuer is not none and charge.issuer != only_issuer {
+      panic("the index has a charge under another issuer")
+    }
+
     shown = view(station, id, charge)
-    if shown.comes_after(start) { found.push(shown) }
+    if shown.comes_after(wanted.from) { found.push(shown) }
   }
 
   found
@@ -230,7 +224,7 @@ spec fn is_own(state: State, issuer: Str, shown: ChargeView) -> Bool {
     and shown.shows(shown.station, shown.id, charge)
 }
 
-// A charge's place in a list.
+// A charge's place in a list, which is that list's cursor.
 data Position { received_at: Moment, station: Text, id: Text }
 
 Position is Shown {
@@ -246,13 +240,11 @@ Position is FromText {
   }
 }
 
-fn ChargeView.cursor(self) -> Text {
-  Position { received_at: @received_at, station: @station, id: @id }.text()
+fn ChargeView.position(self) -> Position {
+  Position { received_at: @received_at, station: @station, id: @id }
 }
 
 fn ChargeView.comes_after(self, start: Position?) -> Bool {
   last = start else return true
   (@received_at, @station, @id) > (last.received_at, last.station, last.id)
 }
-
-fn earliest(since: Moment, start: Position?) -> Moment { max(since, start?.received_at else since) }

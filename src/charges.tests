@@ -139,19 +139,15 @@ test "a reader's pages have each of its charges once, in order, even if they arr
   }
 
   own.sort()
+  only_issuer: Text? = if is_operator { none } else { "laad" }
   var from = ""
   for first in 0..max(own.size, 1) by limit {
     (time, wanted) = (Moment.from_ms(since), paging.Wanted { from: Position.read(from), limit })
-    page = if is_operator {
-      operators_page(state, time, wanted)
-    } else {
-      issuers_page(state, "laad", time, wanted)
-    }
-
-    expect page.charges.map<Place>(shown => (shown.received_at, shown.station, shown.id))
+    Charges { charges, next } = page(state, only_issuer, time, wanted)
+    expect charges.map<Place>(shown => (shown.received_at, shown.station, shown.id))
       == own[first..].first_items(limit)
-    expect (page.next is none) == (first + limit >= own.size)
-    from = page.next else ""
+    expect (next is none) == (first + limit >= own.size)
+    from = next else ""
   }
 }
 
@@ -176,10 +172,10 @@ test "a charge that arrives between two pages is on the second, even in the same
   state.cards.insert("A", Card { issuer: "laadpas", original: "A", added_at: now })
   for station in ["gouda", "zwolle"] { _ = record(edit state, station, new, now) }
 
-  first = issuers_page(state, "laadpas", now, paging.Wanted { limit: 1 })
+  first = page(state, "laadpas", now, paging.Wanted { limit: 1 })
   _ = record(edit state, "delft", new, now)
   from = first.next else panic("there's no second page")
-  second = issuers_page(state, "laadpas", now, paging.Wanted { from: Position.read(from) })
+  second = page(state, "laadpas", now, paging.Wanted { from: Position.read(from) })
   expect (first.charges + second.charges).map(shown => shown.station)
     == ["gouda", "zwolle", "delft"]
 }

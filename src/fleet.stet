@@ -31,12 +31,13 @@ fn list(_: AsOperator, request: Request, filter: Filter, wanted: paging.WantedId
 
 fn page(state: State, behind_since: Moment?, wanted: paging.WantedIds) -> Page {
   last = paging.last_id(wanted)
-  count = wanted.limit + 1
-  (ids, next) = wanted.page_of(match behind_since {
+  count = wanted.count_to_find()
+  found = match behind_since {
     none => state.lists.all().after(last).limit(count).keys()
     some(time) => first_behind(state, time, last, count)
-  })
+  }
 
+  (ids, next) = wanted.page_of(found, id => paging.After { id })
   Page { stations: ids.map(id => entry(state, id)), next }
 }
 

@@ -1,4 +1,5 @@
-// How a long list is asked for and sent, a page at a time.
+// How a long list is asked for and sent, a page at a time. A page's `next` is a cursor, which names
+// the last entry shown.
 import error
 import url
 import server/http
@@ -9,6 +10,22 @@ pub type PageSize = Int where 1 <= it <= 500
 // `from` is the `next` of the page before, or none for the first page.
 pub data Wanted<Cursor> { from: Cursor? = none, limit: PageSize = 100 }
 pub Wanted<Cursor: FromText + http.Query> is http.Query
+
+// How many entries to look for. The one that doesn't fit shows that there's another page.
+pub fn Wanted.count_to_find(self) -> Size { @limit + 1 }
+
+// Returns the page and its `next`. `found` has the entries after `from`, in order, and at least
+// `count_to_find` of them if there are that many.
+pub fn Wanted.page_of<Cursor: Shown, Entry: Owned>(
+  self,
+  take found: List<Entry>,
+  cursor_of: fn(Entry) -> Cursor,
+) -> (List<Entry>, Text?) {
+  if found.size <= @limit { return (found, none) }
+  found.truncate(@limit)
+  next = "{cursor_of(found[@limit - 1])}"
+  (found, next)
+}
 
 // `filters` are the list's own parameters. The server would ignore any other, so a misspelt one
 // would seem to have worked.
@@ -21,8 +38,7 @@ pub fn refuse_other_parameters(request: http.Request, filters: [Str]) {
   }
 }
 
-// The rest is for a list of ids that's drawn from two tables, and so can't use either one's cursor.
-
+// The cursor for a list that's in order of id.
 pub data After { id: Text }
 
 pub After is Shown {
@@ -38,12 +54,3 @@ pub type WantedIds = Wanted<After>
 
 // The page has only ids that come after this one.
 pub fn last_id(wanted: WantedIds) -> Text { wanted.from?.id else "" }
-
-// Returns the page and its `next`. `ids` are those after `last_id`, in order. It needs one more
-// than the page has room for, if there are that many.
-pub fn Wanted.page_of(self, take ids: List<Text>) -> (List<Text>, Text?) {
-  if ids.size <= @limit { return (ids, none) }
-  ids.truncate(@limit)
-  next = After { id: ids[@limit - 1] }.text()
-  (ids, next)
-}
