@@ -4,9 +4,9 @@ import json { Json }
 import server/http { Request, Response }
 import server/verbs { Verbs }
 import ./access { AsOperator }
+import ./fleet
 import ./local_list { BatchLimit, Capacity }
 import ./state { database, State }
-import ./stations
 
 pub fn add_routes(edit router: http.Router<Text>) {
   router.write("POST /stations/:id/limits", change)
@@ -24,7 +24,7 @@ fn change(caller: AsOperator, request: Request, id: Str, new: NewLimits) -> Resp
   refuse_if_retired(database.state(), id)
   database.write(request, caller.user, (state, _) => {
     change_limits(edit state, id, new)
-    http.json_of(200, stations.view(state, id))
+    http.json_of(200, fleet.view(state, id))
   })
 }
 

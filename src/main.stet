@@ -20,14 +20,14 @@ import ./privacy
 import ./restores
 import ./retirements
 import ./state { database }
-import ./stations
+import ./syncs
 import ./visits
 
 // A version or a wipe is only ever confirmed by a station's own request to `POST /sync`.
-claim never uses local_list.LocalList.report_version except [stations.confirm_and_plan]
-claim never uses stations.confirm_and_plan except [stations.answer]
-claim never uses restores.lift_mark except [stations.answer]
-claim never uses stations.answer except [stations.sync]
+claim never uses local_list.LocalList.report_version except [syncs.confirm_and_plan]
+claim never uses syncs.confirm_and_plan except [syncs.answer]
+claim never uses restores.lift_mark except [syncs.answer]
+claim never uses syncs.answer except [syncs.sync]
 
 // Nothing else empties a list or ends a mark, except the operator's retiring of its station.
 claim never uses local_list.LocalList.emptied except [
@@ -48,7 +48,7 @@ claim before cards.block_card(_, _, _, _, _) inside cards.block {
   saved_state.Tx.allow_when_full called
 }
 
-claim before stations.confirm_and_plan(_, _, _, _, scope) inside stations.sync {
+claim before syncs.confirm_and_plan(_, _, _, _, scope) inside syncs.sync {
   scope is :everything or saved_state.Tx.allow_when_full called
 }
 
@@ -56,7 +56,7 @@ fn add_routes(edit router: http.Router<Text>) {
   accounts.add_routes(edit router)
   cards.add_routes(edit router)
   visits.add_routes(edit router)
-  stations.add_routes(edit router)
+  syncs.add_routes(edit router)
   fleet.add_routes(edit router)
   limits.add_routes(edit router)
   retirements.add_routes(edit router)

@@ -6,9 +6,9 @@ import server/saved_state
 import server/verbs { Verbs }
 import ./access { AsOperator }
 import ./accounts { NewStation }
+import ./fleet { StationView }
 import ./restores
 import ./state { database, Retirement, State }
-import ./stations { StationView }
 import ./visits
 
 pub fn add_routes(edit router: http.Router<Text>) {
@@ -24,7 +24,7 @@ fn retire(caller: AsOperator, id: Str) -> StationView {
   database.change(caller.user, (state, tx) => {
     tx.allow_when_full()
     retire_station(edit state, id, tx.now)
-    stations.view(state, id)
+    fleet.view(state, id)
   })
 }
 

@@ -1,20 +1,17 @@
-// The route by which a station confirms one batch and gets the next, and the operator's view of it.
+// The route by which a station confirms one batch and gets the next.
 import error
 import json { Json }
 import tasks
-import server/http { Request, Response }
+import server/http { Response }
 import server/saved_state
 import server/verbs { Verbs }
 import ./access { AsOperator, AsStation }
-import ./local_list { blank_version, Batch, Capacity, Change, Scope }
+import ./local_list { blank_version, Batch, Change, Scope }
 import ./restores
 import ./state { database, State }
 import ./visits
 
-pub fn add_routes(edit router: http.Router<Text>) {
-  router.write("POST /sync", sync)
-  router.read("GET /stations/:id", show)
-}
+pub fn add_routes(edit router: http.Router<Text>) { router.write("POST /sync", sync) }
 
 data SyncRequest is Json { version: Int, wiped: Text? }
 data SyncResponse is Json { base_version: Int, version: Int, changes: List<Change> }
@@ -218,43 +215,4 @@ fn confirm_and_plan(
   // Most syncs bring no news, and `put` writes the whole list even if it's the same.
   if list != known { state.lists.put(station, list) }
   SyncResponse { base_version: version, version: batch.version, changes: batch.changes }
-}
-
-pub data StationView {
-  id: Text,
-  capacity: Int,
-  pending_capacity: Capacity??,  // left out if there's none
-  batch_limit: Int,
-  confirmed_version: Int,
-  holds: List<Text>,
-  in_doubt: List<Text>,
-  unconfirmed: Batch?,
-  must_wipe: Bool,
-  retired_at: Moment?,
-  replaced_by: Text?,
-}
-
-StationView is Json { writes_null = true }
-
-fn show(_: AsOperator, request: Request, id: Str) -> StationView {
-  database.read(request, state => view(state, id))
-}
-
-pub fn view(state: State, id: Str) -> StationView {
-  (list, must_wipe) = (error.found(state.lists.get(id)), state.marks.has(id))
-  retirement = state.retired.get(id)
-  sure = if must_wipe { Set<Text>() } else { list.surely_holds }
-  StationView {
-    id,
-    capacity: list.capacity,
-    pending_capacity: list.pending_capacity.map(pending => some(pending)),
-    batch_limit: list.batch_limit,
-    confirmed_version: list.confirmed_version,
-    holds: sure.keys().sorted(),
-    in_doubt: list.might_hold.difference(sure).keys().sorted(),
-    unconfirmed: if must_wipe { none } else { list.unconfirmed },
-    must_wipe,
-    retired_at: retirement?.at,
-    replaced_by: retirement?.replaced_by,
-  }
 }
