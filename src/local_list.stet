@@ -226,6 +226,8 @@ pub fn LocalList.report_version(edit self, version: Int, scope: Scope = :everyth
     for change in batch.changes {
       match change {
         :remove(card) => @might_hold.swap_remove(card)
+        // A sure card is saved in both sets, and a full store may have no room for that. Leaving it
+        // in doubt is safe, since a later sync adds it again.
         :add(card) => if scope is :everything { @surely_holds.add(card) }
       }
     }

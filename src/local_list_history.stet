@@ -1,8 +1,8 @@
 // Proves that a station's real list fits, and is never undercounted, over its whole life. The
 // station here follows the steps in README.md. The service is only assumed to do what's proved of
-// it elsewhere: `answers` by `stations.confirm_and_plan`, `follows` and new limits by
-// `State.rules`, and marks by `stations.answer`, restores.stet and retirements.stet. The exceptions
-// are noted in `Step`.
+// it elsewhere: `answers` by `syncs.update_list`, `follows` and new limits by `State.rules`, and
+// marks by `syncs.update_or_demand_wipe`, restores.stet and retirements.stet. The exceptions are
+// noted in `Step`.
 part of local_list
 
 pub spec data Station {

@@ -24,10 +24,10 @@ import ./syncs
 import ./visits
 
 // A version or a wipe is only ever confirmed by a station's own request to `POST /sync`.
-claim never uses local_list.LocalList.report_version except [syncs.confirm_and_plan]
-claim never uses syncs.confirm_and_plan except [syncs.answer]
-claim never uses restores.lift_mark except [syncs.answer]
-claim never uses syncs.answer except [syncs.sync]
+claim never uses local_list.LocalList.report_version except [syncs.update_list]
+claim never uses syncs.update_list except [syncs.update_or_demand_wipe]
+claim never uses restores.lift_mark except [syncs.update_or_demand_wipe]
+claim never uses syncs.update_or_demand_wipe except [syncs.sync]
 
 // Nothing else empties a list or ends a mark, except the operator's retiring of its station.
 claim never uses local_list.LocalList.emptied except [
@@ -48,7 +48,7 @@ claim before cards.block_card(_, _, _, _, _) inside cards.block {
   saved_state.Tx.allow_when_full called
 }
 
-claim before syncs.confirm_and_plan(_, _, _, _, scope) inside syncs.sync {
+claim before syncs.update_list(_, _, _, _, scope) inside syncs.sync {
   scope is :everything or saved_state.Tx.allow_when_full called
 }
 

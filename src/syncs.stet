@@ -40,38 +40,28 @@ fn sync(caller: AsStation, body: SyncRequest) -> SyncReply {
 
   // The request that's answered is the station's, the version that's confirmed is the request's,
   // and the reply is the one that was planned.
-  claim before answer(_, _, request, _, _) { request == body }
-  claim before confirm_and_plan(_, _, version, _, _) { version == body.version }
+  claim before update_or_demand_wipe(_, _, request, _, _) { request == body }
+  claim before update_list(_, _, version, _, _) { version == body.version }
   claim if succeeds {
-    any answer(_, _, _, _, _) returned reply { reply == result }
+    any update_or_demand_wipe(_, _, _, _, _) returned reply { reply == result }
   }
 
   // A station gets less than its whole update only once there has been no room for that.
-  claim before confirm_and_plan(_, _, _, _, scope) {
-    scope is :everything or answer_in_full failed error.Error { status: 507, .. }
+  claim before update_list(_, _, _, _, scope) {
+    scope is :everything or sync_everything failed error.Error { status: 507, .. }
   }
 
-  answer_in_full(caller, body) catch refusal {
+  sync_everything(caller, body) catch refusal {
     if refusal.status != 507 { fail refusal }
-
-    // The store is full, but blocked cards still have to come off the lists. Its reserve takes only
-    // small changes, and is kept for those cards.
-    database.change(caller.user, (state, tx) => {
-      access.require_in_service(state, tx.user_id)
-      might_hold_blocked = state.marks.has(tx.user_id)
-        or state.list_of(tx.user_id).might_hold.any(card => state.is_blocked(card))
-      if not might_hold_blocked { fail refusal }
-      tx.allow_when_full()
-      answer(edit state, tx.user_id, body, tx.now, :next_withdrawal)
-    })
+    sync_next_withdrawal(caller, body, no_room: refusal)
   }
 }
 
 // When memory is short, the runtime stops a task that needs much of it, as ranking a busy station's
 // visits does. That would skip the caller's `catch`, so this has a task of its own.
-fn answer_in_full(caller: AsStation, body: SyncRequest) -> SyncReply {
+fn sync_everything(caller: AsStation, body: SyncRequest) -> SyncReply {
   tasks.isolated(() => database.change(caller.user, (state, tx) => {
-    answer(edit state, tx.user_id, body, tx.now, :everything)
+    update_or_demand_wipe(edit state, tx.user_id, body, tx.now, :everything)
   })) catch tasks.StopReport(stop) {
     fail match stop.reason {
       :memory => error.new_with_cause(507, "a sync ran out of memory", :no_memory, code: "memory")
@@ -81,7 +71,23 @@ fn answer_in_full(caller: AsStation, body: SyncRequest) -> SyncReply {
   }
 }
 
-fn answer(
+// The store is full, but blocked cards still have to come off the lists. Its reserve takes only
+// small changes, and is kept for those cards, so any other station gets `no_room`.
+fn sync_next_withdrawal(caller: AsStation, body: SyncRequest, no_room: error.Error) -> SyncReply {
+  database.change(caller.user, (state, tx) => {
+    access.require_in_service(state, tx.user_id)
+    if not might_hold_blocked_card(state, tx.user_id) { fail no_room }
+    tx.allow_when_full()
+    update_or_demand_wipe(edit state, tx.user_id, body, tx.now, :next_withdrawal)
+  })
+}
+
+fn might_hold_blocked_card(state: State, station: Str) -> Bool {
+  state.marks.has(station) or state.list_of(station).might_hold.any(card => state.is_blocked(card))
+}
+
+// Updates the station's list, unless the station is retired or has to wipe first.
+fn update_or_demand_wipe(
   edit state: State,
   station: Str,
   request: SyncRequest,
@@ -115,7 +121,7 @@ fn answer(
   }
 
   claim if succeeds and result is :batch(sent) {
-    any confirm_and_plan(_, _, _, _, _) returned planned { planned == sent }
+    any update_list(_, _, _, _, _) returned planned { planned == sent }
   }
 
   access.require_in_service(state, station)
@@ -124,10 +130,11 @@ fn answer(
     restores.lift_mark(edit state, station, now)
   }
 
-  :batch(confirm_and_plan(edit state, station, request.version, now, scope))
+  :batch(update_list(edit state, station, request.version, now, scope))
 }
 
-fn confirm_and_plan(
+// Confirms the version that the station reports, and plans and saves its next batch.
+fn update_list(
   edit state: State,
   station: Str,
   version: Int,
