@@ -157,10 +157,10 @@ pub fn block_card(
 
   // The issuer's time is taken just when a restore may have lost a block at that time.
   claim if succeeds and (old state).cards.row(id) is some(known) and known.blocked_at is none {
-    is_in_time = (old state).marks.contents().size() > 0 and (old state).awaits_first_wipe
+    may_backdate = (old state).marks.contents().size() > 0 and (old state).awaits_first_wipe
     result.blocked_at == state.cards.row(id)?.blocked_at
       and result.blocked_at
-        == if is_in_time and stated_time is some(at) and known.added_at <= at <= now {
+        == if may_backdate and stated_time is some(at) and known.added_at <= at <= now {
           stated_time
         } else {
           some(now)
@@ -168,17 +168,26 @@ pub fn block_card(
   }
 
   var card = access.card(state, issuer, id)
-  if card.blocked_at is none {
-    card.block(match stated_time {
-      some(at) if state.takes_lost_blocks() and card.added_at <= at <= now => at
-      else => now
-    })
-
-    state.cards.put(id, card)
-    state.hold_up(id)
-  }
-
+  blocked_at = time_of_block(state, card, stated_time, now)
+  ensure_blocked(edit state, id, edit card, blocked_at)
   view(state, id, card)
+}
+
+// The issuer's time is taken only while blocks may be backdated, and only if the card existed then.
+fn time_of_block(state: State, card: Card, stated_time: Moment?, now: Moment) -> Moment {
+  match stated_time {
+    some(at) if state.may_backdate() and card.added_at <= at <= now => at
+    else => now
+  }
+}
+
+// Blocks the card and saves it. If it's blocked already, that time stands, since it decides who
+// pays.
+fn ensure_blocked(edit state: State, id: Str, edit card: Card, at: Moment) {
+  if card.blocked_at is not none { return }
+  card.blocked_at = at
+  state.cards.put(id, card)
+  state.hold_up(id)
 }
 
 fn replace_by_new(caller: AsIssuer, request: Request, id: Str, new: NewCard) -> Response {
@@ -205,8 +214,7 @@ pub fn replace_card(edit state: State, issuer: Str, id: Str, new_id: Str, now: M
     fail error.conflict("That card has already been replaced.", code: "already_replaced")
   }
 
-  if card.blocked_at is none { state.hold_up(id) }
-  card.block(now)
+  ensure_blocked(edit state, id, edit card, now)
   card.replaced_by = new_id
   state.cards.put(id, card)
 

@@ -30,11 +30,6 @@ pub data Card {
   replaced_by: Text? = none,
 }
 
-// The time of the first block stands, since it decides who pays.
-pub fn Card.block(edit self, at: Moment) {
-  if @blocked_at is none { @blocked_at = at }
-}
-
 pub fn Card.was_blocked_by(self, time: Moment) -> Bool {
   @blocked_at is some(blocked_at) and blocked_at <= time
 }
@@ -137,9 +132,10 @@ pub fn State.is_blocked(self, card: Str) -> Bool {
 
 pub fn State.is_recovering(self) -> Bool { @marks.size() > 0 }
 
-// Issuers resend their lost blocks before stations are let back in, so a wipe shows that they're
-// done.
-pub fn State.takes_lost_blocks(self) -> Bool { @is_recovering() and @awaits_first_wipe }
+// Blocks may be backdated from a restore until the first wipe. Issuers resend their lost blocks
+// before stations are let back in, so a wipe shows that they're done. `card_rules` and the claim on
+// `cards.block_card` each work out their own `may_backdate`, so as not to share a mistake here.
+pub fn State.may_backdate(self) -> Bool { @is_recovering() and @awaits_first_wipe }
 
 // Keeps a blocked card from counting as withdrawn while any station is marked.
 pub fn State.hold_up(edit self, card: Str) {
