@@ -1,45 +1,95 @@
 # Offline charging card lists
 
-An HTTP service that chooses which charging cards each station accepts while it's offline, and gets
-blocked cards out of those small lists first.
+A charging station has to keep working when its connection drops, but it can store only a few hundred
+cards. This HTTP service chooses the cards for each station's list, by how often and how lately they
+visited. When a card is blocked, the service takes it off those lists before it adds any other. When a
+station reports a charge that it allowed offline, the service decides whether the card's issuer or the
+charging network pays.
+
+It has three kinds of caller, and each caller has its own token.
+- **The operator** runs the network. It adds the issuers and the stations, sets the stations' limits,
+  and retires those that break.
+- **An issuer** gives cards to drivers. It adds, blocks and replaces its cards, and reads their charges.
+- **A station** reports its visits and its offline charges. It also *syncs*, which confirms the last
+  batch of changes to its list and fetches the next.
+
+## Trying it
+Run this in a shell at the project's top. It needs `stet`, `curl` and port 8080. A card earns a place on
+a station's list, and is then lost and replaced while the station is offline.
+
+```sh
+stet build
+export OPERATOR_TOKEN=$(od -An -N24 -tx1 /dev/urandom | tr -d ' \n')
+DATA=$(mktemp -d) tmp/main 2>tmp/log &
+curl -s -o /dev/null --retry 5 --retry-connrefused 127.0.0.1:8080/healthz
+
+call() { curl -s "127.0.0.1:8080$2" -H "authorization: Bearer $1" ${3:+--json} ${3:+"$3"}; echo; }
+token() { sed 's/.*"token":"\([^"]*\)".*/\1/'; }
+a_second_later() { sleep 1; date -u +%FT%TZ; }
+
+# The operator adds an issuer and a station, and the issuer adds a card.
+issuer=$(call $OPERATOR_TOKEN /issuers '{"id":"laadpas"}' | token)
+station=$(call $OPERATOR_TOKEN /stations '{"id":"delft","capacity":300}' | token)
+call $issuer /cards '{"id":"04A1"}'
+
+# The card visits the station, and so gets onto its list.
+call $station /visits '{"visits":[{"card":"04A1","at":"'$(a_second_later)'"}]}'
+call $station /sync '{"version":0}'   # version 1: [{"add":"04A1"}]
+
+# The station goes offline. The card charges there before it is replaced, and again afterwards.
+before=$(a_second_later)
+call $issuer /cards/04A1/replace '{"id":"04B2"}'
+after=$(a_second_later)
+
+# Back online, the station reports both. The issuer pays for the first, and the network for the second.
+call $station /charges '{"id":"1","card":"04A1","started_at":"'$before'","cents":1250}'
+call $station /charges '{"id":"2","card":"04A1","started_at":"'$after'","cents":4000}'
+
+# The old card is withdrawn once the station has confirmed its removal.
+call $station /sync '{"version":1}'   # version 2: [{"remove":"04A1"},{"add":"04B2"}]
+call $issuer /cards/04A1              # blocked
+call $station /sync '{"version":2}'   # no changes
+call $issuer /cards/04A1              # withdrawn
+
+kill $!
+```
+
+## Terms
+- A station's **capacity** is how many cards its list may have. Its **batch limit** is how many changes
+  it can take in one batch.
+- A card is **in doubt** at a station when the service can't tell whether the station has it, usually
+  because the batch that adds or removes it hasn't been confirmed. A station **might hold** both the
+  cards that it has confirmed and those in doubt.
+- A **blocked** card has been stopped for good by its issuer. It becomes **withdrawn** once no station
+  might hold it.
+- A station is **in service** until the operator **retires** it.
+- After a restore from a backup, the service no longer knows what the stations hold, so each one in
+  service is **marked**. A marked station gets no changes until it has wiped its list, and has said so
+  by sending back the **wipe code** that it was given.
+- The **store** holds the service's data. When memory or the disk is full, it refuses writes that add
+  data, with 507. It keeps back a little room, **the reserve**, so that cards can still be blocked and
+  taken off the lists, and stations retired.
+- An **idempotency key** makes a write safe to retry. A caller chooses one, and sends it in the header
+  `idempotency-key`. A repeat within a day isn't carried out again, and gets the first reply, unless that
+  had a token in it. A block, a sync, a retirement and `POST /restored` ignore the key.
 
 ## Running it
+`stet build` writes the server to tmp/main. It takes its settings from the environment.
 
-    stet build
-    export OPERATOR_TOKEN=$(od -An -N24 -tx1 /dev/urandom | tr -d ' \n')
-    tmp/main &
+| Variable | Meaning |
+|-|-|
+| `OPERATOR_TOKEN` | The operator's token |
+| `HOST`, `PORT` | Where it listens, which is 127.0.0.1:8080 by default |
+| `DATA` | The folder for its data, which is data/ by default |
+| `HOSTS` | The names that it's called by. In production, set this, and put it behind a TLS proxy |
+| `STET_MEMORY` | The limit on its memory, which counts as full once three quarters is in use |
 
-It listens on `HOST:PORT` (127.0.0.1:8080), and keeps its data in the folder `DATA` (data/). In
-production, put it behind a TLS proxy, and set `HOSTS` to its names.
-
-`STET_MEMORY` limits its memory. Once three quarters of that is full, writes that add data get 507, but
-blocked cards are still taken off the lists. For that, 128M is enough with lists of 300 cards, however
+To take blocked cards off the lists with memory full, 128M is enough for lists of 300 cards, however
 busy their stations are. **The largest lists, of 2,000 cards, need 256M.**
 
-    call() { curl -s "127.0.0.1:8080$2" -H "authorization: Bearer $1" ${3:+--json "$3"}; echo; }
-    token() { sed 's/.*"token":"\([^"]*\)".*/\1/'; }
-    now() { date -u +%FT%TZ; }
-
-    issuer=$(call $OPERATOR_TOKEN /issuers '{"id":"laadpas"}' | token)
-    station=$(call $OPERATOR_TOKEN /stations '{"id":"delft","capacity":300}' | token)
-    call $issuer /cards '{"id":"04A1"}'
-    call $station /visits '{"visits":[{"card":"04A1","at":"'$(now)'"}]}'
-    call $station /sync '{"version":0}'   # version 1: [{"add":"04A1"}]
-    call $issuer /cards/04A1/replace '{"id":"04B2"}'
-    call $station /sync '{"version":1}'   # version 2: [{"remove":"04A1"},{"add":"04B2"}]
-    call $issuer /cards/04A1              # blocked
-    call $station /sync '{"version":2}'   # no changes
-    call $issuer /cards/04A1              # withdrawn
-
 ## The API
-Each call has a bearer token. Bodies are JSON, and times are RFC 3339. An error is
-`{"error": code, "message": …}`. A list takes `?limit=` (up to 500) and `?from=`, which is the `next`
-of the page before. To follow new charges, read to the last page, and later ask again with `?since=`
-set to the last `received_at`. That repeats the last charge, and misses none.
-
-A list answers 400 to a parameter that it doesn't have, and to a `from` that isn't in the form of its
-`next`. An empty `from` gets the first page. **A damaged `from` that still has the right form goes
-unnoticed,** and can repeat or skip entries.
+Each call but `GET /healthz` has a bearer token. Bodies are JSON, and times are RFC 3339. A body over
+128 KiB gets 413, even a block's. An error is `{"error": code, "message": …}`.
 
 | Caller | Route | Body | What it does |
 |-|-|-|-|
@@ -61,6 +111,15 @@ unnoticed,** and can repeat or skip entries.
 | station | `POST /visits` | `visits`: up to 500 of `card`, `at` | Says how many were `recorded`, `repeated` and `ignored` |
 | station | `POST /sync` | `version`, and after a restore `wiped` | Confirms that version, and returns the next batch |
 | station | `POST /charges` | `id`, `card`, `started_at`, `cents` | Saves an offline charge with its `payer` and `reason` |
+| anyone | `GET /healthz` | | Shows that the server is running |
+
+Stations and charges are listed in pages. Those routes take `?limit=` (up to 500) and `?from=`, which is
+the `next` of the page before. To follow new charges, read to the last page, and later ask again with
+`?since=` set to the last `received_at`. That repeats the last charge, and misses none.
+
+They answer 400 to a parameter that they don't have, and to a `from` that isn't in the form of their
+`next`. An empty `from` gets the first page. **A damaged `from` that still has the right form goes
+unnoticed,** and can repeat or skip entries.
 
 ### Which cards are listed
 A visit scores the time that's left of 90 days, so one today is worth three of 60 days ago. A station
