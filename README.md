@@ -204,10 +204,14 @@ from then on. For a lost replacement, it sends that dated block first. The time 
 - The time is neither before the card was added nor after now.
 
 Otherwise the body is ignored, even if it can't be read, and a new block gets the time of the call. The
-reply shows which time the card has. Saved charges keep their payer. There are limits to this:
-- The issuer's word is taken for that time.
+reply shows which time the card has. Saved charges keep their payer.
+
+Resending doesn't put everything right:
+- The issuer's word is taken for a block's time.
 - A block that's resent too late, or a card that was itself lost, gets the time of the resending. Either
   can still change a resent charge's payer.
+- **Another issuer can take the id of a card that the restore lost.** Its real issuer then gets 409 for
+  adding it and 404 for blocking it, and the operator can't block it either.
 - Resent charges get a new `received_at`, so they look new to a reader that follows `since`. It has to
   compare `station` and `id`, or it will bill them twice.
 
@@ -229,6 +233,24 @@ These rules assume that:
 | It's blocked, and the charge began then or later | `after_block` | network |
 | It's blocked, and the charge is dated before the card was added | `implausible_time` | network |
 | No issuer has added the card | `unknown_card` | network |
+
+The payer is decided once. So the network still pays for an unknown card's charge if the card is added
+later, and the charge is sent again.
+
+## Known limits
+- **A wrong clock on the server dates a block wrongly for good,** which can give charges the wrong payer.
+  **One that's far ahead erases visits,** since each station's next report deletes those that seem expired.
+- **A charge's date is the station's word.** If its clock is slow, the issuer can pay for a charge that
+  really began after the block.
+- **A card's replacement that's refused blocks nothing.** If it gets 507 or 429, block the card instead.
+- **On a full disk, a few blocks of cards that thousands of stations hold can use up the reserve.** Syncs
+  and blocks then get 507 until there's room again.
+- **A flood of requests can use up the last of the memory.** Any of them can then be refused, even a block
+  or a sync. A report that's stopped leaves its expired visits for the next one to delete.
+- **`/healthz` shows only that the server is running,** and not that it can save.
+- **Restoring a backup loses everything since,** including blocks, withdrawals, retirements and charges.
+  So unless its block is resent in time, a withdrawn card can be sent to stations again, and a resent
+  charge can get another payer. The service doesn't keep stations out meanwhile: the operator does.
 
 ## What's proved, checked and tested
 **Proved of the lists**
@@ -295,12 +317,7 @@ These rules assume that:
   shown, and is there only if more were found.
 
 **Where the proofs stop**
-- They trust the store, sign-in and the server's JSON, and that stations follow the steps above. Any
-  request, even a block or a sync, can still be refused if memory or the disk is full. A flood of them
-  can use up the last of the memory, and a report that's stopped then leaves its deleting to the next.
-- **Restoring a backup loses everything since,** including blocks, withdrawals, retirements and charges.
-  So unless its block is resent in time, a withdrawn card can be sent to stations again, and a resent
-  charge can get another payer. The service doesn't keep stations out meanwhile: the operator does.
+- They trust the store, sign-in and the server's JSON, and that stations follow the steps above.
 - The rules on a station's real list are proved of a model of a station and the service, starting from a
   new station. The model was matched by hand to what's proved of the routes.
 - For a restore, the proofs assume the steps and assumptions under "After a restore from a backup".
