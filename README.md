@@ -252,111 +252,68 @@ later, and the charge is sent again.
   So unless its block is resent in time, a withdrawn card can be sent to stations again, and a resent
   charge can get another payer. The service doesn't keep stations out meanwhile: the operator does.
 
-## What's proved, checked and tested
-**Proved of the lists**
-- Through lost replies, interrupted batches, wipes, restores, new limits, and requests that arrive late
-  or twice:
-  - A station's list fits its `capacity` after every single change. It may be over a `pending_capacity`.
-  - Until a station is retired, the service counts it as possibly holding every card that it has.
-  - A station's true version is refused only while it's marked (told to wipe) or retired.
-- `/sync` confirms the version that was sent, saves the list that it planned, and replies with that
-  batch's version and changes. No other route confirms a version.
-- A batch keeps to the station's limit, and adds no card that's blocked when it's sent. If the station
-  might hold blocked cards, it begins by removing one, and adds nothing until it has removed them all.
-- A station that's told of no changes holds its top-ranked cards, up to the capacity that was last
-  accepted, and no others. The exception is when there's no room to plan or save its whole sync. The
-  ranking itself is only tested.
-- A card's status is `withdrawn` exactly when it's blocked and no station might hold it.
-- A station stops counting as holding a card in just three ways: it confirms its latest batch, which
-  removes the card; it's marked, and sends its wipe code; or it's retired.
-- Only a station's own requests, or its retirement, change its list's cards or versions.
-- No route makes a withdrawn card `blocked` or `active` again, not even `POST /restored`.
-- `POST /restored` marks every station in service, and no card becomes withdrawn while any is marked.
-  A marked station's syncs change nothing until it sends its code with version 0. Only that or its
-  retirement ends its mark.
+## What's proved, and what's only tested
+`stet prove --thorough` checks the proofs, and `stet test --thorough --scripts` runs the tests.
 
-**Proved of changing limits**
-- Valid numbers are taken for any station in service, and for no other. They're saved as they were sent,
-  and one that's left out stays.
-- Nothing else changes: not the station's cards, versions, token, visits or mark, no card's status, and
-  no other station.
-- A new capacity is in force at once, unless it's lower and the station is marked or might hold more
-  cards than that. Then it's pending until a successful sync finds that the list fits it.
+**SPEC.md's three rules are proved,** through lost replies, interrupted batches, wipes, restores, new
+limits, and requests that arrive late or twice. What that assumes is under "Where the proofs stop".
+1. **A station's list never exceeds its `capacity`,** even partway through a batch. It may be over a
+   `pending_capacity`.
+2. **Removals of blocked cards go before additions.** If the station might hold blocked cards, a batch
+   begins by removing one, and adds nothing until it has removed them all. It adds no card that's
+   blocked when it's sent.
+3. **A card is `withdrawn` exactly when it's blocked and no station might hold it.** The service counts
+   every card that a station really has, until the station confirms its removal, sends its wipe code
+   or is retired. No card becomes withdrawn while any station is marked. No route undoes a withdrawal,
+   though restoring a backup can.
 
-**Proved of retiring and replacing**
-- No route undoes a retirement or moves its time. A retired station never counts as holding a card and
-  is never marked, so it holds up no withdrawal. Its syncs and visits are refused, and change nothing.
-- Retiring a station withdraws at once each blocked card that waited only for it. Neither that nor a
-  replacement withdraws a card that another station might hold.
-- A station is replaced at most once, by a new one with an empty list and version 0. That gets each of
-  the old one's visits, the old one keeps none, and no other station's visits change.
+**These are proved too:**
+- **Syncs.** A batch keeps to the batch limit. A station's true version is refused only while it's marked
+  or retired. One that's told of no changes holds just its top-ranked cards, unless there was no room to
+  plan or save its whole sync.
+- **Limits.** Valid numbers are saved as sent for any station in service, and change nothing else. A lower
+  capacity that the list might not fit is pending until a sync finds that it does.
+- **Retirement.** No route undoes it, and it withdraws at once just the blocked cards that waited only for
+  that station. The station's syncs and visits are then refused. It's replaced at most once, by a new
+  station that gets each of its visits.
+- **Restores.** `POST /restored` marks every station in service. A marked station's syncs change nothing
+  until it sends its code with version 0, and only that or its retirement ends the mark.
+- **Visits.** A report leaves its station at most 20,000, and makes room by dropping only that station's
+  oldest. Deleting expired visits takes none that's under 90 days old, or another station's.
+- **Cards.** Only its issuer changes a card, and is allowed to block it whatever idempotency keys it has
+  used. No route undoes a block or moves its time, and one is backdated just on the conditions above.
+- **Charges.** Each is saved once, as it was sent, with the payer under "Who pays". No route changes it.
+- **Privacy.** Replies under `/cards` tell an issuer nothing about charges. About another's card, they tell
+  only that its id is taken, and what follows from cards competing for places.
 
-**Proved of visits**
-- A report is never refused for the number of visits that its station has had, and leaves it at most
-  20,000. Making room drops no more than it has to, none of another station's, and none while an older
-  one stays.
-- Deleting a station's expired visits takes none that's under 90 days old, and none of another station's.
-  That each report deletes them all, even with memory full, is only tested.
-
-**Proved of cards and charges**
-- Every saved charge has its card's issuer, and the payer that the table under "Who pays" gives.
-- No route changes or removes a charge, so a later block doesn't change who pays. Reporting a charge
-  saves the card, time and amount that were sent, once, and shows what's saved.
-- No route changes another issuer's card, removes a card or an account, or changes an account's role.
-  None undoes a block or moves its time.
-- A new block gets the issuer's time if the conditions under "After a restore from a backup" hold, and
-  no route backdates one otherwise. That stretch begins only as every station in service is marked, and
-  any wipe ends it. That nothing else ends it early, and reading the time from the body, are only tested.
-- An issuer is always allowed to block its own card by `POST /cards/:id/block`, whatever idempotency
-  keys it has used. That isn't so of replacing the card, and a refused replacement blocks nothing.
-
-**Proved of what an issuer can learn**
-- Replies and refusals under `/cards` tell an issuer nothing about any charge. About another issuer's
-  card, they tell only that its id is taken, and what follows from cards competing for places (below).
-- `GET /charges` shows an issuer its charges as they were saved. Its `next` only names the last one
-  shown, and is there only if more were found.
-
-**Where the proofs stop**
-- They trust the store, sign-in and the server's JSON, and that stations follow the steps above.
+**Where the proofs stop:**
+- They trust the store, sign-in and the server's JSON, and that stations follow their steps above. They
+  don't rule out a refusal for lack of memory or disk, or anything under "Known limits".
 - The rules on a station's real list are proved of a model of a station and the service, starting from a
   new station. The model was matched by hand to what's proved of the routes.
-- For a restore, the proofs assume the steps and assumptions under "After a restore from a backup".
-  Three more things are only tested: that each wipe code is new, that the version after a wipe is beyond
-  every lost one, and that no station holds a card which was withdrawn in the backup.
-- The proofs cover the functions behind the routes. That each route hands its function the real caller
-  and inputs, and sends back the answer, is only tested, except for `/sync`'s request and reply.
-- A charge's date is the station's word, and a block's time is the server's clock, or after a restore
-  its issuer's word.
-- Cards compete for places, so an issuer can tell that others' cards pushed its own off a list, though
-  not which. A station's own ids for charges may show how many it has had. Timing isn't covered: the
-  microseconds of `received_at` can show how many other charges came in the same millisecond, or since
-  the server's clock was set back.
+- They assume the steps and assumptions under "After a restore from a backup".
+- They cover the functions behind the routes. That each route hands its function the real caller and
+  inputs, and sends back the answer, is only tested, except for `/sync`'s request and reply.
+- An issuer can tell that others' cards pushed its own off a list, though not which. Timing isn't covered,
+  so `received_at` can hint at how many other charges there were, as can a station's ids for them.
 
-**Checked as it runs**
-- On every change: only the operator marks or retires a station, sets its limits or changes accounts,
-  and so only it creates a list. The proved rules on changed rows in `State.rules` are checked too.
-- On every call: each charge that's found for an issuer's list is its own.
+**These are checked as the server runs.** On every change, it checks that only the operator changes
+accounts, marks or retires a station, or sets its limits. On every call, it checks that each charge that
+it found for an issuer's list is that issuer's own.
 
-**Only tested**
-- The ranking, which visits count, and that a list ends up with the best cards once its connection is
-  good.
-- That the lists of charges and of a card's stations leave nothing out, and are in order. The store's
-  index finds an issuer's charges, so that others' charges never affect which are found is tested too.
-- That each list refuses a parameter that it doesn't have, and a `from` in the wrong form.
-- What `GET /stations` shows, which stations its filter finds, and that its pages are full.
-- That a station's replacement happens whole or not at all. It's one change to the store.
-- Which role may call each route, and the limits on ids and sizes.
-- That after a restore by the steps above, a card whose block was resent in time is never added to a
-  list, and its issuer pays for no resent charge dated at or after that block.
-- That a block isn't refused for what its body holds.
-- That retries, races, crashes and disk faults lose or double nothing.
-- That cards are still blocked and withdrawn, and stations retired, when memory is full, even while
-  stations are marked and however busy they've been, as long as the store's reserve lasts. The same code
-  handles a full disk, but no test reaches its reserve.
-- What `GET /stations/:id` shows.
-- That a sync with no news saves nothing, and that the same limits again don't rewrite the list.
-- The largest sizes. With 2,000 cards and 20,000 visits at one station, a sync took 20 to 50 ms, and
-  replacing it 0.15 s. Tried by hand, `POST /restored` took half a second for 200,000 stations, and so
-  did a page of 500 full ones. `behind_since` adds 0.1 s for each 100,000 cards blocked by that time.
+**Everything else is only tested.** That includes:
+- The ranking, which visits count, that each report deletes all that have expired, and that a list ends
+  up with the best cards once its connection is good.
+- Which role may call each route, the limits on ids and sizes, and how a block's body is read.
+- What the operator sees of stations, and that paged lists are complete, in order, and unaffected by other
+  issuers' charges.
+- That retries, races, crashes and disk faults lose or double nothing, and leave no replacement half done.
+- That after a restore each wipe code is new, the version after a wipe is beyond every lost one, and no
+  station holds a card that was withdrawn in the backup. The proofs assume those three.
+- That backdating doesn't end early, and that a block that's resent in time keeps its card off the lists,
+  and its issuer from paying for resent charges dated at or after it.
+- That cards are still blocked and withdrawn, and stations retired, when memory is full, as long as the
+  reserve lasts. The same code handles a full disk, but no test reaches its reserve.
+- The largest sizes. With 2,000 cards and 20,000 visits at one station, a sync took 20 to 50 ms.
 
-NOTES.md has the open questions and the smaller rules.
+NOTES.md lists the rules that must always hold, and the smaller ones that this page leaves out.
